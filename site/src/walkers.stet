@@ -1,0 +1,83 @@
+// How far people get across the avenue, and how long they wait to start.
+import ./street { Signal }
+import ./timing { Timing, min_walk }
+
+// Speeds are in tenths of a foot per second, which keeps all the arithmetic exact.
+pub type Speed = Int where min_speed <= it <= brisk_speed
+pub type SlowSpeed = Int where min_speed <= it <= max_slow_speed
+
+pub const min_speed = 15
+pub const max_slow_speed = 40
+pub const resident_speed = 25
+pub const brisk_speed = 50
+
+// The seconds that it takes to see the walk signal, look for cars and step off the curb.
+pub const start_up = 3
+
+// `spare` is the number of whole seconds between reaching the curb and the release of traffic.
+// A walker who is `late` beats the traffic, but is still in the road when the light changes.
+pub type Outcome = across(spare: Int) | late(spare: Int) | stranded(feet_short: Int)
+
+// How far a walker has got, in tenths of a foot, this long after the walk signal began.
+pub fn tenths_walked(signal: Signal, speed: Speed, seconds: Int) -> Int {
+  ((seconds - start_up) * speed).clamp(0, signal.width * 10)
+}
+
+// The time from the start of the walk signal until a walker is on the far curb, rounded up.
+pub fn seconds_needed(signal: Signal, speed: Speed) -> Int {
+  start_up + (signal.width * 10).ceil_div(speed)
+}
+
+// What becomes of someone who was waiting at the curb when the walk signal came on.
+pub fn outcome(timing: Timing, speed: Speed) -> Outcome {
+  spec width = timing.signal.width * 10
+  spec reach = (timing.until_release() - start_up) * speed
+  claim (result is :stranded(_)) == (reach < width)
+  claim (result is :across(_)) == ((timing.until_light_changes() - start_up) * speed >= width)
+
+  // Rounding never makes a crossing look safer than it is.
+  claim match result {
+    :stranded(feet) => (feet - 1) * 10 < width - reach <= feet * 10
+    :across(spare) | :late(spare) => 0 <= spare * speed <= reach - width < (spare + 1) * speed
+  }
+
+  signal = timing.signal
+  needed = seconds_needed(signal, speed)
+  spare = timing.until_release() - needed
+  if needed <= timing.until_light_changes() { return :across(spare) }
+  if spare >= 0 { return :late(spare) }
+  :stranded(signal.width - tenths_walked(signal, speed, timing.until_release()) / 10)
+}
+
+// The shortest walk signal that gets someone across before the light changes. It doesn't count on
+// the yellow or the all-red, which stay as a margin.
+pub fn walk_needed(signal: Signal, speed: Speed) -> Int {
+  max(min_walk, seconds_needed(signal, speed) - signal.flashing)
+}
+
+pub proof fn walk_needed_is_just_enough(timing: Timing, speed: Speed) {
+  claim (outcome(timing, speed) is :across(_)) == (timing.walk >= walk_needed(timing.signal, speed))
+}
+
+// How long ago the latest walk signal began.
+pub fn since_walk_began(timing: Timing, second: Int) -> Int {
+  timing.elapsed(second - timing.start(:walk))
+}
+
+// The wait of someone who has just missed the walk signal.
+pub fn longest_wait(timing: Timing) -> Int { timing.cycle - timing.walk }
+
+// The mean wait of people who reach the curb at random, to the nearest second.
+pub fn average_wait(timing: Timing) -> Int {
+  wait = longest_wait(timing)
+  (wait * wait + timing.cycle) / (2 * timing.cycle)
+}
+
+// For how many seconds of the walk signal someone can arrive at the curb and still beat the
+// traffic. It's none if they can't beat it at all.
+pub fn safe_window(timing: Timing, speed: Speed) -> Int? {
+  match outcome(timing, speed) {
+    :across(spare) | :late(spare) => min(spare, timing.walk)
+    :stranded(_) => none
+  }
+}
