@@ -1,0 +1,74 @@
+// One lane's queue at one signal.
+import ./timing { Timing }
+
+// A queue moves off at one car every two seconds.
+pub const headway = 2
+
+// One car's times at a stop line. It `joins` the queue when it first stops, was `due` at the line
+// if nothing had stopped it, and `leaves` over it. If it never stops, all three are the same.
+pub data Passage { joins: Int, due: Int, leaves: Int } where joins <= due <= leaves
+
+pub type StopLine { pub readonly timing: Timing, pub readonly passages: List<Passage> }
+  // Cars only leave on a green, in the order that they came, and no faster than a queue can move.
+  claim every passage in @passages { @timing.is_green(passage.leaves) }
+  claim every car in 1..@passages.size {
+    @passages[car].leaves >= @passages[car - 1].leaves + headway
+  }
+
+pub fn StopLine.new(take timing: Timing) -> StopLine { StopLine { timing, passages: [] } }
+
+// Adds the next car, and returns when it leaves. `room_from` is when the block beyond has space
+// for it. However long that takes, the car keeps its place.
+pub fn StopLine.admit(edit self, due: Int, room_from: Int) -> Int {
+  spec earlier = old @passages
+  claim @timing == old @timing
+  claim @passages.size == earlier.size + 1 and @passages[..earlier.size] == earlier
+  claim @passages[earlier.size].due == due and @passages[earlier.size].leaves == result
+
+  // It never sits through a second of green that it could have used.
+  claim result >= room_from
+  claim every second in max(due, room_from)..result {
+    not @timing.is_green(second)
+      or (earlier.last() is some(ahead) and second < ahead.leaves + headway)
+  }
+
+  turn = if @passages.last() is some(ahead) { ahead.leaves + headway } else { due }
+  leaves = @timing.next_green(max(max(due, room_from), turn))
+
+  // It stops short of the line, by half a second's drive for each car in its way.
+  joins = due - @cars_in_the_way(@passages.size, due) / 2
+  @passages.push(Passage { joins, due, leaves })
+  leaves
+}
+
+// How many of the cars before this one leave too late for it to follow them without stopping.
+pub fn StopLine.cars_in_the_way(self, car: Size, due: Int) -> Size {
+  for place in 1..=car {
+    if @passages[car - place].leaves + place * headway <= due { return place - 1 }
+  }
+
+  car
+}
+
+// How many cars have stopped for this signal, and not yet crossed its line.
+pub fn StopLine.queue_at(self, second: Int) -> Int {
+  @passages.count(car => car.joins <= second < car.leaves)
+}
+
+// How many cars queued during the green that ends at this second, and didn't get through.
+pub fn StopLine.left_behind(self, green_end: Int) -> Int {
+  @passages.count(car => car.joins < green_end <= car.leaves)
+}
+
+// The most cars that one green can let through.
+pub fn cars_per_green(timing: Timing) -> Int { timing.green.ceil_div(headway) }
+
+// A queue changes only by the cars that join it and those that leave, even as a new cycle starts.
+pub proof fn queues_carry_over(line: StopLine, second: Int, next: Int) {
+  require next == second + 1
+
+  spec joined = line.passages.count(car => car.joins == next)
+  spec left = line.passages.count(car => car.leaves == next)
+  claim line.queue_at(next) == line.queue_at(second) + joined - left
+  claim if not line.timing.is_green(next) { line.queue_at(next) >= line.queue_at(second) }
+}
