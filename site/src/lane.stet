@@ -1,0 +1,91 @@
+// Drives a steady stream of cars through the four signals, in one lane of one direction.
+import ./plan { Plan }
+import ./stop_line { StopLine, headway }
+import ./street { Direction, Signal, drive_between }
+
+// The charts run from second 0 to this one.
+pub const horizon = 360
+
+// Cars start this long before the charts do, so that the street isn't empty, and keep coming for
+// as long afterward, since the back of a long queue is made of cars that aren't due yet.
+const margin = 120
+
+// `lines` are in the order that a driver meets them.
+pub type Lane {
+  pub readonly direction: Direction,
+  pub readonly cars: Size,
+  pub readonly lines: [StopLine; 4],
+}
+  // No car is lost or added along the way, and each takes the whole drive between two signals.
+  claim every line in @lines { line.passages.size == @cars }
+  claim every stop in 1..4 {
+    every car in 0..@cars {
+      @lines[stop].passages[car].due
+        == @lines[stop - 1].passages[car].leaves + block_before(@direction, stop)
+    }
+  }
+
+// The seconds that it takes to drive to a stop on the route from the one before it.
+fn block_before(direction: Direction, stop: Int) -> Int {
+  route = direction.route()
+  drive_between(route[stop - 1], route[stop])
+}
+
+pub fn Lane.new(plan: Plan, direction: Direction) -> Lane {
+  [a, b, c, d] = direction.route()
+  lines = [
+    StopLine(plan.timing(a)), StopLine(plan.timing(b)),
+    StopLine(plan.timing(c)), StopLine(plan.timing(d)),
+  ]
+
+  var lane = Lane { direction, cars: 0, lines }
+  var due = -margin
+  while due < horizon + margin {
+    lane.add_car(due)
+    due += direction.spacing
+  }
+
+  lane
+}
+
+fn Lane.add_car(edit self, first_due: Int) {
+  var due = first_due
+  for stop in 0..3 {
+    drive = block_before(@direction, stop + 1)
+    room_from = room_in_block(@lines[stop + 1], drive) else due
+    due = @lines[stop].admit(due, room_from) + drive
+  }
+
+  _ = @lines[3].admit(due, due)
+  @cars += 1
+}
+
+// When the next car can enter the block that leads to this line, or none if too few cars have come
+// to fill it. A block holds two standing cars for each second of its drive.
+fn room_in_block(line: StopLine, drive: Int) -> Int? {
+  holds = drive * 2
+  if line.passages.size < holds { return none }
+  line.passages[line.passages.size - holds].leaves + holds * headway - drive
+}
+
+pub fn Lane.line_at(self, signal: Signal) -> read StopLine {
+  @lines[if @direction == :eastbound { Int(signal) } else { 3 - Int(signal) }]
+}
+
+// The cars that the figures describe, which are those due at the first signal during the charts.
+pub fn Lane.counted_cars(self) -> List<Int> {
+  List.filled_by(@cars, car => car).filter(car => 0 <= @lines[0].passages[car].due < horizon)
+}
+
+// The seconds that a car spends standing still, over the whole street.
+pub fn Lane.delay(self, car: Int) -> Int {
+  @lines.sum(line => line.passages[car].leaves - line.passages[car].due)
+}
+
+pub fn Lane.total_delay(self) -> Int { @counted_cars().sum(car => @delay(car)) }
+
+// How many cars never stop again, once they're past the first signal.
+pub fn Lane.wave_riders(self) -> Int {
+  @counted_cars()
+    .count(car => @lines[1..].all(line => line.passages[car].leaves == line.passages[car].due))
+}

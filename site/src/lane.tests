@@ -1,0 +1,30 @@
+import ./plan { today }
+
+// Of the twelve cars in each minute, those due at 30 to 55 meet the red and leave at 60 to 70. They
+// wait 30, 27, 24, 21, 18 and 15 seconds, and the next four wait 12, 9, 6 and 3 behind them.
+test "today, eastbound cars stop only at the first signal" {
+  lane = Lane(today, :eastbound)
+  expect lane.counted_cars().size == 72 and lane.wave_riders() == 72
+  expect lane.total_delay() == 6 * 165
+}
+
+test "a bad offset breaks the wave" {
+  var plan = copy today
+  plan.set_offset(:market, 22)
+  expect Lane(plan, :eastbound).wave_riders() == 0
+}
+
+test "a green that passes nine cars of twelve leaves three more behind each time" {
+  var plan = copy today
+  plan.set_green(:orchard, 17)
+  lane = Lane(plan, :eastbound)
+  line = lane.line_at(:orchard)
+  ends = line.timing.starts_between(:yellow, 0, horizon)
+
+  // The first time, an eighth car reaches the back of the queue just as the green ends.
+  expect ends.map(end => line.left_behind(end)) == [7, 11, 14, 17, 20, 23]
+}
+
+test "each direction finds its own line at a signal" (direction: Direction, signal: Signal) {
+  expect Lane(today, direction).line_at(signal).timing.signal == signal
+}
