@@ -1,0 +1,90 @@
+// What a plan does to drivers: the figures that the charts and their notes are drawn from.
+import ./lane { Lane, horizon }
+import ./plan { Plan }
+import ./stop_line { cars_per_green }
+import ./street { Direction, Signal, drive_between }
+import ./trace { Trace, traces }
+
+// One direction's traffic. `queues` has each signal's queue at each second of the charts.
+pub data Flow { lane: Lane, traces: List<Trace>, queues: List<List<Int>> }
+
+pub data Traffic { plan: Plan, eastbound: Flow, westbound: Flow }
+
+pub data Peak { signal: Signal, cars: Int }
+
+// A signal that is sent more cars than its green can pass.
+pub data Overload { signal: Signal, cars_per_green: Int, extra_cars_an_hour: Int }
+
+// A car that leaves the first signal in the `seconds` from `start` meets only greens.
+pub data Band { start: Int, seconds: Int }
+
+fn Flow.new(plan: Plan, direction: Direction) -> Flow {
+  lane = Lane(plan, direction)
+  queues = Signal.all.map(signal => {
+    line = lane.line_at(signal)
+    List.filled_by(horizon + 1, second => line.queue_at(second))
+  })
+
+  Flow { traces: traces(lane), queues, lane }
+}
+
+pub fn Flow.peak_at(self, signal: Signal) -> Peak {
+  Peak { signal, cars: @queues[Int(signal)].max() else 0 }
+}
+
+pub fn Flow.peak(self) -> Peak { highest(Signal.all.map(signal => @peak_at(signal))) }
+
+pub fn Flow.average_delay(self) -> Int { rounded(@lane.total_delay(), @lane.counted_cars().size) }
+
+pub fn Traffic.new(plan: Plan) -> Traffic {
+  Traffic { plan, eastbound: Flow(plan, :eastbound), westbound: Flow(plan, :westbound) }
+}
+
+pub fn Traffic.flow(self, direction: Direction) -> read Flow {
+  if direction == :eastbound { @eastbound } else { @westbound }
+}
+
+pub fn Traffic.peak(self) -> Peak { highest([@eastbound.peak(), @westbound.peak()]) }
+
+// The mean over every driver, so the busier direction counts for more.
+pub fn Traffic.average_delay(self) -> Int {
+  cars = @eastbound.lane.counted_cars().size + @westbound.lane.counted_cars().size
+  rounded(@eastbound.lane.total_delay() + @westbound.lane.total_delay(), cars)
+}
+
+fn highest(peaks: [Peak]) -> Peak { peaks.max_by(peak => peak.cars) else panic("no peaks") }
+
+fn rounded(total: Int, count: Int) -> Int { (2 * total + count) / (2 * count) }
+
+// A signal is only sent what the ones before it let through. Flows are counted here as the seconds
+// of arrivals that a cycle's cars stand for, which is always a whole number.
+pub fn overloads(plan: Plan, direction: Direction) -> List<Overload> {
+  var found = List<Overload>()
+  var sent: Int = plan.cycle
+  for signal in direction.route() {
+    cars = cars_per_green(plan.timing(signal))
+    passed = cars * direction.spacing
+    if passed >= sent { continue }
+    extra_cars_an_hour = rounded((sent - passed) * 3600, plan.cycle * direction.spacing)
+    found.push(Overload { signal, cars_per_green: cars, extra_cars_an_hour })
+    sent = passed
+  }
+
+  found
+}
+
+// The widest green band, on an empty street.
+pub fn green_band(plan: Plan, direction: Direction) -> Band {
+  first = plan.timing(direction.route()[0])
+  var widest = Band { start: first.offset, seconds: 0 }
+  var run = 0
+  for second in first.offset..first.offset + first.green {
+    is_clear = Signal.all.all(
+      signal => plan.timing(signal).is_green(second + drive_between(first.signal, signal))
+    )
+    run = if is_clear { run + 1 } else { 0 }
+    if run > widest.seconds { widest = Band { start: second + 1 - run, seconds: run } }
+  }
+
+  widest
+}
