@@ -1,0 +1,26 @@
+main {
+  display: grid;
+  grid-template-columns: 300px minmax(0, 1fr);
+  gap: 20px 32px;
+  align-items: start;
+  max-width: 1360px;
+  margin: 0 auto;
+  padding: 20px 24px 64px;
+}
+
+header {
+  grid-column: 1 / -1;
+  display: grid;
+  grid-template-columns: subgrid;
+  align-items: center;
+  padding-bottom: 14px;
+  border-bottom: 3px double var(--ink);
+}
+
+h1 { margin: 0; font-size: 42px; font-weight: 700; line-height: 1.1; letter-spacing: -0.025em }
+header p { margin: 0; max-width: 46em; font: 18px/1.35 var(--serif) }
+
+@media (width < 1000px) {
+  main { grid-template-columns: minmax(0, 1fr); padding-inline: 16px }
+  header { row-gap: 8px }
+}

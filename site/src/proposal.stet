@@ -1,0 +1,16 @@
+// The engineer's proposal, and the only ways to change it.
+import ./model/plan { today }
+import ./model/street { Signal }
+import ./model/timing { Cycle }
+import ./model/walkers { SlowSpeed, resident_speed }
+
+pub var plan = today
+pub var speed: SlowSpeed = resident_speed
+
+pub fn set_speed(chosen: SlowSpeed) { @speed = chosen }
+
+pub fn set_cycle(cycle: Cycle) { @plan.cycle = cycle }
+
+pub fn set_green(signal: Signal, green: Int) { @plan.set_green(signal, green) }
+
+pub fn set_offset(signal: Signal, offset: Int) { @plan.set_offset(signal, offset) }

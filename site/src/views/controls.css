@@ -1,0 +1,84 @@
+aside {
+  display: grid;
+  gap: 9px 28px;
+  padding: 14px;
+  background: var(--panel);
+  font-size: 13px;
+  line-height: 1.3;
+  font-variant-numeric: tabular-nums;
+}
+
+@media (width >= 1000px) {
+  aside { position: sticky; top: 10px; max-height: calc(100dvh - 20px); overflow-y: auto }
+}
+
+@media (620px <= width < 1000px) {
+  aside { grid-template-columns: 1fr 1fr; align-items: start }
+}
+
+.setting { display: grid; grid-template-columns: 1fr auto; gap: 3px 8px; align-items: baseline }
+.setting > :nth-child(n + 3) { grid-column: 1 / -1 }
+.signal { padding-top: 8px; border-top: 1px solid var(--rule) }
+.line { display: grid; grid-template-columns: 38px 1fr 34px; gap: 4px; align-items: center }
+label, strong, #speed-value { font-size: 13px; font-weight: 700 }
+small, .line > span, .before, .walk { color: var(--today-text); font-size: 12px }
+b { color: var(--proposal); font-size: 13px; text-align: right; white-space: nowrap }
+input { width: 100%; height: 18px; min-height: 0; margin: 0; accent-color: var(--proposal) }
+
+.cycle { position: relative; display: flex; height: 20px }
+
+i {
+  background: repeating-linear-gradient(135deg, var(--today) 0 1px, var(--paper) 1px 4px);
+  font: 700 11px/20px var(--font-sans);
+  text-align: center;
+}
+
+i.phase-green { background: var(--plan); color: white }
+i.phase-walk { background: color-mix(in srgb, var(--plan) 24%, white); color: var(--plan) }
+
+/* A thumb's middle stops half its width short of each end, so the slider overhangs by that much. */
+.travel { position: absolute; inset-block: -4px }
+
+.travel input {
+  appearance: none;
+  display: block;
+  width: calc(100% + 10px);
+  max-width: none;
+  height: 100%;
+  margin-left: -5px;
+  overflow: visible;
+  background: none;
+  cursor: ew-resize;
+}
+
+.travel input::-webkit-slider-runnable-track { height: 100%; background: none }
+.travel input::-moz-range-track { background: none }
+
+.travel input::-webkit-slider-thumb {
+  appearance: none;
+  width: 10px;
+  height: 28px;
+  margin: 0;
+  border: 2px solid var(--proposal);
+  border-radius: 4px;
+  background: white;
+  box-shadow: none;
+  clip-path: none;
+}
+
+.travel input::-moz-range-thumb {
+  width: 6px;
+  height: 24px;
+  border: 2px solid var(--proposal);
+  border-radius: 4px;
+  background: white;
+  box-shadow: none;
+  clip-path: none;
+}
+
+.legend { grid-column: 1 / -1; display: flex; gap: 10px; margin: 0; font-size: 11.5px }
+.legend i { display: inline-block; width: 11px; height: 11px; margin: 0 4px -1px 0 }
+
+@media (pointer: coarse) {
+  .setting { row-gap: 12px }
+}

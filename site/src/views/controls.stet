@@ -1,0 +1,125 @@
+// The panel of sliders.
+import ../model/plan { today }
+import ../model/street { Signal }
+import ../model/timing { Phase, Timing, max_cycle, max_green, min_cycle, min_green }
+import ../model/walkers { max_slow_speed, min_speed }
+import ../proposal
+import ../wording
+
+table describe_speed(tenths: Int) -> Str {
+  15..=21 => "About the pace of someone with a walker"
+  22..=27 => "About the pace of someone with a cane"
+  28..=34 => "An older person, walking unaided"
+  else    => "The pace that signals are often timed for"
+}
+
+pub view Controls() {
+  <aside aria-label="Your proposal">
+    <Speed/>
+    <CycleLength/>
+    for signal in Signal.all {
+      <SignalControls timing={proposal.plan.timing(signal)}/>
+    }
+    <p class="legend proposal">
+      <span><i class="phase-green"></i>"Avenue green"</span>
+      <span><i class="phase-walk"></i>"Walk"</span>
+      <span><i></i>"Fixed clearance"</span>
+    </p>
+  </aside>
+}
+
+view Speed() {
+  live shown = "{wording.speed(proposal.speed)} ft/s"
+
+  <div class="setting">
+    <label for="speed">"Slow walker’s speed"</label>
+    <span id="speed-value">{@shown}</span>
+    <input
+      id="speed"
+      type="range"
+      min={min_speed}
+      max={max_slow_speed}
+      aria-valuetext={@shown}
+      value={proposal.speed}
+      on.input={proposal.set_speed(value)}
+    />
+    <small>{describe_speed(proposal.speed)}</small>
+  </div>
+}
+
+view CycleLength() {
+  <div class="setting">
+    <label for="cycle">"Cycle length"</label>
+    <span id="cycle-value"><Change before={today.cycle} after={proposal.plan.cycle}/></span>
+    <input
+      id="cycle"
+      type="range"
+      min={min_cycle}
+      max={max_cycle}
+      value={proposal.plan.cycle}
+      on.input={proposal.set_cycle(value)}
+    />
+  </div>
+}
+
+view SignalControls(timing: Timing) {
+  signal = timing.signal
+  before = today.timing(signal)
+
+  <div class="setting signal" id="controls-{signal.name}">
+    <strong>{signal.title}</strong>
+    <span class="walk">"Walk " <Change before={before.walk} after={timing.walk}/></span>
+    <div class="line">
+      <span>"Green"</span>
+      <GreenShare timing={timing}/>
+      <b class="share">{wording.percent(timing.green, timing.cycle)}</b>
+    </div>
+    <div class="line">
+      <span>"Offset"</span>
+      <input
+        type="range"
+        aria-label="Offset at {signal.title}"
+        min="0"
+        max={timing.cycle - 1}
+        value={timing.offset}
+        on.input={proposal.set_offset(signal, value)}
+      />
+      <b class="offset">"{timing.offset} s"</b>
+    </div>
+  </div>
+}
+
+// The bar is one whole cycle. The slider lies over it, with its thumb on the end of the green.
+view GreenShare(timing: Timing) {
+  longest = max_green(timing.signal, timing.cycle)
+
+  <div class="cycle proposal">
+    for phase in Phase.all {
+      <i class="phase-{phase.name}" style.width="{share_of(timing, timing.length(phase))}%">
+        if not phase.is_clearance { "{timing.length(phase)}" }
+      </i>
+    }
+    <div
+      class="travel"
+      style.left="{share_of(timing, min_green)}%"
+      style.width="{share_of(timing, longest - min_green)}%"
+    >
+      <input
+        type="range"
+        aria-label="Green share at {timing.signal.title}"
+        aria-valuetext="{timing.green} seconds of green, {timing.walk} of walk"
+        min={min_green}
+        max={longest}
+        value={timing.green}
+        on.input={proposal.set_green(timing.signal, value)}
+      />
+    </div>
+  </div>
+}
+
+fn share_of(timing: Timing, seconds: Int) -> F64 { F64(100 * seconds) / F64(timing.cycle) }
+
+view Change(before: Int, after: Int) {
+  if before != after { <span class="before">"{before} → "</span> }
+  <b>"{after} s"</b>
+}
