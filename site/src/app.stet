@@ -1,4 +1,5 @@
 import ./views/controls { Controls }
+import ./views/queue_chart { QueueChart }
 
 view Page() {
   <main class="light">
@@ -10,5 +11,8 @@ view Page() {
       </p>
     </header>
     <Controls/>
+    <article>
+      <QueueChart/>
+    </article>
   </main>
 }

@@ -4,4 +4,17 @@ pub fn speed(tenths: Int) -> Text { "{tenths / 10}.{tenths % 10}" }
 
 pub fn percent(part: Int, whole: Int) -> Text { "{(200 * part + whole) / (2 * whole)}%" }
 
+pub fn clock(second: Int) -> Text { "{second / 60}:{(second % 60).zero_pad(2)}" }
+
+pub fn seconds(count: Int) -> Text { count.with_noun("second", "seconds") }
+
+pub fn cars(count: Int) -> Text { count.with_noun("car", "cars") }
+
+pub fn versus(before: Int, after: Int) -> Text {
+  if after == before { return "the same as today" }
+  "{if after > before { "up" } else { "down" }} from {before} today"
+}
+
 expect speed(25) == "2.5" and percent(29, 60) == "48%" and percent(28, 60) == "47%"
+expect clock(65) == "1:05"
+expect versus(7, 9) == "up from 7 today" and versus(7, 0) == "down from 7 today"

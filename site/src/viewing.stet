@@ -1,0 +1,19 @@
+// What the reader is looking at. None of it is part of the proposal.
+import ./model/street { Direction }
+import ./scale { Second, for_window }
+
+// The mark starts at a moment when today's timing releases traffic on a resident.
+pub var second: Second = 84
+pub var direction = Direction.eastbound
+pub var axis = for_window(Window.size().0)
+
+task follow_window {
+  loop {
+    await Window.wait_for(["resize"])
+    @axis = for_window(Window.size().0)
+  }
+}
+
+pub fn mark(chosen: Second) { @second = chosen }
+
+pub fn show_direction(chosen: Direction) { @direction = chosen }

@@ -1,0 +1,47 @@
+import test_tabs { css }
+import ./helpers { attribute_of, number_of, open_today, text_of }
+
+with test_tabs
+
+test "an overloaded signal leaves more cars behind each cycle, until the cycle is longer" {
+  tab = open_today()
+  tab.type("Green share at Orchard Lane", "17")
+  expect text_of(tab, "#queues h2") == "Orchard Lane can’t keep up, and its queue keeps growing"
+  expect text_of(tab, "#queues .note")
+    == "Orchard Lane’s green passes 9 cars, so each lane falls behind by 180 cars an hour. The "
+      + "longest eastbound queue in these six minutes is 28 cars at Orchard Lane, up from 0 today."
+  expect text_of(tab, ".left-behind.proposal") == "7 | 11 | 14 | 17 | 20 | 23"
+  expect text_of(tab, ".peak") == "7 cars | 28 cars"
+
+  tab.type("Cycle length", "80")
+  expect text_of(tab, "#queues h2") == "Every signal keeps up with eastbound traffic"
+  expect tab.count(css(".left-behind")) == 0
+}
+
+test "the lighter westbound traffic fits through the same green" {
+  tab = open_today()
+  tab.type("Green share at Orchard Lane", "17")
+  tab.click(css("#queues button", text: "Westbound"))
+  expect text_of(tab, "#queues h2") == "Every signal keeps up with westbound traffic"
+}
+
+// Mill Street's red begins at 0:28, and cars stop at 0:30, 0:35, 0:39 and 0:44.
+test "the drawing steps up by one car as each arrives, and today's doesn't move" {
+  tab = open_today()
+  tab.type("Offset at Mill Street", "5")
+  expect attribute_of(tab, "#queue-today-mill .queue", "d")
+    .contains("H124V256H134V251H142V246H152V241")
+  expect attribute_of(tab, "#queue-proposal-mill .queue", "d").contains("H134V256H144V251H152V246")
+}
+
+test "pointing at a second reads off each queue" {
+  tab = open_today()
+  tab.type("Green share at Orchard Lane", "17")
+  tab.point_at(css("#queues-chart"), 284.0, 100.0)
+  expect text_of(tab, "#queues dt") == "Today at 1:50 | Proposal at 1:50"
+  expect tab.texts(css("#queues dd")) == [
+    "5 at Mill, 0 at Orchard, 0 at Market, 0 at Quarry",
+    "5 at Mill, 11 at Orchard, 0 at Market, 0 at Quarry",
+  ]
+  expect number_of(tab, "#queues .mark line", "x1") == 284.0
+}
