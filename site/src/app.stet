@@ -1,5 +1,6 @@
 import ./views/controls { Controls }
 import ./views/queue_chart { QueueChart }
+import ./views/walker_chart { WalkerChart }
 
 view Page() {
   <main class="light">
@@ -12,6 +13,7 @@ view Page() {
     </header>
     <Controls/>
     <article>
+      <WalkerChart/>
       <QueueChart/>
     </article>
   </main>

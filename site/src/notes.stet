@@ -1,9 +1,41 @@
 // The headline and the note over each chart, which rewrite themselves as the proposal changes.
 import ./model/street { Direction }
+import ./model/timing { Timing }
 import ./model/traffic { Overload, Traffic, overloads }
-import ./wording { cars, versus }
+import ./model/walkers { Speed, brisk_speed, outcome, seconds_needed }
+import ./wording { cars, feet, seconds, versus }
 
 pub data Note { headline: Text, sentences: List<Text> }
+
+pub fn on_crossing(before: Timing, after: Timing, speed: Speed) -> Note {
+  signal = after.signal
+  verdict = match outcome(after, speed) {
+    :across(_) => "a slow walker reaches the far curb before the light changes"
+    :late(_) => "a slow walker beats the traffic, but the light changes first"
+    :stranded(short) => "traffic is released with a slow walker {feet(short)} from the curb"
+  }
+
+  crossing = "She needs {seconds(seconds_needed(signal, speed))}, where a brisk walker needs "
+    + "{seconds_needed(signal, brisk_speed)}. Traffic is held for {after.until_release()}, "
+    + "{versus(before.until_release(), after.until_release())}."
+
+  Note {
+    headline: "At {signal.title}, {verdict}",
+    sentences: [crossing, on_waiting(before, after, speed)],
+  }
+}
+
+fn on_waiting(before: Timing, after: Timing, speed: Speed) -> Text {
+  longest = walkers.longest_wait(after)
+  everyone = "Walkers now wait as long as {seconds(longest)} for the walk signal, "
+    + "{versus(walkers.longest_wait(before), longest)}, and {walkers.average_wait(after)} on average."
+
+  window = walkers.safe_window(after, speed) else return everyone
+  if window == after.walk { return everyone }
+  start = if window == 0 { "as it comes on" } else { "within {seconds(window)} of its start" }
+  "{everyone} To beat the traffic she has to be at the curb {start}, so her own wait can reach "
+    + "{after.cycle - window}."
+}
 
 pub fn on_queues(before: Traffic, after: Traffic, direction: Direction) -> Note {
   peak = after.flow(direction).peak()

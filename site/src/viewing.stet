@@ -1,9 +1,10 @@
 // What the reader is looking at. None of it is part of the proposal.
-import ./model/street { Direction }
+import ./model/street { Direction, Signal, home_signal }
 import ./scale { Second, for_window }
 
 // The mark starts at a moment when today's timing releases traffic on a resident.
 pub var second: Second = 84
+pub var crossing: Signal = home_signal
 pub var direction = Direction.eastbound
 pub var axis = for_window(Window.size().0)
 
@@ -15,5 +16,7 @@ task follow_window {
 }
 
 pub fn mark(chosen: Second) { @second = chosen }
+
+pub fn show_crossing(chosen: Signal) { @crossing = chosen }
 
 pub fn show_direction(chosen: Direction) { @direction = chosen }

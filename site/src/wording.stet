@@ -1,4 +1,5 @@
 // How the page writes its numbers.
+import ./model/walkers { Outcome }
 
 pub fn speed(tenths: Int) -> Text { "{tenths / 10}.{tenths % 10}" }
 
@@ -9,6 +10,15 @@ pub fn clock(second: Int) -> Text { "{second / 60}:{(second % 60).zero_pad(2)}" 
 pub fn seconds(count: Int) -> Text { count.with_noun("second", "seconds") }
 
 pub fn cars(count: Int) -> Text { count.with_noun("car", "cars") }
+
+pub fn feet(count: Int) -> Text { count.with_noun("foot", "feet") }
+
+pub fn margin(outcome: Outcome) -> Text {
+  match outcome {
+    :across(spare) | :late(spare) => "{spare} s to spare"
+    :stranded(short) => "{short} ft short"
+  }
+}
 
 pub fn versus(before: Int, after: Int) -> Text {
   if after == before { return "the same as today" }

@@ -1,0 +1,55 @@
+import test_tabs { css }
+import ./helpers { attribute_of, number_of, open_today, text_of }
+
+with test_tabs
+
+test "the note follows a slow walker from stranded to safely across" {
+  tab = open_today()
+  expect text_of(tab, "#walkers h2")
+    == "At Orchard Lane, traffic is released with a slow walker 17 feet from the curb"
+  tab.type("Green share at Orchard Lane", "22")
+  expect text_of(tab, "#walkers h2")
+    == "At Orchard Lane, a slow walker beats the traffic, but the light changes first"
+
+  tab.type("Green share at Orchard Lane", "17")
+  tab.type("Cycle length", "90")
+  expect text_of(tab, "#walkers h2")
+    == "At Orchard Lane, a slow walker reaches the far curb before the light changes"
+  expect text_of(tab, "#walkers .note")
+    == "She needs 32 seconds, where a brisk walker needs 18. Traffic is held for 37, up from 25 "
+      + "today. Walkers now wait as long as 71 seconds for the walk signal, up from 53 today, and "
+      + "28 on average. To beat the traffic she has to be at the curb within 5 seconds of its "
+      + "start, so her own wait can reach 85."
+  expect text_of(tab, "#labels-today .callout") == "Slow: 17 ft short | 53 s wait"
+  expect text_of(tab, "#labels-proposal .callout") == "Slow: 5 s to spare | 71 s wait"
+}
+
+// Today's walk signal comes on at 0:59. Walkers step off at 1:02, and traffic is released at 1:24.
+test "a slow walker's line ends 55 feet out of 72, and a brisk one's at the curb" {
+  tab = open_today()
+  tab.type("Green share at Orchard Lane", "17")
+  expect attribute_of(tab, "#road-today .walk-signal", "d").contains("M182,82H196")
+  expect attribute_of(tab, "#road-today .traffic", "d").contains("M232,49H298")
+  expect attribute_of(tab, "#road-today .slow", "d").contains("M188,79.0L232.0,33.2")
+  expect attribute_of(tab, "#road-today .brisk", "d").contains("M188,79.0L216.8,19.0")
+  expect attribute_of(tab, "#road-proposal .slow", "d").contains("M164,177.0L221.6,117.0")
+  expect tab.count(css("#road-today .caught")) > 0 and tab.count(css("#road-proposal .caught")) == 0
+}
+
+test "the walking speed applies to both plans" {
+  tab = open_today()
+  tab.type("Slow walker’s speed", "20")
+  expect text_of(tab, "#speed-value") == "2.0 ft/s"
+  expect tab.count(css("#walkers .callout", text: "Slow: 28 ft short")) == 2
+}
+
+test "the marked second says where the slow walker is" {
+  tab = open_today()
+  tab.type("Green share at Orchard Lane", "17")
+  tab.point_at(css("#walkers-chart"), 224.0, 50.0)
+  expect tab.texts(css("#walkers dd")) == [
+    "The light has changed, and the slow walker has 27 feet to go",
+    "The light has changed, and the next walk signal is in 27 seconds",
+  ]
+  expect number_of(tab, "#walkers .marked", "cy") == 79.0 - 60.0 * 45.0 / 72.0
+}
