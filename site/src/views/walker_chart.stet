@@ -10,6 +10,7 @@ import ../scale { left }
 import ../viewing
 import ../wording
 import ./chart { Figure, Readout, TimeChart, bars }
+import ./crosswalks { CrosswalkTabs }
 
 const strip_height = 98.0
 const road_height = 60.0
@@ -32,7 +33,7 @@ pub view WalkerChart() {
   live note = notes.on_crossing(@strips[0].timing, @strips[1].timing, proposal.speed)
 
   <Figure id="walkers" label="The crossing" note={@note}>
-    <Crossings/>
+    <CrosswalkTabs><Crossings/></CrosswalkTabs>
   </Figure>
 }
 
