@@ -1,3 +1,4 @@
+import ./views/car_chart { CarChart }
 import ./views/controls { Controls }
 import ./views/queue_chart { QueueChart }
 import ./views/walker_chart { WalkerChart }
@@ -14,6 +15,7 @@ view Page() {
     <Controls/>
     <article>
       <WalkerChart/>
+      <CarChart/>
       <QueueChart/>
     </article>
   </main>

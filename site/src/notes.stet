@@ -1,7 +1,7 @@
 // The headline and the note over each chart, which rewrite themselves as the proposal changes.
 import ./model/street { Direction }
 import ./model/timing { Timing }
-import ./model/traffic { Overload, Traffic, overloads }
+import ./model/traffic { Overload, Traffic, green_band, overloads }
 import ./model/walkers { Speed, brisk_speed, outcome, seconds_needed }
 import ./wording { cars, feet, seconds, versus }
 
@@ -35,6 +35,32 @@ fn on_waiting(before: Timing, after: Timing, speed: Speed) -> Text {
   start = if window == 0 { "as it comes on" } else { "within {seconds(window)} of its start" }
   "{everyone} To beat the traffic she has to be at the curb {start}, so her own wait can reach "
     + "{after.cycle - window}."
+}
+
+pub fn on_wave(before: Traffic, after: Traffic, direction: Direction) -> Note {
+  (old_flow, flow) = (before.flow(direction), after.flow(direction))
+  (old_riders, riders) = (old_flow.lane.wave_riders(), flow.lane.wave_riders())
+  (old_band, band) = (green_band(before.plan, direction), green_band(after.plan, direction))
+  (old_delay, delay) = (old_flow.average_delay(), flow.average_delay())
+  sentences: List<Text> = [
+    "Once past {direction.route()[0].title}, {riders} of {flow.lane.counted_cars().size} cars go "
+      + "the rest of the way nonstop, {versus(old_riders, riders)}.",
+    "The average driver stands still for {seconds(delay)}, {versus(old_delay, delay)}.",
+    "The four greens line up for {seconds(band.seconds)} a cycle, "
+      + "{versus(old_band.seconds, band.seconds)}.",
+  ]
+
+  Note { headline: wave_headline(direction, old_riders, riders), sentences }
+}
+
+fn wave_headline(direction: Direction, before: Int, after: Int) -> Text {
+  wave = "{direction.name} green wave"
+  if after == 0 {
+    return if before == 0 { "There’s no {wave}, just as today" } else { "The {wave} is broken" }
+  }
+
+  if after == before { return "The {wave} holds" }
+  "{if after > before { "More" } else { "Fewer" }} drivers catch the {wave}"
 }
 
 pub fn on_queues(before: Traffic, after: Traffic, direction: Direction) -> Note {

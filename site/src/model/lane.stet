@@ -77,6 +77,11 @@ pub fn Lane.counted_cars(self) -> List<Int> {
   List.filled_by(@cars, car => car).filter(car => 0 <= @lines[0].passages[car].due < horizon)
 }
 
+// The next car to be due at the first signal.
+pub fn Lane.next_car(self, second: Int) -> Int {
+  @lines[0].passages.partition_point(car => car.due < second)
+}
+
 // The seconds that a car spends standing still, over the whole street.
 pub fn Lane.delay(self, car: Int) -> Int {
   @lines.sum(line => line.passages[car].leaves - line.passages[car].due)

@@ -53,6 +53,17 @@ fn on_line(line: StopLine, second: Int) -> Point {
   Point { second: F64(second), feet: F64(line.timing.signal.feet()) }
 }
 
+pub fn Trace.stops(self) -> Int {
+  var stops = 0
+  for i in 1..@corners.size {
+    if @corners[i - 1].feet == @corners[i].feet and @corners[i - 1].second < @corners[i].second {
+      stops += 1
+    }
+  }
+
+  stops
+}
+
 pub data Sighting { key car: Int, feet: F64, is_stopped: Bool }
 
 // Returns none if the car is far from the street at that second.

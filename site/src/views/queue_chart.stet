@@ -18,9 +18,7 @@ data Row { key signal: Signal, base: F64, per_car: F64 }
 
 fn Row.y(self, cars: Int) -> F64 { @base - F64(cars) * @per_car }
 
-live before = proposal.traffic_today.flow(viewing.direction)
-live after = proposal.traffic.flow(viewing.direction)
-live rows = stack_rows(@before, @after)
+live rows = stack_rows(viewing.flow_today, viewing.flow)
 
 // East is at the top, as it is in the chart of cars.
 fn stack_rows(a: Flow, b: Flow) -> List<Row> {
@@ -57,24 +55,24 @@ pub view QueueChart() {
       view plot() {
         for row in @rows {
           <line class="rule" x1={left} x2={viewing.axis.right()} y1={row.base} y2={row.base}/>
-          <Queue side={:today} flow={@before} row={row}/>
-          <Queue side={:proposal} flow={@after} row={row}/>
+          <Queue side={:today} flow={viewing.flow_today} row={row}/>
+          <Queue side={:proposal} flow={viewing.flow} row={row}/>
         }
       }
       view labels() {
         for row in @rows {
           <text class="name" y={row.base}>{row.signal.short}</text>
-          <PeakLabel flow={@after} row={row}/>
-          <LeftBehind side={:today} flow={@before} row={row}/>
-          <LeftBehind side={:proposal} flow={@after} row={row}/>
-          <MarkedQueue side={:today} flow={@before} row={row}/>
-          <MarkedQueue side={:proposal} flow={@after} row={row}/>
+          <PeakLabel flow={viewing.flow} row={row}/>
+          <LeftBehind side={:today} flow={viewing.flow_today} row={row}/>
+          <LeftBehind side={:proposal} flow={viewing.flow} row={row}/>
+          <MarkedQueue side={:today} flow={viewing.flow_today} row={row}/>
+          <MarkedQueue side={:proposal} flow={viewing.flow} row={row}/>
         }
       }
     </TimeChart>
     <Readout>
       view describe(side) {
-        {list_queues(if side == :today { @before } else { @after })}
+        {list_queues(if side == :today { viewing.flow_today } else { viewing.flow })}
       }
     </Readout>
   </Figure>

@@ -1,0 +1,129 @@
+// The chart that traces cars through the lights. Time runs across it, and the street up it.
+import ../model/lane { horizon }
+import ../model/plan { Plan, today }
+import ../model/street { Signal, drive_between }
+import ../model/trace { Trace }
+import ../model/traffic { Flow, green_band }
+import ../notes
+import ../proposal { Side, timing_of }
+import ../scale { left }
+import ../viewing
+import ../wording
+import ./chart { Figure, Readout, RedBars, TimeChart }
+import ./direction_switch { DirectionSwitch }
+
+const height = 340.0
+const feet_per_pixel = 12.0
+
+fn y_of(feet: F64) -> F64 {
+  height / 2.0 - (feet - F64(Signal.quarry.feet()) / 2.0) / feet_per_pixel
+}
+
+fn signal_y(signal: Signal) -> F64 { y_of(F64(signal.feet())) }
+
+pub view CarChart() {
+  var shows_today = true
+  var shows_proposal = true
+  live note = notes.on_wave(proposal.traffic_today, proposal.traffic, viewing.direction)
+
+  <Figure id="cars" label="The drive" note={@note}>
+    <div class="key">
+      <p>
+        "Each line is a car, and runs flat while it’s stopped. Bars are red lights, and the shaded "
+        "band is where the greens line up."
+      </p>
+      <label class="today"><input type="checkbox" checked={edit @shows_today}/>"Today"</label>
+      <label class="proposal">
+        <input type="checkbox" checked={edit @shows_proposal}/>"Proposal"
+      </label>
+      <DirectionSwitch/>
+    </div>
+    <TimeChart
+      name="cars"
+      description="Each car’s way along the street, over six minutes"
+      height={height}
+    >
+      view plot() {
+        for signal in Signal.all {
+          y = signal_y(signal)
+          <line class="rule" x1={left} x2={viewing.axis.right()} y1={y} y2={y}/>
+        }
+        if @shows_today {
+          <Cars side={:today} plan={today} flow={viewing.flow_today}/>
+        }
+        if @shows_proposal {
+          <Cars side={:proposal} plan={proposal.plan} flow={viewing.flow}/>
+        }
+      }
+      view labels() {
+        for signal in Signal.all {
+          <text class="name" y={signal_y(signal) + 4.0}>{signal.short}</text>
+          <text y={signal_y(signal) + 18.0}>"{signal.feet().with_commas()} ft"</text>
+        }
+      }
+    </TimeChart>
+    <Readout>
+      view describe(side) {
+        {describe_trip(if side == :today { viewing.flow_today } else { viewing.flow })}
+      }
+    </Readout>
+  </Figure>
+}
+
+view Cars(side: Side, plan: Plan, flow: Flow) {
+  // The bars lie just past the stop line, so that they don't hide the cars that wait at it.
+  beyond = (if side == :today { 9.5 } else { 4.0 })
+    * (if flow.lane.direction == :eastbound { -1.0 } else { 1.0 })
+
+  <g id="cars-{side.name}" class={side.name}>
+    <path class="band" d={bands(plan)}/>
+    <path class="cars" d={flow.traces.map(trace => outline(trace)).join("")}/>
+    <MarkedCar flow={flow}/>
+    for signal in Signal.all {
+      <g class="lights at-{signal.name}">
+        <RedBars timing={plan.timing(signal)} y={signal_y(signal) + beyond}/>
+      </g>
+    }
+  </g>
+}
+
+view MarkedCar(flow: Flow) {
+  <path class="followed" d={outline(flow.traces[flow.lane.next_car(viewing.second)])}/>
+}
+
+fn outline(trace: Trace) -> Text {
+  points = trace.corners.map(
+    it => "{viewing.axis.exact_x(it.second).to_fixed(1)},{y_of(it.feet).to_fixed(1)}"
+  )
+  "M{points.join(" ")}"
+}
+
+fn bands(plan: Plan) -> Text {
+  band = green_band(plan, viewing.direction)
+  [first, _, _, last] = viewing.direction.route()
+  drive = drive_between(first, last)
+
+  var path = ""
+  for cycle in -4..=horizon / plan.cycle {
+    start = band.start + cycle * plan.cycle
+    end = start + band.seconds
+    path.add("M{viewing.axis.x(start)},{signal_y(first).to_fixed(1)}H{viewing.axis.x(end)}")
+    path.add(
+      "L{viewing.axis.x(end + drive)},{signal_y(last).to_fixed(1)}H{viewing.axis.x(start + drive)}Z"
+    )
+  }
+
+  path
+}
+
+fn describe_trip(flow: Flow) -> Text {
+  car = flow.lane.next_car(viewing.second)
+  lost = wording.seconds(flow.lane.delay(car))
+  trip = match flow.traces[car].stops() {
+    0 => "never stops"
+    1 => "stops once, for {lost}"
+    stops => "stops {stops} times, for {lost}"
+  }
+
+  "The next car due at {flow.lane.direction.route()[0].short}, in bold, {trip}"
+}
