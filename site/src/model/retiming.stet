@@ -1,0 +1,83 @@
+// Works out proposals for the engineer to start from.
+import ./lane { Lane }
+import ./plan { Plan, today }
+import ./stop_line { cars_per_green }
+import ./street { Direction, Signal }
+import ./timing { clearance, max_cycle, min_green }
+import ./walkers { SlowSpeed, outcome, walk_needed }
+
+spec fn gets_across_everywhere(plan: Plan, speed: SlowSpeed) -> Bool {
+  every signal: Signal { outcome(plan.timing(signal), speed) is :across(_) }
+}
+
+spec fn differs_only_in_offsets(a: Plan, b: Plan) -> Bool {
+  a.cycle == b.cycle and every signal: Signal { a.timing(signal).walk == b.timing(signal).walk }
+}
+
+// Takes the time that a slow walker needs out of the avenue's green. The cycle only grows if it
+// has no room for that.
+pub fn quick_fix(speed: SlowSpeed) -> Plan {
+  claim gets_across_everywhere(result, speed)
+
+  var plan = copy today
+  for signal in Signal.all {
+    walk = max(today.settings[Int(signal)].walk, walk_needed(signal, speed))
+    plan.settings[Int(signal)].walk = walk
+    plan.cycle = max(plan.cycle, walk + clearance(signal) + min_green)
+  }
+
+  plan
+}
+
+// Goes on from the quick fix to lengthen the cycle until the traffic fits, and then sets offsets.
+pub fn full_retiming(speed: SlowSpeed) -> Plan {
+  claim gets_across_everywhere(result, speed)
+
+  var plan = quick_fix(speed)
+  while plan.cycle < max_cycle and not has_spare_capacity(plan) {
+    plan.cycle = min(max_cycle, (plan.cycle / 5 + 1) * 5)
+  }
+
+  line_up(plan)
+}
+
+// Whether every green could pass a tenth more cars than the busier direction sends it.
+fn has_spare_capacity(plan: Plan) -> Bool {
+  fewest = Signal.all.map(signal => cars_per_green(plan.timing(signal))).min() else 0
+  fewest * Direction.eastbound.spacing * 10 >= plan.cycle * 11
+}
+
+// Looks for offsets that keep drivers waiting less, counting both directions. It tunes one block
+// at a time, so it may miss the very best.
+pub fn line_up(plan: Plan) -> Plan {
+  claim differs_only_in_offsets(result, plan)
+
+  var best = copy plan
+  for _ in 0..2 {
+    for signal in Signal.all[1..] { best = tune_block(best, signal) }
+  }
+
+  best
+}
+
+// Tries every offset for this signal. The signals east of it move along with it.
+fn tune_block(plan: Plan, signal: Signal) -> Plan {
+  claim differs_only_in_offsets(result, plan)
+
+  var best = copy plan, least = total_delay(plan)
+  for shift in 1..plan.cycle {
+    var shifted = copy plan
+    for moved in Signal.all[Int(signal)..] {
+      shifted.set_offset(moved, plan.timing(moved).offset + shift)
+    }
+
+    delay = total_delay(shifted)
+    if delay < least { (best, least) = (shifted, delay) }
+  }
+
+  best
+}
+
+fn total_delay(plan: Plan) -> Int {
+  Direction.all.sum(direction => Lane(plan, direction).total_delay())
+}
