@@ -1,3 +1,4 @@
+import widgets/toasts
 import ./views/car_chart { CarChart }
 import ./views/controls { Controls }
 import ./views/queue_chart { QueueChart }
@@ -18,5 +19,6 @@ view Page() {
       <CarChart/>
       <QueueChart/>
     </article>
+    <toasts.ToastList/>
   </main>
 }

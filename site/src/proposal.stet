@@ -1,20 +1,61 @@
 // The engineer's proposal, and the only ways to change it.
-import ./model/plan { today }
+import ./model/plan { Plan, today }
+import ./model/retiming
 import ./model/street { Signal }
 import ./model/timing { Cycle, Timing }
 import ./model/traffic { Traffic }
 import ./model/walkers { SlowSpeed, resident_speed }
 
-pub var plan = today
-pub var speed: SlowSpeed = resident_speed
+pub table Preset | title: Str      | summary: Str {
+  today          | "Today"         | "The signals as they run now"
+  quick_fix      | "Quick fix"     | "Longer walks, taken out of the green"
+  full_retiming  | "Full retiming" | "Longer walks, with a cycle and offsets to suit"
+}
 
-pub fn set_speed(chosen: SlowSpeed) { @speed = chosen }
+// `preset` is the one that was last chosen, until anything else is changed.
+data Draft { plan: Plan, speed: SlowSpeed, preset: Preset? = none }
 
-pub fn set_cycle(cycle: Cycle) { @plan.cycle = cycle }
+var draft = Draft {
+  plan: retiming.quick_fix(resident_speed),
+  speed: resident_speed,
+  preset: :quick_fix,
+}
 
-pub fn set_green(signal: Signal, green: Int) { @plan.set_green(signal, green) }
+pub live plan = @draft.plan
+pub live speed = @draft.speed
+pub live preset = @draft.preset
 
-pub fn set_offset(signal: Signal, offset: Int) { @plan.set_offset(signal, offset) }
+fn change(make: fn(edit Draft)) {
+  var next = Draft { ..@draft, preset: none }
+  make(edit next)
+  @draft = next
+}
+
+pub fn set_speed(chosen: SlowSpeed) { change(it => it.speed = chosen) }
+
+pub fn set_cycle(cycle: Cycle) { change(it => it.plan.cycle = cycle) }
+
+pub fn set_green(signal: Signal, green: Int) { change(it => it.plan.set_green(signal, green)) }
+
+pub fn set_offset(signal: Signal, offset: Int) { change(it => it.plan.set_offset(signal, offset)) }
+
+pub fn start_from(chosen: Preset) {
+  started = match chosen {
+    :today => today
+    :quick_fix => retiming.quick_fix(@speed)
+    :full_retiming => retiming.full_retiming(@speed)
+  }
+
+  change(it => (it.plan, it.preset) = (started, chosen))
+}
+
+// Returns false if it found no better offsets.
+pub fn line_up() -> Bool {
+  lined_up = retiming.line_up(@plan)
+  if lined_up == @plan { return false }
+  change(it => it.plan = lined_up)
+  true
+}
 
 // The two plans that every chart compares. Today comes first, so that it's drawn underneath.
 pub table Side | title: Str {

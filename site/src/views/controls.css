@@ -25,6 +25,11 @@ small, .line > span, .before, .walk { color: var(--today-text); font-size: 12px 
 b { color: var(--proposal); font-size: 13px; text-align: right; white-space: nowrap }
 input { width: 100%; height: 18px; min-height: 0; margin: 0; accent-color: var(--proposal) }
 
+.segmented { grid-column: 1 / -1; display: flex; width: 100%; background: var(--rule) }
+.segmented button { flex: auto; color: var(--ink) }
+.buttons { display: flex; gap: 6px }
+.buttons button:not(.icon) { flex: auto }
+
 .cycle { position: relative; display: flex; height: 20px }
 
 i {

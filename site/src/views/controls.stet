@@ -1,9 +1,10 @@
 // The panel of sliders.
+import widgets/toasts
 import ../model/plan { today }
 import ../model/street { Signal }
 import ../model/timing { Phase, Timing, max_cycle, max_green, min_cycle, min_green }
 import ../model/walkers { max_slow_speed, min_speed }
-import ../proposal
+import ../proposal { Preset }
 import ../wording
 
 table describe_speed(tenths: Int) -> Str {
@@ -16,6 +17,7 @@ table describe_speed(tenths: Int) -> Str {
 pub view Controls() {
   <aside aria-label="Your proposal">
     <Speed/>
+    <Presets/>
     <CycleLength/>
     for signal in Signal.all {
       <SignalControls timing={proposal.plan.timing(signal)}/>
@@ -25,7 +27,34 @@ pub view Controls() {
       <span><i class="phase-walk"></i>"Walk"</span>
       <span><i></i>"Fixed clearance"</span>
     </p>
+    <div class="buttons">
+      <button class="small primary" on.click={line_up()}>"Line up the greens"</button>
+    </div>
   </aside>
+}
+
+fn line_up() {
+  if not proposal.line_up() {
+    toasts.show("The search found no better offsets than these.")
+  }
+}
+
+view Presets() {
+  <div class="setting presets">
+    <strong>"Start from"</strong>
+    <div class="segmented" role="group" aria-label="Start from">
+      for preset in Preset.all {
+        <button
+          class="small"
+          aria-pressed={proposal.preset == preset}
+          on.click={proposal.start_from(preset)}
+        >
+          {preset.title}
+        </button>
+      }
+    </div>
+    <small>{proposal.preset?.summary else "Your own timing"}</small>
+  </div>
 }
 
 view Speed() {

@@ -1,4 +1,5 @@
 import test_tabs { BrowserTab, css, open_tab }
+import ./helpers { open_today, text_of }
 
 with test_tabs
 
@@ -8,7 +9,7 @@ fn orchard_settings(tab: BrowserTab) -> List<Text> {
 }
 
 test "a second that the green gives up goes to the walk signal" {
-  tab = open_tab("/")
+  tab = open_today()
   tab.type("Green share at Orchard Lane", "15")
   expect orchard_settings(tab) == ["Walk 7 → 21 s", "25%", "24 s"]
   expect tab.texts(css("#controls-orchard :is(.phase-green, .phase-walk)")) == ["15", "21"]
@@ -16,7 +17,7 @@ test "a second that the green gives up goes to the walk signal" {
 }
 
 test "the sliders follow the cycle, and lose nothing when it's dragged down and back" {
-  tab = open_tab("/")
+  tab = open_today()
   tab.type("Cycle length", "100")
   tab.type("Green share at Orchard Lane", "50")
   tab.type("Offset at Orchard Lane", "70")
@@ -30,4 +31,29 @@ test "the sliders follow the cycle, and lose nothing when it's dragged down and 
   expect tab.value("Green share at Orchard Lane") == "50"
   expect tab.value("Offset at Orchard Lane") == "70"
   expect tab.texts(css("#cycle-value")) == ["60 → 100 s"]
+}
+
+test "the page opens on the quick fix, and presets fit the speed that's set" {
+  tab = open_tab("/")
+  expect text_of(tab, ".presets [aria-pressed=true]") == "Quick fix"
+  expect orchard_settings(tab) == ["Walk 7 → 19 s", "28%", "24 s"]
+
+  // A new speed tests the plan, and doesn't change it.
+  tab.type("Slow walker’s speed", "20")
+  expect text_of(tab, ".presets small") == "Your own timing"
+  expect orchard_settings(tab)[0] == "Walk 7 → 19 s"
+
+  // A 90-second cycle leaves 40 of green, which passes 20 cars where 18 come.
+  tab.click("Full retiming")
+  expect orchard_settings(tab)[0] == "Walk 7 → 26 s" and tab.value("Cycle length") == "90"
+}
+
+test "lining up the greens mends the wave, and says so when it can do no more" {
+  tab = open_today()
+  tab.type("Offset at Quarry Road", "46")
+  tab.click("Line up the greens")
+  expect text_of(tab, "#cars h2") == "The eastbound green wave holds"
+  expect tab.count(css(".toast")) == 0
+  tab.click("Line up the greens")
+  expect tab.has_text(css(".toast"), "no better offsets")
 }

@@ -6,6 +6,7 @@ import test_tabs { BrowserTab, css, open_tab }
 pub fn open_today() -> BrowserTab {
   tab = open_tab("/")
   tab.resize(1180, 900)
+  tab.click(css(".presets button", text: "Today"))
   tab
 }
 
