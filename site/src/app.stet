@@ -2,6 +2,7 @@ import widgets/toasts
 import ./views/car_chart { CarChart }
 import ./views/controls { Controls }
 import ./views/queue_chart { QueueChart }
+import ./views/summary { Summary }
 import ./views/walker_chart { WalkerChart }
 
 view Page() {
@@ -15,6 +16,7 @@ view Page() {
     </header>
     <Controls/>
     <article>
+      <Summary/>
       <WalkerChart/>
       <CarChart/>
       <QueueChart/>

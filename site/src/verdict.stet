@@ -1,0 +1,64 @@
+// The proposal in a nutshell, for the council.
+import ./model/plan { Plan }
+import ./model/street { Direction, Signal }
+import ./model/traffic { Traffic, overloads }
+import ./model/walkers { Speed, outcome }
+import ./wording
+
+pub data Verdict { walkers: Text, drivers: Text, advice: Text }
+
+pub fn stranded_at(plan: Plan, speed: Speed) -> List<Signal> {
+  Signal.all.filter(signal => outcome(plan.timing(signal), speed) is :stranded(_))
+}
+
+fn overloaded(plan: Plan) -> List<Signal> {
+  jams = Direction.all.flat_map(direction => overloads(plan, direction))
+  Signal.all.filter(signal => jams.any(jam => jam.signal == signal))
+}
+
+pub fn Verdict.new(before: Traffic, after: Traffic, speed: Speed) -> Verdict {
+  stranded = stranded_at(after.plan, speed)
+  late = Signal.all.filter(signal => outcome(after.plan.timing(signal), speed) is :late(_))
+  jammed = overloaded(after.plan)
+
+  walkers = if not stranded.is_empty() {
+    "A slow walker is stranded at {names(stranded)}."
+  } else if not late.is_empty() {
+    "A slow walker only just gets across at {names(late)}."
+  } else {
+    "A slow walker gets across at all four signals."
+  }
+
+  drivers = if jammed.is_empty() {
+    cost(after.average_delay() - before.average_delay())
+  } else {
+    "Traffic backs up at {names(jammed)}."
+  }
+
+  Verdict {
+    walkers,
+    drivers,
+    advice: advice(stranded.is_empty() and late.is_empty(), jammed.is_empty()),
+  }
+}
+
+fn cost(extra_delay: Int) -> Text {
+  if extra_delay == 0 { return "The average drive is unchanged." }
+  change = if extra_delay > 0 { "longer" } else { "shorter" }
+  "The average drive is {wording.seconds(extra_delay.abs())} {change}."
+}
+
+table advice(gets_across: Bool, keeps_up: Bool) -> Str {
+  false | _     => "To lengthen a walk signal, drag its green to the left. A longer cycle makes more room."
+  true  | false => "A longer cycle would win back green for the avenue, but walkers would wait longer for their turn."
+  true  | true  => "Every signal keeps up with its traffic. A shorter cycle cuts the wait for walkers, and leaves less room for cars."
+}
+
+fn names(signals: [Signal]) -> Text {
+  match signals {
+    [only] => only.title
+    [a, b] => "{a.short} and {b.short}"
+    [a, b, c] => "{a.short}, {b.short} and {c.short}"
+    else => "all four signals"
+  }
+}

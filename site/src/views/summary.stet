@@ -1,0 +1,56 @@
+// The verdict at the top of the page, and the four figures behind it.
+import ../model/plan { today }
+import ../model/street { home_signal }
+import ../model/walkers { longest_wait }
+import ../proposal
+import ../verdict { Verdict, stranded_at }
+
+pub view Summary() {
+  live verdict = Verdict(proposal.traffic_today, proposal.traffic, proposal.speed)
+
+  <section id="summary" aria-label="Summary">
+    <p class="kicker">
+      <span class="proposal">"Your proposal"</span>
+      ", against "
+      <span class="today">"today’s timing"</span>
+    </p>
+    <h2 aria-live="polite"><span>"{@verdict.walkers} "</span><span>{@verdict.drivers}</span></h2>
+    <p class="advice">{@verdict.advice}</p>
+    <dl>
+      <Comparison
+        label="Crossings she finishes in time"
+        before={4 - stranded_at(today, proposal.speed).size}
+        after={4 - stranded_at(proposal.plan, proposal.speed).size}
+        unit="of 4"
+      />
+      <Comparison
+        label="Longest wait to walk at {home_signal.short}"
+        before={longest_wait(today.timing(home_signal))}
+        after={longest_wait(proposal.plan.timing(home_signal))}
+        unit="s"
+      />
+      <Comparison
+        label="Average driver’s wait, both ways"
+        before={proposal.traffic_today.average_delay()}
+        after={proposal.traffic.average_delay()}
+        unit="s"
+      />
+      <Comparison
+        label="Longest queue in six minutes"
+        before={proposal.traffic_today.peak().cars}
+        after={proposal.traffic.peak().cars}
+        unit="cars"
+      />
+    </dl>
+  </section>
+}
+
+view Comparison(label: Str, before: Int, after: Int, unit: Str) {
+  <div>
+    <dt>{label}</dt>
+    <dd>
+      <span class="today">"{before} " <small>"→ "</small></span>
+      <span class="proposal">"{after} " <small>{unit}</small></span>
+    </dd>
+  </div>
+}

@@ -1,0 +1,34 @@
+import test_tabs
+import ./helpers { open_today, text_of }
+
+with test_tabs
+
+// Eastbound drivers wait 990 seconds in all, and westbound ones 1,554, which is 22 for each of 117.
+// The longest queue is a whole westbound platoon, which is 7 or 8 cars.
+test "today's timing compares equal to itself" {
+  tab = open_today()
+  expect text_of(tab, "#summary h2")
+    == "A slow walker is stranded at Orchard and Market. The average drive is unchanged."
+  expect text_of(tab, "#summary dd") == "2 → 2 of 4 | 53 → 53 s | 22 → 22 s | 8 → 8 cars"
+}
+
+test "the quick fix jams the avenue, and the full retiming makes walkers wait instead" {
+  tab = open_today()
+  tab.click("Quick fix")
+  expect text_of(tab, "#summary h2")
+    == "A slow walker gets across at all four signals. Traffic backs up at Orchard Lane."
+  expect text_of(tab, "#summary dd").ends_with("8 → 28 cars")
+  expect text_of(tab, ".advice").starts_with("A longer cycle")
+
+  tab.click("Full retiming")
+  expect text_of(tab, "#summary h2").ends_with("The average drive is 7 seconds longer.")
+  expect text_of(tab, "#summary dd").starts_with("2 → 4 of 4 | 53 → 61 s | 22 → 29 s")
+}
+
+test "finishing during the yellow isn't passed off as a fix" {
+  tab = open_today()
+  tab.click("Quick fix")
+  tab.type("Green share at Market Street", "23")
+  expect text_of(tab, "#summary h2")
+    .starts_with("A slow walker only just gets across at Market Street.")
+}
