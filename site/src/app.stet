@@ -1,4 +1,5 @@
 import widgets/toasts
+import ./views/avenue { Avenue }
 import ./views/car_chart { CarChart }
 import ./views/controls { Controls }
 import ./views/queue_chart { QueueChart }
@@ -17,6 +18,7 @@ view Page() {
     <Controls/>
     <article>
       <Summary/>
+      <Avenue/>
       <WalkerChart/>
       <CarChart/>
       <QueueChart/>

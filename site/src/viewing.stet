@@ -1,10 +1,12 @@
 // What the reader is looking at. None of it is part of the proposal.
+import ./model/lane { horizon }
 import ./model/street { Direction, Signal, home_signal }
 import ./proposal
 import ./scale { Second, for_window }
 
 // The mark starts at a moment when today's timing releases traffic on a resident.
 pub var second: Second = 204
+pub var is_playing = false
 pub var crossing: Signal = home_signal
 pub var direction = Direction.eastbound
 pub var axis = for_window(Window.size().0)
@@ -19,7 +21,27 @@ task follow_window {
   }
 }
 
-pub fn mark(chosen: Second) { @second = chosen }
+// Plays at ten times life speed.
+task play {
+  run while @is_playing
+
+  while @second < horizon {
+    await sleep(100ms)
+    @second = min(@second + 1, horizon)
+  }
+
+  @is_playing = false
+}
+
+pub fn play_or_pause() {
+  if @second == horizon { @second = 0 }
+  @is_playing = not @is_playing
+}
+
+pub fn mark(chosen: Second) {
+  @second = chosen
+  @is_playing = false
+}
 
 pub fn show_crossing(chosen: Signal) { @crossing = chosen }
 

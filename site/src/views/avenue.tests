@@ -1,0 +1,42 @@
+import test_tabs { css, open_tab, wait }
+import ./helpers { text_of }
+
+with test_tabs
+
+test "the street shows who is caught today, and who is queuing under the quick fix" {
+  tab = open_tab("/")
+  expect text_of(tab, "#avenue-today .at-orchard .stranded") == "Walker still in the road"
+  expect tab.count(css("#avenue .stranded")) == 1
+
+  // At 1:50 Orchard Lane still has its green today. The quick fix's has left 11 cars behind.
+  tab.type("Marked second", "110")
+  expect text_of(tab, ".mark text") == "1:50 | 1:50 | 1:50"
+  expect tab.count(css("#avenue-today .at-orchard .stop")) == 0
+  expect tab.count(css("#avenue-proposal .at-orchard .stop")) == 1
+
+  // By 1:59 those have all moved up, and seven more are standing at Mill Street.
+  tab.type("Marked second", "119")
+  expect tab.count(css("#avenue-today .eastbound.stopped")) == 7
+  expect tab.count(css("#avenue-proposal .eastbound.stopped")) == 7 + 11
+}
+
+test "playing stops at the end, and starts over when it's pressed again" {
+  tab = open_tab("/")
+  tab.type("Marked second", "350")
+  tab.click("Play")
+  wait(3s)
+  expect text_of(tab, ".player b") == "6:00"
+  tab.click("Play")
+  wait(1050ms)
+  tab.click("Pause")
+  wait(1s)
+  expect text_of(tab, ".player b") == "0:10"
+}
+
+test "marking a second stops the playback there" {
+  tab = open_tab("/")
+  tab.click("Play")
+  tab.type("Marked second", "30")
+  wait(1s)
+  expect text_of(tab, ".player b") == "0:30" and tab.is_visible("Play")
+}
