@@ -1,4 +1,7 @@
+import widgets/shortcuts
 import widgets/toasts
+import widgets/tooltips
+import ./proposal
 import ./views/avenue { Avenue }
 import ./views/car_chart { CarChart }
 import ./views/controls { Controls }
@@ -6,8 +9,25 @@ import ./views/queue_chart { QueueChart }
 import ./views/summary { Summary }
 import ./views/walker_chart { WalkerChart }
 
+type Command = undo | redo
+
+live commands = [
+  shortcuts.Command { id: Command.undo, label: "Undo", keys: "mod+z" },
+  shortcuts.Command { id: Command.redo, label: "Redo", keys: "mod+shift+z" },
+]
+
 view Page() {
-  <main class="light">
+  var listener = shortcuts.Listener()
+
+  fn press(key: KeyEvent) {
+    command = @listener.press(key, @commands) else return
+    match command {
+      :undo => proposal.step_back()
+      :redo => proposal.step_forward()
+    }
+  }
+
+  <main class="light" on.keydown={press(event)}>
     <header>
       <h1>"Time to Cross"</h1>
       <p>
@@ -24,5 +44,6 @@ view Page() {
       <QueueChart/>
     </article>
     <toasts.ToastList/>
+    <tooltips.Tooltips/>
   </main>
 }

@@ -1,5 +1,32 @@
-import test_tabs { css, open_tab }
+import test_tabs { open_tab }
+import ./views/helpers { text_of }
 
-test "the page has its headline" with test_tabs {
-  expect open_tab("/").texts(css("h1")) == ["Time to Cross"]
+with test_tabs
+
+test "undo brings back the work that a preset replaced" {
+  tab = open_tab("/")
+  expect text_of(tab, "h1") == "Time to Cross" and tab.is_disabled("Undo")
+  tab.type("Cycle length", "95")
+  tab.click("Full retiming")
+  tab.click("Full retiming")
+  tab.click("Undo")
+  expect tab.value("Cycle length") == "95"
+  tab.press("ctrl+z")
+  expect text_of(tab, ".presets [aria-pressed=true]") == "Quick fix" and tab.is_disabled("Undo")
+  tab.press("ctrl+shift+z")
+  expect tab.value("Cycle length") == "95"
+  tab.click("Quick fix")
+  expect tab.is_disabled("Redo")
+}
+
+test "a whole drag of a slider is one step to undo" {
+  tab = open_tab("/")
+  tab.point_at("Cycle length", 60.0, 9.0)
+  tab.pointer_down()
+  tab.point_at("Cycle length", 120.0, 9.0)
+  tab.point_at("Cycle length", 400.0, 9.0)
+  expect text_of(tab, "#cycle-value") == "60 → 120 s"
+  tab.pointer_up()
+  tab.click("Undo")
+  expect text_of(tab, "#cycle-value") == "60 s" and tab.is_disabled("Undo")
 }

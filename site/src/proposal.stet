@@ -1,4 +1,5 @@
 // The engineer's proposal, and the only ways to change it.
+import extra/undo
 import ./model/plan { Plan, today }
 import ./model/retiming
 import ./model/street { Signal }
@@ -21,6 +22,12 @@ var draft = Draft {
   preset: :quick_fix,
 }
 
+// The draft as it was when the last gesture ended. A whole drag is one step to undo.
+var settled = @draft
+var history = undo.History<Draft>.new()
+
+pub live can_undo = @history.can_undo()
+pub live can_redo = @history.can_redo()
 pub live plan = @draft.plan
 pub live speed = @draft.speed
 pub live preset = @draft.preset
@@ -29,6 +36,24 @@ fn change(make: fn(edit Draft)) {
   var next = Draft { ..@draft, preset: none }
   make(edit next)
   @draft = next
+}
+
+pub fn settle() {
+  if @draft == @settled { return }
+  @history.record(@settled)
+  @settled = @draft
+}
+
+pub fn step_back() {
+  settle()
+  @history.undo(edit @settled)
+  @draft = @settled
+}
+
+pub fn step_forward() {
+  settle()
+  @history.redo(edit @settled)
+  @draft = @settled
 }
 
 pub fn set_speed(chosen: SlowSpeed) { change(it => it.speed = chosen) }
@@ -47,6 +72,7 @@ pub fn start_from(chosen: Preset) {
   }
 
   change(it => (it.plan, it.preset) = (started, chosen))
+  settle()
 }
 
 // Returns false if it found no better offsets.
@@ -54,6 +80,7 @@ pub fn line_up() -> Bool {
   lined_up = retiming.line_up(@plan)
   if lined_up == @plan { return false }
   change(it => it.plan = lined_up)
+  settle()
   true
 }
 

@@ -1,4 +1,5 @@
 // The panel of sliders.
+import icons { Icon }
 import widgets/toasts
 import ../model/plan { today }
 import ../model/street { Signal }
@@ -27,10 +28,38 @@ pub view Controls() {
       <span><i class="phase-walk"></i>"Walk"</span>
       <span><i></i>"Fixed clearance"</span>
     </p>
-    <div class="buttons">
-      <button class="small primary" on.click={line_up()}>"Line up the greens"</button>
-    </div>
+    <Buttons/>
   </aside>
+}
+
+view Buttons() {
+  <div class="buttons">
+    <button
+      class="small primary"
+      data-tip="Search for offsets that cut the wait for drivers"
+      on.click={line_up()}
+    >
+      "Line up the greens"
+    </button>
+    <button
+      class="small icon"
+      aria-label="Undo"
+      data-tip="Undo"
+      disabled={not proposal.can_undo}
+      on.click={proposal.step_back()}
+    >
+      <Icon name={icons.undo_2}/>
+    </button>
+    <button
+      class="small icon"
+      aria-label="Redo"
+      data-tip="Redo"
+      disabled={not proposal.can_redo}
+      on.click={proposal.step_forward()}
+    >
+      <Icon name={icons.redo_2}/>
+    </button>
+  </div>
 }
 
 fn line_up() {
@@ -71,6 +100,7 @@ view Speed() {
       aria-valuetext={@shown}
       value={proposal.speed}
       on.input={proposal.set_speed(value)}
+      on.change={proposal.settle()}
     />
     <small>{describe_speed(proposal.speed)}</small>
   </div>
@@ -87,6 +117,7 @@ view CycleLength() {
       max={max_cycle}
       value={proposal.plan.cycle}
       on.input={proposal.set_cycle(value)}
+      on.change={proposal.settle()}
     />
   </div>
 }
@@ -112,6 +143,7 @@ view SignalControls(timing: Timing) {
         max={timing.cycle - 1}
         value={timing.offset}
         on.input={proposal.set_offset(signal, value)}
+        on.change={proposal.settle()}
       />
       <b class="offset">"{timing.offset} s"</b>
     </div>
@@ -141,6 +173,7 @@ view GreenShare(timing: Timing) {
         max={longest}
         value={timing.green}
         on.input={proposal.set_green(timing.signal, value)}
+        on.change={proposal.settle()}
       />
     </div>
   </div>
