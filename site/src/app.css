@@ -18,7 +18,9 @@ header {
 }
 
 h1 { margin: 0; font-size: 42px; font-weight: 700; line-height: 1.1; letter-spacing: -0.025em }
-header p { margin: 0; max-width: 46em; font: 18px/1.35 var(--serif) }
+.standfirst { display: flex; flex-wrap: wrap; gap: 6px 16px; align-items: center }
+.sharing { display: flex }
+header p { flex: 1 1 20em; margin: 0; font: 18px/1.35 var(--serif) }
 
 @media (width < 1000px) {
   main { grid-template-columns: minmax(0, 1fr); padding-inline: 16px }

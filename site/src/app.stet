@@ -1,3 +1,5 @@
+import browser
+import icons { Icon }
 import widgets/shortcuts
 import widgets/toasts
 import widgets/tooltips
@@ -28,13 +30,7 @@ view Page() {
   }
 
   <main class="light" on.keydown={press(event)}>
-    <header>
-      <h1>"Time to Cross"</h1>
-      <p>
-        "Residents of the Larkfield retirement home say the light on Linden Avenue changes before "
-        "they reach the far curb. Retime the street’s four signals to see what fixing that would cost."
-      </p>
-    </header>
+    <Masthead/>
     <Controls/>
     <article>
       <Summary/>
@@ -46,4 +42,32 @@ view Page() {
     <toasts.ToastList/>
     <tooltips.Tooltips/>
   </main>
+}
+
+view Masthead() {
+  <header>
+    <h1>"Time to Cross"</h1>
+    <div class="standfirst">
+      <p>
+        "Residents of the Larkfield retirement home say the light on Linden Avenue changes before "
+        "they reach the far curb. Retime its four signals to see what fixing that would cost."
+      </p>
+      <div class="sharing">
+        <button class="small ghost" on.click={copy_link()}>
+          <Icon name={icons.link}/>"Copy link"
+        </button>
+      </div>
+    </div>
+  </header>
+}
+
+action copy_link() {
+  skip if running
+
+  address = "{window.origin}{window.location.pathname}?plan={proposal.link_text}"
+  if await Clipboard.write(address) {
+    toasts.show("Copied a link to this proposal.")
+  } else {
+    toasts.show("This browser wouldn’t copy it. Copy the page’s address instead.", kind: :warning)
+  }
 }

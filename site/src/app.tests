@@ -1,4 +1,4 @@
-import test_tabs { open_tab }
+import test_tabs { open_tab, wait }
 import ./views/helpers { text_of }
 
 with test_tabs
@@ -29,4 +29,26 @@ test "a whole drag of a slider is one step to undo" {
   tab.pointer_up()
   tab.click("Undo")
   expect text_of(tab, "#cycle-value") == "60 s" and tab.is_disabled("Undo")
+}
+
+test "a proposal outlasts a reload, and its link opens it for someone else" {
+  tab = open_tab("/")
+  tab.type("Slow walker’s speed", "30")
+  tab.type("Cycle length", "95")
+  tab.click("Copy link")
+  wait(1s)
+  expect tab.address() == "/?plan=30-95-15-0-19-24-17-52-15-16"
+  expect tab.copied() is some(copied) and copied.ends_with(tab.address())
+
+  other = open_tab(tab.address(), browser: "council")
+  expect text_of(other, "#speed-value, #cycle-value") == "3.0 ft/s | 60 → 95 s"
+  tab.reload()
+  expect text_of(tab, "#speed-value, #cycle-value") == "3.0 ft/s | 60 → 95 s"
+  expect text_of(tab, ".toast") == ""
+}
+
+test "a broken link says so, and opens the quick fix" {
+  tab = open_tab("/?plan=25-9000")
+  expect text_of(tab, ".toast").contains("couldn’t be read")
+  expect text_of(tab, ".presets [aria-pressed=true]") == "Quick fix"
 }

@@ -1,5 +1,8 @@
 // The engineer's proposal, and the only ways to change it.
+import router
 import extra/undo
+import widgets/toasts
+import ./link
 import ./model/plan { Plan, today }
 import ./model/retiming
 import ./model/street { Signal }
@@ -16,11 +19,7 @@ pub table Preset | title: Str      | summary: Str {
 // `preset` is the one that was last chosen, until anything else is changed.
 data Draft { plan: Plan, speed: SlowSpeed, preset: Preset? = none }
 
-var draft = Draft {
-  plan: retiming.quick_fix(resident_speed),
-  speed: resident_speed,
-  preset: :quick_fix,
-}
+var draft = opening_draft(router.query("plan") else "")
 
 // The draft as it was when the last gesture ended. A whole drag is one step to undo.
 var settled = @draft
@@ -31,6 +30,31 @@ pub live can_redo = @history.can_redo()
 pub live plan = @draft.plan
 pub live speed = @draft.speed
 pub live preset = @draft.preset
+pub live link_text = link.write(@settled.plan, @settled.speed)
+
+fn opening_draft(from_link: Str) -> Draft {
+  if link.parse(from_link) is some((plan, speed)) { return Draft { plan, speed } }
+  Draft { plan: retiming.quick_fix(resident_speed), speed: resident_speed, preset: :quick_fix }
+}
+
+task report_broken_link {
+  if router.query("plan") is some(text) and link.parse(text) is none {
+    toasts.show(
+      "That link’s timing couldn’t be read, so this is the quick fix.",
+      kind: :warning,
+      duration: 0s,
+    )
+  }
+}
+
+task keep_in_address {
+  run while @can_undo or @can_redo
+  restart on @link_text
+
+  // Browsers limit how often an address may change, and a held arrow key would pass that limit.
+  await sleep(300ms)
+  router.replace("?plan={@link_text}")
+}
 
 fn change(make: fn(edit Draft)) {
   var next = Draft { ..@draft, preset: none }
