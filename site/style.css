@@ -56,6 +56,7 @@
 .chart .rule { stroke: var(--rule) }
 .chart .red { stroke: var(--plan); stroke-width: 2 }
 .chart .marked { fill: var(--plan); stroke: var(--paper); stroke-width: 1.2; pointer-events: none }
+.chart .handle { fill: transparent; cursor: ew-resize }
 .chart .mark { pointer-events: none }
 .chart .mark line { stroke: var(--ink) }
 .chart .mark rect { fill: var(--ink) }

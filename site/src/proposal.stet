@@ -68,6 +68,9 @@ pub fn settle() {
   @settled = @draft
 }
 
+// Takes back a gesture that was interrupted.
+pub fn abandon() { @draft = @settled }
+
 pub fn step_back() {
   settle()
   @history.undo(edit @settled)

@@ -11,6 +11,7 @@ import ../viewing
 import ../wording
 import ./chart { Figure, Readout, RedBars, TimeChart }
 import ./direction_switch { DirectionSwitch }
+import ./offset_handle { OffsetHandle }
 
 const height = 340.0
 const feet_per_pixel = 12.0
@@ -21,6 +22,12 @@ fn y_of(feet: F64) -> F64 {
 
 fn signal_y(signal: Signal) -> F64 { y_of(F64(signal.feet())) }
 
+// The red lights lie just past the stop line, so that they don't hide the cars that wait at it.
+fn bar_y(side: Side, signal: Signal) -> F64 {
+  beyond = if side == :today { 9.5 } else { 4.0 }
+  signal_y(signal) + (if viewing.direction == :eastbound { -beyond } else { beyond })
+}
+
 pub view CarChart() {
   var shows_today = true
   var shows_proposal = true
@@ -29,8 +36,8 @@ pub view CarChart() {
   <Figure id="cars" label="The drive" note={@note}>
     <div class="key">
       <p>
-        "Each line is a car, and runs flat while it’s stopped. Bars are red lights, and the shaded "
-        "band is where the greens line up."
+        "Each line is a car, and runs flat while it’s stopped. The shaded band is where the "
+        "greens line up. Bars are red lights: drag a blue one sideways to change its offset."
       </p>
       <label class="today"><input type="checkbox" checked={edit @shows_today}/>"Today"</label>
       <label class="proposal">
@@ -59,6 +66,9 @@ pub view CarChart() {
         for signal in Signal.all {
           <text class="name" y={signal_y(signal) + 4.0}>{signal.short}</text>
           <text y={signal_y(signal) + 18.0}>"{signal.feet().with_commas()} ft"</text>
+          if @shows_proposal {
+            <OffsetHandle signal={signal} y={bar_y(:proposal, signal)}/>
+          }
         }
       }
     </TimeChart>
@@ -71,17 +81,13 @@ pub view CarChart() {
 }
 
 view Cars(side: Side, plan: Plan, flow: Flow) {
-  // The bars lie just past the stop line, so that they don't hide the cars that wait at it.
-  beyond = (if side == :today { 9.5 } else { 4.0 })
-    * (if flow.lane.direction == :eastbound { -1.0 } else { 1.0 })
-
   <g id="cars-{side.name}" class={side.name}>
     <path class="band" d={bands(plan)}/>
     <path class="cars" d={flow.traces.map(trace => outline(trace)).join("")}/>
     <MarkedCar flow={flow}/>
     for signal in Signal.all {
       <g class="lights at-{signal.name}">
-        <RedBars timing={plan.timing(signal)} y={signal_y(signal) + beyond}/>
+        <RedBars timing={plan.timing(signal)} y={bar_y(side, signal)}/>
       </g>
     }
   </g>
