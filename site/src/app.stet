@@ -9,6 +9,7 @@ import ./views/car_chart { CarChart }
 import ./views/controls { Controls }
 import ./views/queue_chart { QueueChart }
 import ./views/summary { Summary }
+import ./views/timing_sheet { TimingSheet }
 import ./views/walker_chart { WalkerChart }
 
 type Command = undo | redo
@@ -38,6 +39,7 @@ view Page() {
       <WalkerChart/>
       <CarChart/>
       <QueueChart/>
+      <TimingSheet/>
     </article>
     <toasts.ToastList/>
     <tooltips.Tooltips/>

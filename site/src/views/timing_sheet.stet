@@ -1,0 +1,87 @@
+// Every phase of both plans, for the council's papers.
+import fields
+import extra/data_table { Column }
+import ../model/street { Signal }
+import ../model/walkers { longest_wait, outcome }
+import ../notes { Note }
+import ../proposal { Side, timing_of }
+import ../wording
+import ./chart { Figure }
+
+pub data Line {
+  signal: Text,
+  side: Side,
+  green: Int,
+  clearing: Int,
+  walk: Int,
+  flashing: Int,
+  side_clearing: Int,
+  cycle: Int,
+  offset: Int,
+  wait: Int,
+  margin: Text,
+}
+
+pub Line is fields.Fields
+
+const note = Note {
+  headline: "Where every second goes",
+  sentences: [
+    "Each signal’s phases add up to the shared cycle. The three marked * are clearance intervals,",
+    "which empty the junction and never change.",
+  ],
+}
+
+fn line_for(signal: Signal, side: Side) -> Line {
+  timing = timing_of(side, signal)
+  Line {
+    signal: signal.short,
+    side,
+    green: timing.green,
+    clearing: timing.length(:yellow) + timing.length(:all_red),
+    walk: timing.walk,
+    flashing: timing.length(:flashing),
+    side_clearing: timing.length(:side_yellow) + timing.length(:side_all_red),
+    cycle: timing.cycle,
+    offset: timing.offset,
+    wait: longest_wait(timing),
+    margin: wording.margin(outcome(timing, proposal.speed)),
+  }
+}
+
+fn seconds_column(field: Str, label: Str) -> Column {
+  data_table.column(field, label, sortable: false, numeric: true)
+}
+
+pub view TimingSheet() {
+  live columns = [
+    data_table.column("signal", "Signal", sortable: false),
+    seconds_column("green", "Green"),
+    seconds_column("clearing", "Yellow, red*"),
+    seconds_column("walk", "Walk"),
+    seconds_column("flashing", "Flashing*"),
+    seconds_column("side_clearing", "Side yellow, red*"),
+    seconds_column("cycle", "Cycle"),
+    seconds_column("offset", "Offset"),
+    seconds_column("wait", "Wait to walk"),
+    data_table.column("margin", "Slow walker", sortable: false),
+  ]
+  live lines = Signal.all.flat_map(signal => Side.all.map(side => line_for(signal, side)))
+  live sheet = data_table.table(@lines, line => "{line.signal}-{line.side.name}", @columns)
+
+  <Figure id="sheet" label="The timing sheet" note={note}>
+    <data_table.Table
+      table={@sheet}
+      label="Timings, in seconds"
+      cards={false}
+      class="sheet pin-first"
+    >
+      view cell(line, field) {
+        <span class={line.side.name}>
+          {@sheet.cell_text(line, field)}
+          if field == "signal" { ", {line.side.name}" }
+        </span>
+      }
+    </data_table.Table>
+  </Figure>
+}

@@ -1,0 +1,31 @@
+import test_tabs { BrowserTab, css, open_tab }
+
+with test_tabs
+
+fn row(tab: BrowserTab, number: Int) -> List<Text> {
+  tab.texts(css("#sheet td span"))[10 * number..10 * number + 10]
+}
+
+test "the sheet gives each phase under both plans" {
+  tab = open_tab("/")
+  tab.type("Cycle length", "80")
+  expect row(tab, 2)
+    == ["Orchard, today", "29", "6", "7", "13", "5", "60", "24", "53", "17 ft short"]
+  expect row(tab, 3)
+    == ["Orchard, proposal", "37", "6", "19", "13", "5", "80", "24", "61", "5 s to spare"]
+}
+
+test "whatever is done to the page, phases add up, and clearances and today stay as they were" {
+  set_time_limit(120s)
+  tab = open_tab("/")
+  at_first = List.filled_by(4, signal => row(tab, 2 * signal))
+  for _ in 0..6 {
+    tab.run_random_steps(15)
+    for signal, before in at_first {
+      expect row(tab, 2 * signal)[..9] == before[..9]
+      after = row(tab, 2 * signal + 1)
+      expect [2, 4, 5].all(clearance => after[clearance] == before[clearance])
+      expect "{after[1..6].sum(cell => cell.to_int() else 0)}" == tab.value("Cycle length")
+    }
+  }
+}
