@@ -7,6 +7,7 @@ import ./proposal
 import ./views/avenue { Avenue }
 import ./views/car_chart { CarChart }
 import ./views/controls { Controls }
+import ./views/footnote { Footnote }
 import ./views/queue_chart { QueueChart }
 import ./views/summary { Summary }
 import ./views/timing_sheet { TimingSheet }
@@ -40,6 +41,7 @@ view Page() {
       <CarChart/>
       <QueueChart/>
       <TimingSheet/>
+      <Footnote/>
     </article>
     <toasts.ToastList/>
     <tooltips.Tooltips/>

@@ -1,0 +1,32 @@
+pub view Footnote() {
+  <footer id="model">
+    <h2 class="kicker">"How the model works"</h2>
+    <p>
+      <b>"The street "</b>
+      "is invented, and so is its traffic. The model follows one lane each way. An eastbound car "
+      "enters every 5 seconds and a westbound one every 8, starting two minutes before the charts "
+      "do. Nobody turns, parks or overtakes, and cars on the side streets aren’t counted."
+    </p>
+    <p>
+      <b>"Cars "</b>
+      "either move at 30 mph or stand still, and none enters on a yellow. A queue takes 22 feet a "
+      "car, and moves off at one car every 2 seconds. Cars that miss a green keep their places for "
+      "the next, and a full block holds up the signal behind it. A car counts as queuing from its "
+      "first stop until it crosses the line. Averages cover the cars that are due at the first "
+      "signal in the six minutes shown, so an overload would make them worse over a whole rush hour."
+    </p>
+    <p>
+      <b>"Walkers "</b>
+      "are waiting at the curb, and step off 3 seconds into the walk signal. A brisk one covers 5 "
+      "feet a second. The light changes when the hand stops flashing, and traffic is released 5 "
+      "seconds later, after the side street’s yellow and an all-red. Time to spare is counted to "
+      "that release. Extra crossing time lengthens the walk signal, so a slow walker who sets off "
+      "late in it can still be caught. The average wait is for people who arrive at random."
+    </p>
+    <p>
+      <b>"Real traffic "</b>
+      "comes in bunches, so a signal that only just keeps up here would sometimes fall behind. Use "
+      "this to compare plans, and not to time a real street."
+    </p>
+  </footer>
+}
