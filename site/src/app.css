@@ -22,7 +22,13 @@ h1 { margin: 0; font-size: 42px; font-weight: 700; line-height: 1.1; letter-spac
 .sharing { display: flex }
 header p { flex: 1 1 20em; margin: 0; font: 18px/1.35 var(--serif) }
 
-@media (width < 1000px) {
-  main { grid-template-columns: minmax(0, 1fr); padding-inline: 16px }
-  header { row-gap: 8px }
+@media (width < 1000px), print {
+  main { display: flex; flex-direction: column; align-items: stretch; padding: 16px 16px 0 }
+  header { grid-template-columns: minmax(0, 1fr); row-gap: 8px }
+}
+
+@media print {
+  main { display: block; padding: 0; print-color-adjust: exact }
+  header { margin-bottom: 16px }
+  .sharing { display: none }
 }

@@ -60,6 +60,9 @@ view Masthead() {
         <button class="small ghost" on.click={copy_link()}>
           <Icon name={icons.link}/>"Copy link"
         </button>
+        <button class="small ghost" on.click={Window.print()}>
+          <Icon name={icons.printer}/>"Print"
+        </button>
       </div>
     </div>
   </header>

@@ -1,4 +1,4 @@
-import test_tabs { open_tab, wait }
+import test_tabs { css, open_tab, wait }
 import ./views/helpers { text_of }
 
 with test_tabs
@@ -51,4 +51,13 @@ test "a broken link says so, and opens the quick fix" {
   tab = open_tab("/?plan=25-9000")
   expect text_of(tab, ".toast").contains("couldn’t be read")
   expect text_of(tab, ".presets [aria-pressed=true]") == "Quick fix"
+}
+
+test "the page fits a phone, with the controls in reach, and leaves them off paper" {
+  tab = open_tab("/")
+  tab.resize(360, 740)
+  expect not tab.overflows_horizontally(css("html"))
+  expect tab.bounding_box("Slow walker’s speed").y < 740.0
+  tab.set_printing(true)
+  expect not tab.is_visible("Cycle length") and tab.is_visible("Where every second goes")
 }

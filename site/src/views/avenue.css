@@ -24,3 +24,7 @@ text { fill: var(--ink); font-size: 12px }
 .player input { flex: 1 1 12em; width: auto; min-height: 0 }
 .player p { margin: 0; color: var(--today-text); font-size: 12.5px; font-variant-numeric: tabular-nums }
 .player b { padding: 2px 5px; border-radius: 2px; background: var(--ink); color: white }
+
+@media print {
+  .player :is(button, input) { display: none }
+}

@@ -70,12 +70,15 @@ view Landmarks() {
       {if is_narrow { signal.short } else { signal.title }}
     </text>
   }
-  if not is_narrow {
+  if is_narrow {
+    <text class="place" text-anchor="middle" x={signal_x(home_signal)} y="15">
+      "Larkfield home"
+    </text>
+  } else {
     <g transform="translate({signal_x(home_signal) + 48.0} 41)">
       <path class="building" d="M0,0v-20l5,-7h12l8,-8l8,8h12l5,7v20zM0,-20h50M22,0v-8h6v8"/>
       <path class="windows" d="M5,-14.5h41M5,-6h13M32,-6h13"/>
-      <text class="place" x="55" y="-16">"Larkfield"</text>
-      <text class="place" x="55" y="-3">"home"</text>
+      <text class="place" x="52" y="-26">"Larkfield retirement home"</text>
     </g>
     for tree in [380, 470, 640, 2720, 2890] {
       <path class="building" d="M{x_of(F64(tree))},41v-7a7,8 0 1 1 0.1,0"/>

@@ -47,7 +47,10 @@ view TimeAxis(y: F64) {
   for second in 0..=horizon by 60 {
     x = viewing.axis.x(second)
     <line class="tick" x1={x} x2={x} y1={y} y2={y + 5.0}/>
-    <text class="time" x={x} y={y + 18.0}>{wording.clock(second)}</text>
+    is_under_mark = (x - viewing.axis.x(viewing.second)).abs() < 28.0
+    if not is_under_mark {
+      <text class="time" x={x} y={y + 18.0}>{wording.clock(second)}</text>
+    }
   }
 }
 

@@ -12,6 +12,27 @@ aside {
   aside { position: sticky; top: 10px; max-height: calc(100dvh - 20px); overflow-y: auto }
 }
 
+/* With no room beside the charts, the panel is a tray that scrolls under them. */
+@media (width < 1000px) {
+  aside {
+    order: 1;
+    position: sticky;
+    bottom: 0;
+    z-index: 5;
+    max-height: 30dvh;
+    margin-inline: -16px;
+    padding-inline: 24px;
+    overflow-y: auto;
+    overscroll-behavior: contain;
+    border-top: 2px solid var(--ink);
+    box-shadow: 0 -4px 12px #0002;
+  }
+}
+
+@media print {
+  aside { display: none }
+}
+
 @media (620px <= width < 1000px) {
   aside { grid-template-columns: 1fr 1fr; align-items: start }
 }

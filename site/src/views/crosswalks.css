@@ -14,7 +14,9 @@
 }
 
 .crosswalks :global([role=tab]) {
-  display: block;
+  display: grid;
+  grid-template-columns: minmax(0, 1fr);
+  align-items: start;
   height: auto;
   margin: 0;
   padding: 6px 9px;

@@ -1,6 +1,6 @@
 // The four crosswalks, drawn to one scale. They're also the tabs that choose which one is charted.
 import widgets/tabs
-import ../model/street { Signal, home_signal }
+import ../model/street { Signal }
 import ../model/walkers { outcome, tenths_walked }
 import ../proposal { Side, timing_of }
 import ../viewing
@@ -30,7 +30,6 @@ view Crosswalk(signal: Signal) {
     <span>
       <strong>{signal.title}</strong>
       " {signal.width} ft"
-      if signal == home_signal { <span class="wide-only">", by the home"</span> }
     </span>
     <svg viewBox="0 0 192 30" aria-hidden="true">
       <path class="stripes" d="M{curb + 2.5},15H{far}"/>

@@ -24,7 +24,7 @@ live rows = stack_rows(viewing.flow_today, viewing.flow)
 fn stack_rows(a: Flow, b: Flow) -> List<Row> {
   peaks = Signal.all.map(signal => max(a.peak_at(signal).cars, b.peak_at(signal).cars))
   cars = F64(peaks.sum())
-  per_car = min(5.0, (height - 4.0 * row_padding) / max(cars, 1.0))
+  per_car = min(8.0, (height - 4.0 * row_padding) / max(cars, 1.0))
   padding = (height - cars * per_car) / 4.0
 
   var stacked = List<Row>(), base = height - 9.0

@@ -30,8 +30,8 @@ test "the drawing steps up by one car as each arrives, and today's doesn't move"
   tab = open_today()
   tab.type("Offset at Mill Street", "5")
   expect attribute_of(tab, "#queue-today-mill .queue", "d")
-    .contains("H124V256H134V251H142V246H152V241")
-  expect attribute_of(tab, "#queue-proposal-mill .queue", "d").contains("H134V256H144V251H152V246")
+    .contains("H124V253H134V245H142V237H152V229")
+  expect attribute_of(tab, "#queue-proposal-mill .queue", "d").contains("H134V253H144V245H152V237")
 }
 
 test "pointing at a second reads off each queue" {
