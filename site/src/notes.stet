@@ -16,7 +16,7 @@ pub fn on_crossing(before: Timing, after: Timing, speed: Speed) -> Note {
   }
 
   crossing = "She needs {seconds(seconds_needed(signal, speed))}, where a brisk walker needs "
-    + "{seconds_needed(signal, brisk_speed)}. Traffic is held for {after.until_release()}, "
+    + "{seconds_needed(signal, brisk_speed)}. Traffic moves after {after.until_release()}, "
     + "{versus(before.until_release(), after.until_release())}."
 
   Note {

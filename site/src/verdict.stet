@@ -1,6 +1,7 @@
 // The proposal in a nutshell, for the council.
 import ./model/plan { Plan }
 import ./model/street { Direction, Signal }
+import ./model/timing { max_cycle }
 import ./model/traffic { Traffic, overloads }
 import ./model/walkers { Speed, outcome }
 import ./wording
@@ -38,7 +39,7 @@ pub fn Verdict.new(before: Traffic, after: Traffic, speed: Speed) -> Verdict {
   Verdict {
     walkers,
     drivers,
-    advice: advice(stranded.is_empty() and late.is_empty(), jammed.is_empty()),
+    advice: advice(after.plan.cycle, stranded.is_empty() and late.is_empty(), jammed.is_empty()),
   }
 }
 
@@ -48,10 +49,16 @@ fn cost(extra_delay: Int) -> Text {
   "The average drive is {wording.seconds(extra_delay.abs())} {change}."
 }
 
-table advice(gets_across: Bool, keeps_up: Bool) -> Str {
-  false | _     => "To lengthen a walk signal, drag its green to the left. A longer cycle makes more room."
-  true  | false => "A longer cycle would win back green for the avenue, but walkers would wait longer for their turn."
-  true  | true  => "Every signal keeps up with its traffic. A shorter cycle cuts the wait for walkers, and leaves less room for cars."
+fn advice(cycle: Int, gets_across: Bool, keeps_up: Bool) -> Str {
+  if not gets_across {
+    "To lengthen a walk signal, drag its green to the left. A longer cycle makes more room."
+  } else if keeps_up {
+    "Every signal keeps up. The longer the cycle, the more cars fit, and the longer walkers wait."
+  } else if cycle < max_cycle {
+    "A longer cycle would win back green for the avenue, but walkers would wait longer."
+  } else {
+    "The cycle is as long as it can be, so give the avenue any walk time that she can spare."
+  }
 }
 
 fn names(signals: [Signal]) -> Text {

@@ -18,7 +18,7 @@ pub view Summary() {
     <p class="advice">{@verdict.advice}</p>
     <dl>
       <Comparison
-        label="Crossings she finishes in time"
+        label="Crossings where she beats traffic"
         before={4 - stranded_at(today, proposal.speed).size}
         after={4 - stranded_at(proposal.plan, proposal.speed).size}
         unit="of 4"

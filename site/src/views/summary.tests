@@ -32,3 +32,12 @@ test "finishing during the yellow isn't passed off as a fix" {
   expect text_of(tab, "#summary h2")
     .starts_with("A slow walker only just gets across at Market Street.")
 }
+
+test "it doesn't advise a longer cycle when there is none" {
+  tab = open_today()
+  tab.click("Quick fix")
+  tab.type("Cycle length", "120")
+  tab.type("Green share at Mill Street", "20")
+  expect text_of(tab, "#summary h2").ends_with("Traffic backs up at Mill Street.")
+  expect text_of(tab, ".advice").starts_with("The cycle is as long as it can be")
+}

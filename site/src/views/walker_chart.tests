@@ -16,7 +16,7 @@ test "the note follows a slow walker from stranded to safely across" {
   expect text_of(tab, "#walkers h2")
     == "At Orchard Lane, a slow walker reaches the far curb before the light changes"
   expect text_of(tab, "#walkers .note")
-    == "She needs 32 seconds, where a brisk walker needs 18. Traffic is held for 37, up from 25 "
+    == "She needs 32 seconds, where a brisk walker needs 18. Traffic moves after 37, up from 25 "
       + "today. Walkers now wait as long as 71 seconds for the walk signal, up from 53 today, and "
       + "28 on average. To beat the traffic she has to be at the curb within 5 seconds of its "
       + "start, so her own wait can reach 85."
