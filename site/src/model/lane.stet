@@ -32,6 +32,8 @@ fn block_before(direction: Direction, stop: Int) -> Int {
 }
 
 pub fn Lane.new(plan: Plan, direction: Direction) -> Lane {
+  claim every stop, signal in direction.route() { result.lines[stop].timing == plan.timing(signal) }
+
   [a, b, c, d] = direction.route()
   lines = [
     StopLine(plan.timing(a)), StopLine(plan.timing(b)),
@@ -49,6 +51,8 @@ pub fn Lane.new(plan: Plan, direction: Direction) -> Lane {
 }
 
 fn Lane.add_car(edit self, first_due: Int) {
+  claim every stop in 0..4 { @lines[stop].timing == (old @lines)[stop].timing }
+
   var due = first_due
   for stop in 0..3 {
     drive = block_before(@direction, stop + 1)
