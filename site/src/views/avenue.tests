@@ -1,5 +1,5 @@
 import test_tabs { css, open_tab, wait }
-import ./helpers { text_of }
+import ./helpers { number_of, text_of }
 
 with test_tabs
 
@@ -39,4 +39,17 @@ test "marking a second stops the playback there" {
   tab.type("Marked second", "30")
   wait(1s)
   expect text_of(tab, ".player b") == "0:30" and tab.is_visible("Play")
+}
+
+test "walkers and cars are drawn where they are" {
+  tab = open_tab("/")
+  tab.resize(1180, 900)
+
+  // She has walked 55 feet of 72, up a road that's drawn from 15 to -15.
+  expect number_of(tab, "#avenue-today .at-orchard .walker", "cy").to_fixed(1) == "-7.9"
+
+  // Orchard Lane is 1,356 feet into a drawing that fits 3,944 in 720 pixels.
+  tab.type("Marked second", "119")
+  expect tab.count(css(`#avenue-proposal .at-orchard[transform^="translate(311.5"]`)) == 1
+  expect tab.count(css(`#avenue-proposal .eastbound.stopped[style*="(311.5"]`)) == 1
 }

@@ -49,3 +49,18 @@ test "one direction switch turns both charts, and either plan's cars can be hidd
   tab.click(css("#cars .today input"))
   expect tab.count(css("#cars-today")) == 0 and tab.count(css("#cars-proposal")) == 1
 }
+
+test "offsets that suit westbound drivers move the wave to them" {
+  tab = open_today()
+
+  // A green that ends ten seconds early cuts off the tail of each platoon.
+  tab.type("Offset at Quarry Road", "6")
+  expect text_of(tab, "#cars h2") == "Fewer drivers catch the eastbound green wave"
+
+  tab.type("Offset at Quarry Road", "44")
+  tab.type("Offset at Market Street", "8")
+  tab.type("Offset at Orchard Lane", "36")
+  tab.click(css("#cars button", text: "Westbound"))
+  expect text_of(tab, "#cars h2") == "More drivers catch the westbound green wave"
+  expect tab.texts(css("#cars dd")).count(it => it.starts_with("The next car due at Quarry")) == 2
+}

@@ -44,4 +44,14 @@ test "pointing at a second reads off each queue" {
     "5 at Mill, 11 at Orchard, 0 at Market, 0 at Quarry",
   ]
   expect number_of(tab, "#queues .mark line", "x1") == 284.0
+
+  // The rows have 150 pixels for peaks of 7 and 28 cars, so 5 cars are 21.4 above the base at 261.
+  expect tab.count(css(`#queues .marked[cy^="239.5"]`)) == 2
+}
+
+test "of two overloaded signals, the headline names the worse" {
+  tab = open_today()
+  tab.type("Green share at Orchard Lane", "22")
+  tab.type("Green share at Market Street", "17")
+  expect text_of(tab, "#queues h2").starts_with("Market Street can’t keep up")
 }
