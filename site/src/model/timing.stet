@@ -125,8 +125,30 @@ pub proof fn phases_fill_the_cycle(timing: Timing) {
   claim every phase: Phase { timing.length(phase) >= 2 }
 }
 
+// Each phase starts when those before it have run in full, and shows for all of its length.
+pub proof fn no_phase_is_cut_short(timing: Timing, phase: Phase, second: i32) {
+  spec start = timing.start(phase)
+  claim start == Phase.all.sum(it => if Int(it) < Int(phase) { timing.length(it) } else { 0 })
+  claim (timing.phase_at(second) == phase)
+    == (start <= timing.elapsed(second) < start + timing.length(phase))
+}
+
+// A plan can only change the avenue's green and the walk signal. Every other phase is a clearance.
 pub proof fn clearances_never_change(a: Timing, b: Timing, phase: Phase) {
+  claim phase.is_clearance == (phase != :green and phase != :walk)
   claim if a.signal == b.signal and phase.is_clearance { a.length(phase) == b.length(phase) }
+}
+
+// The seconds are written out, so that a clearance can't be shortened for both plans at once.
+pub proof fn clearances_keep_their_lengths(timing: Timing) {
+  claim timing.length(:yellow) == 4 and timing.length(:all_red) == 2
+  claim timing.length(:side_yellow) == 3 and timing.length(:side_all_red) == 2
+  claim timing.length(:flashing) == match timing.signal {
+    :mill => 6
+    :orchard => 13
+    :market => 10
+    :quarry => 5
+  }
 }
 
 // Nobody is shown the walk signal within six seconds after the avenue's green, and someone who
