@@ -16,6 +16,13 @@ pub type Lane {
   pub readonly cars: Size,
   pub readonly lines: [StopLine; 4],
 }
+  claim every stop, signal in @direction.route() { @lines[stop].timing.signal == signal }
+
+  // Cars are due at the first signal at a steady pace, whatever is queuing there.
+  claim every car, passage in @lines[0].passages {
+    passage.due == car * @direction.spacing - margin
+  }
+
   // No car is lost or added along the way, and each takes the whole drive between two signals.
   claim every line in @lines { line.passages.size == @cars }
   claim every stop in 1..4 {
@@ -25,6 +32,32 @@ pub type Lane {
     }
   }
 
+  // A car is only made to wait for room when the block beyond is full. The last has no end.
+  claim every stop in 0..3 {
+    every car in 0..@cars {
+      passage = @lines[stop].passages[car]
+      places = places_before(@direction, stop + 1)
+      passage.room_from
+        == if car < places { passage.due } else { gap_arrives(@lines[stop + 1], car, places) }
+    }
+  }
+  claim every passage in @lines[3].passages { passage.room_from == passage.due }
+
+// How many standing cars fit in the block that leads to a stop, at 22 feet each.
+spec fn places_before(direction: Direction, stop: Int) -> Int {
+  claim result == if stop == 2 { 56 } else { 48 }
+  require 1 <= stop < 4
+
+  route = direction.route()
+  (route[stop].feet() - route[stop - 1].feet()).abs() / 22
+}
+
+// When the first car in a full block leaves, its gap takes a second and a half to move back each
+// place. This is when it reaches the entrance, for `car` to take.
+spec fn gap_arrives(line: StopLine, car: Int, places: Int) -> Int {
+  line.passages[car - places].leaves + places * 3 / 2
+}
+
 // The seconds that it takes to drive to a stop on the route from the one before it.
 fn block_before(direction: Direction, stop: Int) -> Int {
   route = direction.route()
@@ -33,6 +66,10 @@ fn block_before(direction: Direction, stop: Int) -> Int {
 
 pub fn Lane.new(plan: Plan, direction: Direction) -> Lane {
   claim every stop, signal in direction.route() { result.lines[stop].timing == plan.timing(signal) }
+  claim result.direction == direction
+
+  // Every car that's due enters the street, from two minutes before the charts to two after.
+  claim result.cars == (10 * 60).ceil_div(direction.spacing)
 
   [a, b, c, d] = direction.route()
   lines = [
@@ -41,19 +78,17 @@ pub fn Lane.new(plan: Plan, direction: Direction) -> Lane {
   ]
 
   var lane = Lane { direction, cars: 0, lines }
-  var due = -margin
-  while due < horizon + margin {
-    lane.add_car(due)
-    due += direction.spacing
-  }
-
+  while lane.next_due() < horizon + margin { lane.add_car() }
   lane
 }
 
-fn Lane.add_car(edit self, first_due: Int) {
-  claim every stop in 0..4 { @lines[stop].timing == (old @lines)[stop].timing }
+fn Lane.next_due(self) -> Int { @cars * @direction.spacing - margin }
 
-  var due = first_due
+fn Lane.add_car(edit self) {
+  claim every stop in 0..4 { @lines[stop].timing == (old @lines)[stop].timing }
+  claim @direction == old @direction and @cars == old @cars + 1
+
+  var due = @next_due()
   for stop in 0..3 {
     drive = block_before(@direction, stop + 1)
     room_from = room_in_block(@lines[stop + 1], drive) else due
@@ -73,6 +108,8 @@ fn room_in_block(line: StopLine, drive: Int) -> Int? {
 }
 
 pub fn Lane.line_at(self, signal: Signal) -> read StopLine {
+  claim result.timing.signal == signal
+
   @lines[if @direction == :eastbound { Int(signal) } else { 3 - Int(signal) }]
 }
 
@@ -97,4 +134,23 @@ pub fn Lane.total_delay(self) -> Int { @counted_cars().sum(car => @delay(car)) }
 pub fn Lane.wave_riders(self) -> Int {
   @counted_cars()
     .count(car => @lines[1..].all(line => line.passages[car].leaves == line.passages[car].due))
+}
+
+// Only three things hold a car at a line: the light, the car ahead, and a full block beyond.
+spec fn can_cross(lane: Lane, stop: Int, car: Int, second: Int) -> Bool {
+  line = lane.lines[stop]
+  if not line.timing.is_green(second) { return false }
+  if car > 0 and second < line.passages[car - 1].leaves + 2 { return false }
+  if stop == 3 { return true }
+  places = places_before(lane.direction, stop + 1)
+  car < places or second >= gap_arrives(lane.lines[stop + 1], car, places)
+}
+
+// Each car crosses each line at the first second that it can.
+pub proof fn no_green_is_wasted(lane: Lane, stop: Size, car: Size) {
+  require stop < 4 and car < lane.cars
+
+  spec passage = lane.lines[stop].passages[car]
+  claim can_cross(lane, stop, car, passage.leaves)
+  claim every second in passage.due..passage.leaves { not can_cross(lane, stop, car, second) }
 }

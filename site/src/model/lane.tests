@@ -28,3 +28,14 @@ test "a green that passes nine cars of twelve leaves three more behind each time
 test "each direction finds its own line at a signal" (direction: Direction, signal: Signal) {
   expect Lane(today, direction).line_at(signal).timing.signal == signal
 }
+
+test "a jam at the first signal keeps no car from coming" {
+  var plan = Plan { ..today, cycle: 120 }
+  for signal in Signal.all { plan.set_green(signal, 10) }
+  for (direction, last_due, counted) in [(Direction.eastbound, 475, 72), (:westbound, 472, 45)] {
+    lane = Lane(plan, direction)
+    passages = lane.lines[0].passages
+    expect passages.first()?.due == -120 and passages.last()?.due == last_due
+    expect lane.counted_cars().size == counted
+  }
+}

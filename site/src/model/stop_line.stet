@@ -6,7 +6,8 @@ pub const headway = 2
 
 // One car's times at a stop line. It `joins` the queue when it first stops, was `due` at the line
 // if nothing had stopped it, and `leaves` over it. If it never stops, all three are the same.
-pub data Passage { joins: Int, due: Int, leaves: Int } where joins <= due <= leaves
+// `room_from` is when the block beyond has space for it.
+pub data Passage { joins: Int, due: Int, leaves: Int, room_from: Int } where joins <= due <= leaves
 
 pub type StopLine { pub readonly timing: Timing, pub readonly passages: List<Passage> }
   // Cars only leave on a green, in the order that they came, and no faster than a queue can move.
@@ -15,29 +16,30 @@ pub type StopLine { pub readonly timing: Timing, pub readonly passages: List<Pas
     @passages[car].leaves >= @passages[car - 1].leaves + headway
   }
 
+  // A car waits for room, but never sits through a second of green that it could have used.
+  claim every passage in @passages { passage.leaves >= passage.room_from }
+  claim every car, passage in @passages {
+    every second in max(passage.due, passage.room_from)..passage.leaves {
+      not @timing.is_green(second) or (car > 0 and second < @passages[car - 1].leaves + headway)
+    }
+  }
+
 pub fn StopLine.new(take timing: Timing) -> StopLine { StopLine { timing, passages: [] } }
 
-// Adds the next car, and returns when it leaves. `room_from` is when the block beyond has space
-// for it. However long that takes, the car keeps its place.
+// Adds the next car, and returns when it leaves. However long it waits, it keeps its place.
 pub fn StopLine.admit(edit self, due: Int, room_from: Int) -> Int {
   spec earlier = old @passages
   claim @timing == old @timing
   claim @passages.size == earlier.size + 1 and @passages[..earlier.size] == earlier
   claim @passages[earlier.size].due == due and @passages[earlier.size].leaves == result
-
-  // It never sits through a second of green that it could have used.
-  claim result >= room_from
-  claim every second in max(due, room_from)..result {
-    not @timing.is_green(second)
-      or (earlier.last() is some(ahead) and second < ahead.leaves + headway)
-  }
+  claim @passages[earlier.size].room_from == room_from
 
   turn = if @passages.last() is some(ahead) { ahead.leaves + headway } else { due }
   leaves = @timing.next_green(max(max(due, room_from), turn))
 
   // It stops short of the line, by half a second's drive for each car in its way.
   joins = due - @cars_in_the_way(@passages.size, due) / 2
-  @passages.push(Passage { joins, due, leaves })
+  @passages.push(Passage { joins, due, leaves, room_from })
   leaves
 }
 
