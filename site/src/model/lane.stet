@@ -139,7 +139,7 @@ pub fn Lane.wave_riders(self) -> Int {
 // Only three things hold a car at a line: the light, the car ahead, and a full block beyond.
 spec fn can_cross(lane: Lane, stop: Int, car: Int, second: Int) -> Bool {
   line = lane.lines[stop]
-  if not line.timing.is_green(second) { return false }
+  if not line.timing.shows_green(second) { return false }
   if car > 0 and second < line.passages[car - 1].leaves + 2 { return false }
   if stop == 3 { return true }
   places = places_before(lane.direction, stop + 1)
@@ -153,4 +153,10 @@ pub proof fn no_green_is_wasted(lane: Lane, stop: Size, car: Size) {
   spec passage = lane.lines[stop].passages[car]
   claim can_cross(lane, stop, car, passage.leaves)
   claim every second in passage.due..passage.leaves { not can_cross(lane, stop, car, second) }
+}
+
+// A car has crossed one line by the time that it joins the next queue, so it's never counted twice.
+pub proof fn no_car_is_in_two_queues(lane: Lane, stop: Size, car: Size) {
+  require 1 <= stop < 4 and car < lane.cars
+  claim lane.lines[stop].passages[car].joins > lane.lines[stop - 1].passages[car].leaves
 }

@@ -20,9 +20,28 @@ pub type StopLine { pub readonly timing: Timing, pub readonly passages: List<Pas
   claim every passage in @passages { passage.leaves >= passage.room_from }
   claim every car, passage in @passages {
     every second in max(passage.due, passage.room_from)..passage.leaves {
-      not @timing.is_green(second) or (car > 0 and second < @passages[car - 1].leaves + headway)
+      not @timing.shows_green(second) or (car > 0 and second < @passages[car - 1].leaves + headway)
     }
   }
+
+  // A car joins the queue half a second before it's due for each car in its way, which is the drive
+  // past one standing car.
+  claim every car, passage in @passages {
+    passage.joins == passage.due - in_the_way(@passages[..car], passage.due) / 2
+  }
+
+// How many of the cars `ahead` leave too late for one that's `due` to follow them without stopping.
+spec fn in_the_way(ahead: [Passage], due: Int) -> Int {
+  claim 0 <= result <= ahead.size
+  claim every car in ahead.size - result..ahead.size {
+    ahead[car].leaves + 2 * (ahead.size - car) > due
+  }
+
+  claim result == ahead.size or ahead[ahead.size - result - 1].leaves + 2 * (result + 1) <= due
+
+  last = ahead.last() else return 0
+  if last.leaves + 2 <= due { 0 } else { 1 + in_the_way(ahead[..ahead.size - 1], due - 2) }
+}
 
 pub fn StopLine.new(take timing: Timing) -> StopLine { StopLine { timing, passages: [] } }
 
@@ -45,6 +64,9 @@ pub fn StopLine.admit(edit self, due: Int, room_from: Int) -> Int {
 
 // How many of the cars before this one leave too late for it to follow them without stopping.
 pub fn StopLine.cars_in_the_way(self, car: Size, due: Int) -> Size {
+  require car <= @passages.size
+  claim result == in_the_way(@passages[..car], due)
+
   for place in 1..=car {
     if @passages[car - place].leaves + place * headway <= due { return place - 1 }
   }
@@ -73,4 +95,20 @@ pub proof fn queues_carry_over(line: StopLine, second: Int, next: Int) {
   spec left = line.passages.count(car => car.leaves == next)
   claim line.queue_at(next) == line.queue_at(second) + joined - left
   claim if not line.timing.is_green(next) { line.queue_at(next) >= line.queue_at(second) }
+}
+
+// A car that's held up is in the queue for all of its wait, and one that isn't is never in it.
+pub proof fn only_stopped_cars_queue(line: StopLine, car: Size) {
+  require car < line.passages.size
+
+  spec passage = line.passages[car]
+  claim (passage.joins < passage.leaves) == (passage.due < passage.leaves)
+}
+
+// All the cars that a green leaves behind are still queuing, at each second until the next green.
+pub proof fn cars_left_behind_stay_in_the_queue(line: StopLine, green_end: i32, second: i32) {
+  require green_end <= second < line.timing.next_green(green_end)
+
+  spec joined = line.passages.count(car => green_end <= car.joins <= second)
+  claim line.queue_at(second) == line.left_behind(green_end) + joined
 }

@@ -100,8 +100,14 @@ pub fn Timing.phase_at(self, second: Int) -> Phase {
   Phase.all.last_where(phase => @start(phase) <= elapsed) else panic("the green starts at 0")
 }
 
+// For claims about any second at all, where `is_green` could overflow.
+pub spec fn Timing.shows_green(self, second: Int) -> Bool {
+  (second - @offset).floor_mod(@cycle) < @green
+}
+
 pub fn Timing.is_green(self, second: Int) -> Bool {
   claim result == (@phase_at(second) == :green)
+  claim result == @shows_green(second)
 
   @elapsed(second) < @green
 }

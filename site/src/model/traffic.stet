@@ -19,6 +19,12 @@ pub data Overload { signal: Signal, cars_per_green: Int, extra_cars_an_hour: Int
 pub data Band { start: Int, seconds: Int }
 
 fn Flow.new(plan: Plan, direction: Direction) -> Flow {
+  claim every signal: Signal {
+    every second in 0..=horizon {
+      result.queues[Int(signal)][second] == result.lane.line_at(signal).queue_at(second)
+    }
+  }
+
   lane = Lane(plan, direction)
   queues = Signal.all.map(signal => {
     line = lane.line_at(signal)
