@@ -1,11 +1,19 @@
+import ./helpers { varied_plan }
 import ./plan { Plan, today }
 import ./street { Signal }
+import ./traffic { Flow, Traffic }
 
 // A second model of the traffic, which knows nothing of queues. Time goes in half seconds, and the
 // road in 22-foot cells. At each tick a car moves on one cell, unless it's at a light that isn't
 // green, or that would take it to where the car ahead was three ticks ago.
 const first_tick = -500
 const ticks = 1222
+const last_cell = 192
+
+// `cells` has where a car is at each tick, until the charts are over and it has left the street.
+data Car { due: Int, cells: List<Int> }
+
+fn tick_of(second: Int) -> Int { 2 * second - first_tick }
 
 fn cell_of(signal: Signal, direction: Direction) -> Int {
   2 * (if direction == :eastbound { signal.drive } else { 76 - signal.drive })
@@ -14,7 +22,8 @@ fn cell_of(signal: Signal, direction: Direction) -> Int {
 fn cells_of_next_car(plan: Plan, direction: Direction, due: Int, ahead: [Int]) -> List<Int> {
   lights = Map.of(Signal.all, signal => (cell_of(signal, direction), plan.timing(signal)))
   var cells: List<Int> = [first_tick - 2 * due]
-  for tick in 1..ticks {
+  while cells.size < ticks or cells[cells.size - 1] <= last_cell {
+    tick = cells.size
     cell = cells[tick - 1]
     second = (first_tick + tick - 1).floor_div(2)
     is_held = lights.get(cell) is some(light) and light.phase_at(second) != :green
@@ -25,24 +34,128 @@ fn cells_of_next_car(plan: Plan, direction: Direction, due: Int, ahead: [Int]) -
   cells
 }
 
-fn expect_models_to_agree(plan: Plan, direction: Direction) {
-  var cells = List<Int>()
-  for trace in traces(Lane(plan, direction)) {
-    cells = cells_of_next_car(plan, direction, -120 + trace.car * direction.spacing, cells)
-    for second in 0..=360 {
-      cell = cells[2 * second - first_tick]
-      if not (-40 <= cell <= 192) { continue }
-      feet = 22 * (if direction == :eastbound { cell } else { 152 - cell })
-      seen = trace.at(F64(second)) else panic("car {trace.car} is missing at {second}")
-      expect (seen.feet - F64(feet)).abs() < 0.001
-      expect seen.is_stopped == (cells[2 * second - first_tick + 1] == cell)
-    }
+// These keep coming for a minute longer than a lane's do, to show that the charts miss none.
+fn drive_by_ticks(plan: Plan, direction: Direction) -> List<Car> {
+  var cars = List<Car>(), cells = List<Int>()
+  for due in -120..540 by direction.spacing {
+    cells = cells_of_next_car(plan, direction, due, cells)
+    cars.push(Car { due, cells })
   }
+
+  cars
 }
 
-test "every car is where a tick-by-tick model puts it" (plan: Plan, direction: Direction) {
+fn Car.is_stopped(self, tick: Int) -> Bool { @cells[tick + 1] == @cells[tick] }
+
+// The cell that it's in, for each tick that it spends standing still.
+fn Car.standing(self) -> List<Int> {
+  var found = List<Int>()
+  for tick in 0..@cells.size - 1 {
+    if @is_stopped(tick) { found.push(@cells[tick]) }
+  }
+
+  found
+}
+
+// As the footnote says, a car counts as queuing from its first stop until it crosses the line.
+fn count_queues(cars: [Car], direction: Direction) -> List<List<Int>> {
+  var queues = List.filled(4, List.filled(361, 0))
+  for car in cars {
+    var tick = 0
+    for signal in direction.route() {
+      line = cell_of(signal, direction)
+      var has_stopped = false
+      while tick <= tick_of(360) and car.cells[tick + 1] <= line {
+        has_stopped = has_stopped or car.is_stopped(tick)
+        if has_stopped and tick >= tick_of(0) and tick % 2 == 0 {
+          queues[Int(signal)][(tick - tick_of(0)) / 2] += 1
+        }
+
+        tick += 1
+      }
+    }
+  }
+
+  queues
+}
+
+fn expect_same_positions(flow: Flow, cars: [Car]) {
+  for trace in flow.traces {
+    car = cars[trace.car]
+    for second in 0..=360 {
+      cell = car.cells[tick_of(second)]
+      if not (-40 <= cell <= last_cell) { continue }
+      feet = 22 * (if flow.lane.direction == :eastbound { cell } else { 152 - cell })
+      seen = trace.at(F64(second)) else panic("car {trace.car} is missing at {second}")
+      expect (seen.feet - F64(feet)).abs() < 0.001
+      expect seen.is_stopped == car.is_stopped(tick_of(second))
+    }
+  }
+
+  expect cars[flow.traces.size..].all(car => car.cells[tick_of(360)] < -40)
+}
+
+fn expect_same_queues(flow: Flow, cars: [Car]) {
+  queues = count_queues(cars, flow.lane.direction)
+  for signal in Signal.all {
+    (line, queue) = (flow.lane.line_at(signal), queues[Int(signal)])
+    expect flow.queues[Int(signal)] == queue
+    expect flow.peak_at(signal).cars == queue.max()
+
+    // The cars that carry over are those still queuing in the last second of a green.
+    for end in line.timing.starts_between(:yellow, 1, 361) {
+      expect line.left_behind(end) == queue[end - 1]
+    }
+  }
+
+  expect flow.peak().cars == queues.flat_map(queue => queue).max()
+}
+
+fn expect_same_delays(flow: Flow, cars: [Car]) {
+  var counted = 0, ticks_lost = 0, riders = 0
+  for number, car in cars[..flow.traces.size] {
+    standing = car.standing()
+    expect 2 * flow.lane.delay(number) == standing.size
+    expect flow.traces[number].stops() == Set.of(standing).size
+    if 0 <= car.due < 360 {
+      counted += 1
+      ticks_lost += standing.size
+      if standing.all(cell => cell <= 0) { riders += 1 }
+    }
+  }
+
+  expect F64(flow.average_delay()) == (F64(ticks_lost) / F64(2 * counted)).round()
+  expect flow.lane.wave_riders() == riders
+}
+
+fn expect_models_to_agree(plan: Plan, direction: Direction) {
+  traffic = Traffic(plan)
+  cars = drive_by_ticks(plan, direction)
+  expect_same_positions(traffic.flow(direction), cars)
+  expect_same_queues(traffic.flow(direction), cars)
+  expect_same_delays(traffic.flow(direction), cars)
+}
+
+test "positions, queues and delays match a tick-by-tick model" (plan: Plan, direction: Direction) {
   set_time_limit(120s)
   expect_models_to_agree(plan, direction)
+}
+
+test "the models agree on greens of every length" (seed: u32, direction: Direction) {
+  set_time_limit(120s)
+  expect_models_to_agree(varied_plan(seed, direction), direction)
+}
+
+test "the models agree on today's timing" {
+  for direction in Direction.all { expect_models_to_agree(today, direction) }
+}
+
+test "the models agree on the longest queue that a first signal can have" {
+  for direction in Direction.all {
+    var plan = Plan { ..today, cycle: 120 }
+    plan.set_green(direction.route()[0], 10)
+    expect_models_to_agree(plan, direction)
+  }
 }
 
 test "a queue that fills its block holds cars at the signal before" {
