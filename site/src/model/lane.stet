@@ -84,7 +84,8 @@ pub fn Lane.new(plan: Plan, direction: Direction) -> Lane {
 
 fn Lane.next_due(self) -> Int { @cars * @direction.spacing - margin }
 
-fn Lane.add_car(edit self) {
+// Lets the rush go on for one more car.
+pub fn Lane.add_car(edit self) {
   claim every stop in 0..4 { @lines[stop].timing == (old @lines)[stop].timing }
   claim @direction == old @direction and @cars == old @cars + 1
 

@@ -1,4 +1,7 @@
+import ./helpers { cars_stuck_an_hour, varied_plan }
 import ./plan { today }
+import ./stop_line { StopLine }
+import ./timing { max_green }
 
 fn with_greens(orchard: Int, market: Int) -> Plan {
   var plan = copy today
@@ -39,4 +42,64 @@ test "an overload makes later cars wait longer" (orchard: u8, market: u8) {
   plan = with_greens(10 + Int(orchard) % 20, 10 + Int(market) % 20)
   lane = Lane(plan, :eastbound)
   expect (lane.delay(119) > lane.delay(47)) == not overloads(plan, :eastbound).is_empty()
+}
+
+// Counts the cars in and out of each signal, on a street whose blocks never fill, so that none is
+// blamed for a queue that has backed up from the next.
+fn counted_overloads(plan: Plan, direction: Direction) -> List<Overload> {
+  period = plan.cycle * direction.spacing
+  var found = List<Overload>()
+  var arrivals = List.filled_by(7200 / direction.spacing, car => car * direction.spacing)
+  var previous = direction.route()[0]
+  for signal in direction.route() {
+    var line = StopLine(plan.timing(signal))
+    for arrival in arrivals { _ = line.admit(arrival + drive_between(previous, signal), 0) }
+    (arrivals, previous) = (line.passages.map(car => car.leaves), signal)
+
+    came = line.passages.count(car => 3600 <= car.due < 3600 + period)
+    went = line.passages.count(car => 3600 <= car.leaves < 3600 + period)
+    if came == went { continue }
+    extra = (F64((came - went) * 3600) / F64(period)).round().to_int() else panic("not a number")
+    found.push(Overload {
+      signal,
+      cars_per_green: went / direction.spacing,
+      extra_cars_an_hour: extra,
+    })
+  }
+
+  found
+}
+
+fn expect_cars_to_bear_out_overloads(plan: Plan, direction: Direction) {
+  jams = overloads(plan, direction)
+  expect jams == counted_overloads(plan, direction)
+
+  // Full blocks move a queue back along the street, but don't add to it. Each rate is rounded.
+  stuck = cars_stuck_an_hour(plan, direction)
+  expect (stuck - F64(jams.sum(jam => jam.extra_cars_an_hour))).abs() <= 0.5 * F64(jams.size)
+}
+
+test "overloads are where the cars fall behind, and by as much" (seed: u32, direction: Direction) {
+  set_time_limit(120s)
+  expect_cars_to_bear_out_overloads(varied_plan(seed, direction), direction)
+}
+
+test "at every cycle and signal, one second of green decides whether it keeps up" {
+  set_time_limit(120s)
+  (direction, signal) = (Direction.all[each(0..2)], Signal.all[each(0..4)])
+  for cycle in 45..=120 {
+    var plan = Plan { ..today, cycle }
+    for other in Signal.all { plan.set_green(other, cycle) }
+
+    // A cycle's last car crosses in the last second of this green.
+    needed = 2 * cycle.ceil_div(direction.spacing) - 1
+    is_only_limit = 10 < needed <= max_green(:orchard, cycle)
+    for green in [needed - 1, needed] {
+      plan.set_green(signal, green)
+      expect_cars_to_bear_out_overloads(plan, direction)
+      if is_only_limit {
+        expect overloads(plan, direction).is_empty() == (green == needed)
+      }
+    }
+  }
 }
