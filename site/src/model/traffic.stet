@@ -1,4 +1,5 @@
 // What a plan does to drivers: the figures that the charts and their notes are drawn from.
+import ./capacity { shortfall }
 import ./lane { Lane, horizon }
 import ./plan { Plan }
 import ./stop_line { cars_per_green }
@@ -65,6 +66,10 @@ fn rounded(total: Int, count: Int) -> Int { (2 * total + count) / (2 * count) }
 // A signal is only sent what the ones before it let through. Flows are counted here as the seconds
 // of arrivals that a cycle's cars stand for, which is always a whole number.
 pub fn overloads(plan: Plan, direction: Direction) -> List<Overload> {
+  claim result.is_empty()
+    == Signal.all.all(signal => shortfall(plan.timing(signal), direction) <= 0)
+  claim every jam in result { shortfall(plan.timing(jam.signal), direction) > 0 }
+
   var found = List<Overload>()
   var sent: Int = plan.cycle
   for signal in direction.route() {
