@@ -1,9 +1,9 @@
 // What "keeps up" and "can't keep up" mean for the cars. The claims are about a lane with any
 // number of cars, so they hold however long the rush lasts.
-import ./lane { Lane }
+import ./lane { Lane, margin }
 import ./stop_line { StopLine, cars_per_green }
 import ./street { Direction, drive_between }
-import ./timing { Timing }
+import ./timing { Cycle, Timing }
 
 // How much longer a cycle is than the arrivals that its green can pass, in seconds. A signal keeps
 // up unless that's more than 0.
@@ -66,4 +66,89 @@ proof fn headways_add_up(line: StopLine, first: Int, last: Int) {
 proof fn a_later_green_is_a_cycle_on(timing: Timing, early: Int, late: Int) {
   require timing.shows_green(late) and late >= early + timing.green
   claim green_start(timing, late) >= green_start(timing, early) + timing.cycle
+}
+
+spec fn keeps_up(lane: Lane) -> Bool {
+  every stop in 0..4 { shortfall(lane.lines[stop].timing, lane.direction) <= 0 }
+}
+
+// If every signal keeps up, the wait doesn't grow with the rush, whatever the offsets. The bound is
+// loose: it allows a cycle for a platoon to gather, and one for each signal.
+pub proof fn without_an_overload_the_wait_has_a_limit(lane: Lane, car: Size) {
+  require keeps_up(lane) and car < lane.cars
+  claim time_lost(lane, 3, car) < 5 * lane.lines[0].timing.cycle
+
+  no_car_misses_its_slot(lane, 3, car)
+  prove first_green(lane, 0) < 2 * cycle_of(lane) - margin
+  prove first_green(lane, 1) < 3 * cycle_of(lane) - margin + drive_to(lane, 1)
+  prove first_green(lane, 2) < 4 * cycle_of(lane) - margin + drive_to(lane, 2)
+  prove first_green(lane, 3) < 5 * cycle_of(lane) - margin + drive_to(lane, 3)
+}
+
+// The proof draws up a timetable that the cars could keep, in which those that come in one cycle go
+// through each signal on one green. No car wastes a green, so none is later than that.
+spec fn slot(lane: Lane, stop: Int, car: Int) -> Int {
+  first_green(lane, stop) + turn(cycle_of(lane), lane.direction, car)
+}
+
+spec fn cycle_of(lane: Lane) -> Cycle { lane.lines[0].timing.cycle }
+
+// The start of the green that the timetable gives the first platoon.
+spec fn first_green(lane: Lane, stop: Int) -> Int {
+  require 0 <= stop < 4
+
+  ready = if stop == 0 {
+    cycle_of(lane) - margin
+  } else {
+    first_green(lane, stop - 1) + drive_to(lane, stop) - drive_to(lane, stop - 1)
+  }
+
+  green_start(lane.lines[stop].timing, ready + cycle_of(lane) - 1)
+}
+
+// How long after the first car this one crosses: a cycle for each platoon before its own, and two
+// seconds for each car ahead of it in that.
+spec fn turn(cycle: Cycle, direction: Direction, car: Int) -> Int {
+  comes = car * direction.spacing
+  comes - comes % cycle + comes % cycle / direction.spacing * 2
+}
+
+proof fn no_car_misses_its_slot(lane: Lane, stop: Int, car: Int) {
+  require keeps_up(lane) and 0 <= stop < 4 and 0 <= car < lane.cars
+  claim lane.lines[stop].passages[car].leaves <= slot(lane, stop, car)
+  decreases 4 * car + stop
+
+  spec passage = lane.lines[stop].passages[car]
+  if stop > 0 { no_car_misses_its_slot(lane, stop - 1, car) }
+  prove passage.due <= slot(lane, stop, car)
+  if car > 0 {
+    no_car_misses_its_slot(lane, stop, car - 1)
+    turns_are_a_headway_apart(cycle_of(lane), lane.direction, car)
+  }
+
+  spec places = if stop == 1 { 56 } else { 48 }
+  if stop < 3 and car >= places {
+    no_car_misses_its_slot(lane, stop + 1, car - places)
+    a_block_outlasts_a_red(cycle_of(lane), lane.direction, car, places)
+  }
+
+  prove passage.room_from <= slot(lane, stop, car)
+  each_turn_is_green(lane.lines[stop].timing, lane.direction, first_green(lane, stop), car)
+  prove lane.lines[stop].timing.shows_green(slot(lane, stop, car))
+}
+
+proof fn turns_are_a_headway_apart(cycle: Cycle, direction: Direction, car: Int) {
+  require car > 0
+  claim turn(cycle, direction, car) >= turn(cycle, direction, car - 1) + 2
+}
+
+// A block holds two cycles' arrivals, so a platoon that waits a whole cycle in it never fills it.
+proof fn a_block_outlasts_a_red(cycle: Cycle, direction: Direction, car: Int, places: Int) {
+  require 48 <= places <= car
+  claim turn(cycle, direction, car) >= turn(cycle, direction, car - places) + 2 * places + cycle
+}
+
+proof fn each_turn_is_green(timing: Timing, direction: Direction, start: Int, car: Int) {
+  require shortfall(timing, direction) <= 0 and green_start(timing, start) == start and car >= 0
+  claim timing.shows_green(start + turn(timing.cycle, direction, car))
 }

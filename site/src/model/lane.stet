@@ -8,7 +8,7 @@ pub const horizon = 360
 
 // Cars start this long before the charts do, so that the street isn't empty, and keep coming for
 // as long afterward, since the back of a long queue is made of cars that aren't due yet.
-const margin = 120
+pub const margin = 120
 
 // `lines` are in the order that a driver meets them.
 pub type Lane {
@@ -17,6 +17,7 @@ pub type Lane {
   pub readonly lines: [StopLine; 4],
 }
   claim every stop, signal in @direction.route() { @lines[stop].timing.signal == signal }
+  claim every stop in 1..4 { @lines[stop].timing.cycle == @lines[0].timing.cycle }
 
   // Cars are due at the first signal at a steady pace, whatever is queuing there.
   claim every car, passage in @lines[0].passages {
@@ -126,6 +127,9 @@ pub fn Lane.next_car(self, second: Int) -> Int {
 
 // The seconds that a car spends standing still, over the whole street.
 pub fn Lane.delay(self, car: Int) -> Int {
+  spec trip = @lines[3].passages[car].leaves - @lines[0].passages[car].due
+  claim result == trip - drive_between(:mill, :quarry)
+
   @lines.sum(line => line.passages[car].leaves - line.passages[car].due)
 }
 
