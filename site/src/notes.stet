@@ -1,7 +1,7 @@
 // The headline and the note over each chart, which rewrite themselves as the proposal changes.
 import ./model/street { Direction }
 import ./model/timing { Timing }
-import ./model/traffic { Overload, Traffic, green_band, overloads }
+import ./model/traffic { Flow, Overload, Traffic, green_band, overloads }
 import ./model/walkers { Speed, brisk_speed, outcome, seconds_needed }
 import ./wording { cars, feet, seconds, versus }
 
@@ -77,12 +77,20 @@ pub fn on_queues(before: Traffic, after: Traffic, direction: Direction) -> Note 
 
   Note {
     headline: "{worst.signal.title} can’t keep up, and its queue keeps growing",
-    sentences: jams.map(describe_overload) + [longest],
+    sentences: jams.map(jam => describe_overload(jam, after.flow(direction))) + [longest],
   }
 }
 
-fn describe_overload(jam: Overload) -> Text {
-  pace = if jam.extra_cars_an_hour < 20 { ", too slowly to show much here" } else { "" }
+fn describe_overload(jam: Overload, flow: Flow) -> Text {
+  // At a long cycle, the first full platoon can take most of the chart to reach a far signal.
+  pace = if jam.extra_cars_an_hour < 20 {
+    ", too slowly to show much here"
+  } else if not flow.visibly_worsens(jam.signal) {
+    ", though it doesn’t show here yet"
+  } else {
+    ""
+  }
+
   "{jam.signal.title}’s green passes {cars(jam.cars_per_green)}, so each lane falls behind by "
     + "{cars(jam.extra_cars_an_hour)} an hour{pace}."
 }

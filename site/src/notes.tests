@@ -1,5 +1,6 @@
+import ./link
 import ./model/helpers { cars_stuck_an_hour, varied_plan }
-import ./model/plan { today }
+import ./model/plan { Plan, today }
 
 test "the queues' headline says “keeps up” just when the cars do" (
   seed: u32,
@@ -13,4 +14,43 @@ test "the queues' headline says “keeps up” just when the cars do" (
     expect overloads(plan, direction)
       .any(jam => headline == "{jam.signal.title} can’t keep up, and its queue keeps growing")
   }
+}
+
+fn queue_sentences(from_link: Str, direction: Direction) -> List<Text> {
+  (plan, _) = link.parse(from_link) else panic("{from_link} isn't a plan")
+  on_queues(Traffic(today), Traffic(plan), direction).sentences
+}
+
+// In both, the last signal on the route hasn't left a car behind when the chart ends.
+test "a note says so if its overload doesn't show in the chart yet" {
+  expect queue_sentences("25-114-47-5-41-79-43-46-55-42", :eastbound)[0]
+    == "Quarry Road’s green passes 22 cars, so each lane falls behind by 25 cars an hour, though "
+      + "it doesn’t show here yet."
+  expect queue_sentences("25-115-85-2-59-0-60-16-81-30", :westbound)[..2] == [
+    "Quarry Road’s green passes 9 cars, so each lane falls behind by 168 cars an hour.",
+    "Mill Street’s green passes 7 cars, so each lane falls behind by 63 cars an hour, though it "
+      + "doesn’t show here yet.",
+  ]
+}
+
+fn expect_overloads_to_show_or_say_so(plan: Plan, direction: Direction) {
+  traffic = Traffic(plan)
+  note = on_queues(Traffic(today), traffic, direction)
+  for number, jam in overloads(plan, direction) {
+    line = traffic.flow(direction).lane.line_at(jam.signal)
+    carried = line.timing.starts_between(:yellow, 1, 360).map(end => line.left_behind(end))
+    (sentence, is_slow) = (note.sentences[number], jam.extra_cars_an_hour < 20)
+    expect sentence.ends_with("too slowly to show much here.") == is_slow
+    expect sentence.ends_with("an hour.")
+      == (not is_slow and carried[carried.size - 1] > carried[0])
+  }
+}
+
+test "an overload visibly gets worse, or its note says that it doesn't" (
+  plan: Plan,
+  seed: u32,
+  direction: Direction,
+) {
+  expect_overloads_to_show_or_say_so(plan, direction)
+  expect_overloads_to_show_or_say_so(varied_plan(seed, direction), direction)
 }

@@ -1,7 +1,10 @@
 import ./model/helpers { cars_stuck_an_hour, varied_plan }
 import ./model/plan { today }
 
-test "the verdict reports a jam just when cars get stuck, either way" (seed: u32, tight: Direction) {
+test "the verdict reports a jam just when cars get stuck, either way" (
+  seed: u32,
+  tight: Direction,
+) {
   plan = varied_plan(seed, tight)
   verdict = Verdict(Traffic(today), Traffic(plan), 40)
   keeps_up = Direction.all.all(direction => cars_stuck_an_hour(plan, direction) == 0.0)
@@ -15,5 +18,6 @@ test "a signal that only jams westbound is named too" {
   var plan = copy today
   plan.set_green(:mill, 10)
   plan.set_green(:quarry, 10)
-  expect Verdict(Traffic(today), Traffic(plan), 25).drivers == "Traffic backs up at Mill and Quarry."
+  expect Verdict(Traffic(today), Traffic(plan), 25).drivers
+    == "Traffic backs up at Mill and Quarry."
 }

@@ -41,6 +41,13 @@ pub fn Flow.peak_at(self, signal: Signal) -> Peak {
 
 pub fn Flow.peak(self) -> Peak { highest(Signal.all.map(signal => @peak_at(signal))) }
 
+// Whether a signal's last green in the charts leaves more cars behind than its first.
+pub fn Flow.visibly_worsens(self, signal: Signal) -> Bool {
+  line = @lane.line_at(signal)
+  ends = line.timing.starts_between(:yellow, 1, horizon)
+  line.left_behind(ends[ends.size - 1]) > line.left_behind(ends[0])
+}
+
 pub fn Flow.average_delay(self) -> Int { rounded(@lane.total_delay(), @lane.counted_cars().size) }
 
 pub fn Traffic.new(plan: Plan) -> Traffic {
