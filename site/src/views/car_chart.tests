@@ -1,5 +1,10 @@
-import test_tabs { css }
-import ./helpers { attribute_of, number_of, open_today, text_of }
+import test_tabs { BrowserTab, css }
+import ../model/street { Direction }
+import ../model/traffic { Traffic }
+import ./helpers {
+  attribute_of, number_of, numbers_in, open_plan, open_today, sample_plans, second_at,
+  seconds_under, seconds_when, text_of,
+}
 
 with test_tabs
 
@@ -63,4 +68,47 @@ test "offsets that suit westbound drivers move the wave to them" {
   tab.click(css("#cars button", text: "Westbound"))
   expect text_of(tab, "#cars h2") == "More drivers catch the westbound green wave"
   expect tab.texts(css("#cars dd")).count(it => it.starts_with("The next car due at Quarry")) == 2
+}
+
+// Mill Street is drawn at 309⅓, and each pixel above that is 12 feet east.
+fn expect_corners(tab: BrowserTab, selector: Str, traces: [Trace]) {
+  drawn = numbers_in(attribute_of(tab, selector, "d"))
+  corners = traces.flat_map(trace => trace.corners)
+  expect drawn.size == 2 * corners.size
+  for at, corner in corners {
+    expect second_at(drawn[2 * at]) == corner.second
+    expect (3712.0 - 12.0 * drawn[2 * at + 1] - corner.feet).abs() < 0.61
+  }
+}
+
+// Every band that reaches into the chart is drawn, including those that set out before it starts.
+fn expect_bands(tab: BrowserTab, selector: Str, plan: Plan, direction: Direction) {
+  band = green_band(plan, direction)
+  numbers = numbers_in(attribute_of(tab, selector, "d"))
+  drawn = numbers.chunks(6).list().map(it => [it[0], it[2], it[3], it[5]].map(second_at))
+  for start in -76 - band.seconds..360 {
+    end = start + band.seconds
+    is_drawn = drawn.has([start, end, end + 76, start + 76].map(it => F64(it)))
+    expect is_drawn == ((start - band.start) % plan.cycle == 0)
+  }
+}
+
+test "at any cycle, each plan's cars, red lights and bands are drawn where they are" {
+  set_time_limit(120s)
+  (proposed, direction) = (each(sample_plans()), each(Direction.all))
+  tab = open_plan(proposed)
+  tab.click(css("#cars button", text: direction.title))
+  tab.type("Marked second", "200")
+
+  for (cars, plan) in [("#cars-today", today), ("#cars-proposal", proposed)] {
+    traffic = Traffic(plan)
+    traces = traffic.flow(direction).traces
+    expect_corners(tab, "{cars} .cars", traces)
+    expect_corners(tab, "{cars} .followed", [traces[(120 + 200) / direction.spacing]])
+    expect_bands(tab, "{cars} .band", plan, direction)
+    for signal in Signal.all {
+      expect seconds_under(tab, "{cars} .at-{signal.name} .red")
+        == seconds_when(it => not plan.timing(signal).is_green(it))
+    }
+  }
 }

@@ -1,5 +1,9 @@
 // What the page tests share.
 import test_tabs { BrowserTab, css, open_tab }
+import ../link
+import ../model/helpers as plans { varied_plan }
+import ../model/plan { Plan }
+import ../model/street { Signal }
 
 // Opens the page with the proposal set to today's timing. In a window of this size, a chart draws
 // each second 2 pixels wide, starting from 64.
@@ -7,6 +11,17 @@ pub fn open_today() -> BrowserTab {
   tab = open_tab("/")
   tab.resize(1180, 900)
   tab.click(css(".presets button", text: "Today"))
+  tab
+}
+
+// Plans from the shortest cycle to the longest, each with its own greens and offsets.
+pub fn sample_plans() -> List<Plan> {
+  [45, 52, 67, 80, 91, 107, 120].map(cycle => Plan { ..varied_plan(u32(cycle), :eastbound), cycle })
+}
+
+pub fn open_plan(plan: Plan, speed: Int = 25) -> BrowserTab {
+  tab = open_tab("/?plan={link.write(plan, speed)}")
+  tab.resize(1180, 900)
   tab
 }
 
@@ -19,3 +34,41 @@ pub fn number_of(tab: BrowserTab, selector: Str, name: Str) -> F64 {
 }
 
 pub fn text_of(tab: BrowserTab, selector: Str) -> Text { tab.texts(css(selector)).join(" | ") }
+
+// Each number in a path or a sentence, in order.
+pub fn numbers_in(text: Str) -> List<F64> {
+  spaced = text.bytes.map(c => if c is '0'..='9' | '.' | '-' { c } else { ' ' }).utf8_lossy()
+  spaced.words().list().filter_map(word => word.to_float())
+}
+
+pub fn second_at(x: F64) -> F64 { (x - 64.0) / 2.0 }
+
+// The seconds of the charts at which something is so.
+pub fn seconds_when(is_so: fn(Int) -> Bool) -> List<Int> {
+  List.filled_by(360, second => second).filter(is_so)
+}
+
+// The seconds that a path of level bars covers.
+pub fn seconds_under(tab: BrowserTab, selector: Str) -> List<Int> {
+  numbers = numbers_in(attribute_of(tab, selector, "d"))
+  bars = numbers.chunks(3).list()
+  seconds_when(it => bars.any(bar => second_at(bar[0]) <= F64(it) < second_at(bar[2])))
+}
+
+// How many pixels tall a queue is drawn, at each second.
+pub fn queue_heights(tab: BrowserTab, selector: Str) -> List<F64> {
+  numbers = numbers_in(attribute_of(tab, "{selector} .queue", "d"))
+  (base, first_y, steps) = (numbers[1], numbers[2], numbers[3..].chunks(2).list())
+  List.filled_by(361, second => {
+    base
+      - (steps.last_where(step => second_at(step[0]) <= F64(second)).map(step => step[1])
+        else first_y)
+  })
+}
+
+// The height of one car in the chart of queues, going by the tallest blue peak and its label.
+pub fn pixels_per_car(tab: BrowserTab) -> F64 {
+  heights = Signal.all.flat_map(signal => queue_heights(tab, "#queue-proposal-{signal.name}"))
+  cars = numbers_in(text_of(tab, "#queues .peak")).max() else panic("no peak is labeled")
+  (heights.max() else panic("no queue is drawn")) / cars
+}

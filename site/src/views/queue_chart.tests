@@ -1,5 +1,11 @@
 import test_tabs { css }
-import ./helpers { attribute_of, number_of, open_today, text_of }
+import ../model/plan { today }
+import ../model/street { Direction }
+import ../model/traffic { Traffic }
+import ./helpers {
+  attribute_of, number_of, numbers_in, open_plan, open_today, pixels_per_car, queue_heights,
+  sample_plans, second_at, seconds_under, seconds_when, text_of,
+}
 
 with test_tabs
 
@@ -54,4 +60,41 @@ test "of two overloaded signals, the headline names the worse" {
   tab.type("Green share at Orchard Lane", "22")
   tab.type("Green share at Market Street", "17")
   expect text_of(tab, "#queues h2").starts_with("Market Street can’t keep up")
+}
+
+test "at any cycle, both plans' queues are drawn to one scale" {
+  set_time_limit(120s)
+  (proposed, direction) = (each(sample_plans()), each(Direction.all))
+  tab = open_plan(proposed)
+  tab.click(css("#queues button", text: direction.title))
+  per_car = pixels_per_car(tab)
+
+  for (side, plan) in [(Side.today, today), (Side.proposal, proposed)] {
+    traffic = Traffic(plan)
+    var carried = List<Text>()
+    for signal in Signal.all {
+      (row, timing) = ("#queue-{side.name}-{signal.name}", plan.timing(signal))
+      queue = traffic.flow(direction).queues[Int(signal)]
+      for second, drawn in queue_heights(tab, row) {
+        expect (drawn - F64(queue[second]) * per_car).abs() < 0.001
+      }
+
+      expect seconds_under(tab, "{row} .red") == seconds_when(it => not timing.is_green(it))
+
+      // A numbered dot stands on the queue wherever a green ends with cars still in it.
+      base = numbers_in(attribute_of(tab, "{row} .queue", "d"))[1]
+      for end in seconds_when(
+        it => it > 0 and timing.is_green(it - 1) and not timing.is_green(it)
+      ) {
+        cars = queue[end - 1]
+        if cars == 0 { continue }
+        carried.push("{cars}")
+        dot = "#queues-chart > :nth-child({carried.size} of .left-behind.{side.name}) circle"
+        expect second_at(number_of(tab, dot, "cx")) == F64(end)
+        expect (base - number_of(tab, dot, "cy") - F64(cars) * per_car).abs() < 0.001
+      }
+    }
+
+    expect tab.texts(css(".left-behind.{side.name}")) == carried
+  }
 }

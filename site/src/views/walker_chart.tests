@@ -1,5 +1,10 @@
-import test_tabs { css }
-import ./helpers { attribute_of, number_of, open_today, text_of }
+import test_tabs { BrowserTab, css }
+import ../model/plan { today }
+import ../model/street { Signal }
+import ./helpers {
+  attribute_of, number_of, numbers_in, open_plan, open_today, sample_plans, second_at,
+  seconds_under, seconds_when, text_of,
+}
 
 with test_tabs
 
@@ -52,4 +57,42 @@ test "the marked second says where the slow walker is" {
     "The light has changed, and the next walk signal is in 27 seconds",
   ]
   expect number_of(tab, "#walkers .marked", "cy") == 79.0 - 60.0 * 45.0 / 72.0
+}
+
+// Each line leaves the near curb three seconds into a walk signal. It ends at the far curb, or
+// wherever the walker is when traffic gets its green.
+fn expect_walks(tab: BrowserTab, selector: Str, timing: Timing, feet_a_second: F64, near: F64) {
+  lines = numbers_in(attribute_of(tab, selector, "d"))
+  shown = lines.chunks(4).list().filter(line => 3.0 <= second_at(line[0]) < 363.0)
+  starts = seconds_when(it => timing.phase_at(it) == :walk and timing.phase_at(it - 1) != :walk)
+  expect shown.map(line => second_at(line[0])) == starts.map(start => F64(start + 3))
+
+  width = F64(timing.signal.width)
+  for number, line in shown {
+    allowed = timing.next_green(starts[number]) - starts[number] - 3
+    seconds = min(F64(allowed), width / feet_a_second)
+    expect line[1] == near
+    expect (second_at(line[2]) - second_at(line[0]) - seconds).abs() < 0.03
+    expect (near - line[3] - 60.0 * seconds * feet_a_second / width).abs() < 0.06
+  }
+}
+
+test "at any cycle, each plan's walkers are drawn against its own lights" {
+  set_time_limit(120s)
+  proposed = each(sample_plans())
+  (signal, speed) =
+    each((Signal.mill, 40), (Signal.orchard, 15), (Signal.market, 23), (Signal.quarry, 31))
+  tab = open_plan(proposed, speed: speed)
+  tab.click(css("#crosswalk-{signal.name}"))
+
+  for (road, plan, near) in [("#road-today", today, 79.0), ("#road-proposal", proposed, 177.0)] {
+    timing = plan.timing(signal)
+    expect seconds_under(tab, "{road} .walk-signal")
+      == seconds_when(it => timing.phase_at(it) == :walk)
+    expect seconds_under(tab, "{road} .traffic")
+      == seconds_when(it => timing.phase_at(it) is :green | :yellow)
+    expect_walks(tab, "{road} .slow", timing, F64(speed) / 10.0, near)
+    expect_walks(tab, "{road} .brisk", timing, 5.0, near)
+    expect (tab.count(css("{road} .caught")) > 0) == (outcome(timing, speed) is :stranded(_))
+  }
 }
