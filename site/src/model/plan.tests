@@ -1,4 +1,6 @@
 expect Signal.all.map(signal => today.timing(signal).green) == [28, 29, 29, 29]
+expect Signal.all.map(signal => today.timing(signal).walk) == [15, 7, 10, 15]
+expect Signal.all.map(signal => today.timing(signal).offset) == [0, 24, 52, 16]
 
 test "a longer cycle goes to the avenue, and leaves the crossing alone" {
   timing = Plan { ..today, cycle: 90 }.timing(:orchard)
