@@ -37,6 +37,21 @@ test "the band is what all four greens have in common" {
   expect green_band(today, :westbound) == Band { start: 44, seconds: 1 }
 }
 
+fn meets_only_greens(plan: Plan, direction: Direction, start: Int) -> Bool {
+  Signal.all.all(signal => {
+    drive = if direction == :eastbound { signal.drive } else { 76 - signal.drive }
+    plan.timing(signal).phase_at(start + drive) == :green
+  })
+}
+
+test "the band is clear, and no wider one is" (seed: u32, direction: Direction) {
+  plan = varied_plan(seed, direction)
+  band = green_band(plan, direction)
+  clear = List.filled_by(2 * plan.cycle, start => meets_only_greens(plan, direction, start))
+  expect not clear[band.start..band.start + band.seconds].has(false)
+  for start in 0..plan.cycle { expect clear[start..start + band.seconds + 1].has(false) }
+}
+
 // The two cars are a whole number of cycles apart, so they meet the same lights.
 test "an overload makes later cars wait longer" (orchard: u8, market: u8) {
   plan = with_greens(10 + Int(orchard) % 20, 10 + Int(market) % 20)

@@ -1,4 +1,5 @@
 import ./plan { today }
+import ./timing { Cycle }
 
 fn orchard_with_walk(walk: Int) -> Timing { Timing(:orchard, 60, walk, 0) }
 
@@ -30,4 +31,18 @@ test "a slow walker can only use the start of the walk signal" {
   expect safe_window(orchard_with_walk(7), 25) is none
   expect safe_window(orchard_with_walk(19), 25) == 5
   expect safe_window(orchard_with_walk(19), brisk_speed) == 19
+}
+
+// Someone arrives in the middle of each second of a cycle, and waits for the walk signal.
+test "the waits match a count at the curb" (signal: Signal, cycle: Cycle, walk: u8, offset: u8) {
+  timing = Timing(signal, cycle, walk % 100, offset)
+  var waits = List<F64>()
+  for arrival in 0..cycle {
+    var start = arrival
+    while timing.phase_at(start) != :walk { start += 1 }
+    waits.push(max(0.0, F64(start - arrival) - 0.5))
+  }
+
+  expect waits.max() == F64(longest_wait(timing)) - 0.5
+  expect (waits.sum() / F64(cycle)).round() == F64(average_wait(timing))
 }
