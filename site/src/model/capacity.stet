@@ -52,7 +52,6 @@ proof fn each_greenful_takes_a_cycle(line: StopLine, first: Int, greenfuls: Int)
     spec earlier = last - cars_per_green(timing)
     each_greenful_takes_a_cycle(line, first, greenfuls - 1)
     headways_add_up(line, earlier, last)
-    a_later_green_is_a_cycle_on(timing, line.passages[earlier].leaves, line.passages[last].leaves)
   }
 }
 
@@ -61,11 +60,6 @@ proof fn headways_add_up(line: StopLine, first: Int, last: Int) {
   claim line.passages[last].leaves >= line.passages[first].leaves + 2 * (last - first)
 
   if first < last { headways_add_up(line, first, last - 1) }
-}
-
-proof fn a_later_green_is_a_cycle_on(timing: Timing, early: Int, late: Int) {
-  require timing.shows_green(late) and late >= early + timing.green
-  claim green_start(timing, late) >= green_start(timing, early) + timing.cycle
 }
 
 spec fn keeps_up(lane: Lane) -> Bool {
@@ -134,6 +128,8 @@ proof fn no_car_misses_its_slot(lane: Lane, stop: Int, car: Int) {
 
   prove passage.room_from <= slot(lane, stop, car)
   each_turn_is_green(lane.lines[stop].timing, lane.direction, first_green(lane, stop), car)
+
+  // So at its slot the car has come, the one ahead has gone, there's room, and the light is green.
   prove lane.lines[stop].timing.shows_green(slot(lane, stop, car))
 }
 
