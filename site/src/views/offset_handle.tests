@@ -27,3 +27,16 @@ test "a drag that's interrupted changes nothing" {
   tab.cancel_touch()
   expect text_of(tab, "#controls-market .offset") == "52 s" and tab.is_disabled("Undo")
 }
+
+test "dragging a red light away and back keeps what there was to redo" {
+  tab = open_today()
+  tab.type("Offset at Mill Street", "30")
+  tab.click("Undo")
+  tab.point_at(css("#cars-chart"), 300.0, 115.0)
+  tab.pointer_down()
+  tab.point_at(css("#cars-chart"), 310.0, 115.0)
+  tab.point_at(css("#cars-chart"), 300.0, 115.0)
+  tab.pointer_up()
+  tab.press("ctrl+shift+z")
+  expect text_of(tab, ".offset") == "30 s | 24 s | 52 s | 16 s"
+}
