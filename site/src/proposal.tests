@@ -1,0 +1,76 @@
+// A gesture that comes to nothing loses nothing, whichever control it's made on.
+import test_tabs { BrowserTab, css, open_blank_tab, wait }
+import ./views/helpers { text_of }
+
+with test_tabs
+
+// A preset, and a plan whose short cycle has squeezed every walk and wrapped every offset.
+const openings: List<Text> = ["/", "/?plan=25-50-60-70-60-80-60-90-60-110"]
+
+fn sliders() -> List<Text> {
+  var labels: List<Text> = ["Slow walker’s speed", "Cycle length"]
+  for signal in Signal.all {
+    labels.push("Green share at {signal.title}")
+    labels.push("Offset at {signal.title}")
+  }
+
+  labels
+}
+
+fn number_from(text: Str?) -> F64 { text?.to_float() else panic("a slider has numbers") }
+
+// How far along a slider its thumb is, in pixels.
+fn thumb_x(tab: BrowserTab, slider: Str) -> F64 {
+  low = number_from(tab.attribute(slider, "min"))
+  high = number_from(tab.attribute(slider, "max"))
+  thumb = if slider.starts_with("Green") { 10.0 } else { 16.0 }
+  travel = tab.bounding_box(slider).width - thumb
+  thumb / 2.0 + travel * (number_from(tab.value(slider)) - low) / (high - low)
+}
+
+// The proposal as the controls and the address give it.
+fn proposal_in(tab: BrowserTab) -> Text {
+  wait(400ms)
+  "{text_of(tab, "aside")} {tab.address()}, undo disabled: {tab.is_disabled("Undo")}"
+}
+
+fn leave_work_to_redo(tab: BrowserTab) {
+  tab.type("Cycle length", "95")
+  tab.press("ctrl+z")
+}
+
+fn expect_work_to_redo(tab: BrowserTab) {
+  tab.press("ctrl+shift+z")
+  expect tab.value("Cycle length") == "95"
+}
+
+fn drag_away_and_back(tab: BrowserTab, control: Str, x: F64) {
+  at_first = text_of(tab, "aside")
+  tab.point_at(control, x, 7.0)
+  tab.pointer_down()
+  tab.point_at(control, x + 20.0, 7.0)
+  expect text_of(tab, "aside") != at_first
+  tab.point_at(control, x, 7.0)
+  tab.pointer_up()
+}
+
+test "a drag that ends where it began leaves the proposal and its history as they were" {
+  set_time_limit(120s)
+  tab = open_blank_tab()
+  tab.visit(each(openings))
+  leave_work_to_redo(tab)
+  at_first = proposal_in(tab)
+
+  expect tab.count(css("aside input")) == sliders().size
+  for slider in sliders() {
+    drag_away_and_back(tab, slider, thumb_x(tab, slider))
+    expect proposal_in(tab) == at_first
+  }
+
+  for signal in Signal.all {
+    drag_away_and_back(tab, css("#handle-{signal.name}"), 200.0)
+    expect proposal_in(tab) == at_first
+  }
+
+  expect_work_to_redo(tab)
+}
