@@ -56,10 +56,16 @@ task keep_in_address {
   router.replace("?plan={@link_text}")
 }
 
+fn Draft.looks_like(self, other: Draft) -> Bool {
+  @speed == other.speed and Signal.all.all(it => @plan.timing(it) == other.plan.timing(it))
+}
+
+// A drag that comes back to where it began has changed nothing, not even the preset or a setting
+// that the cycle has no room for.
 fn change(make: fn(edit Draft)) {
   var next = Draft { ..@draft, preset: none }
   make(edit next)
-  @draft = next
+  @draft = if next.looks_like(@settled) { @settled } else { next }
 }
 
 pub fn settle() {
@@ -98,7 +104,7 @@ pub fn start_from(chosen: Preset) {
     :full_retiming => retiming.full_retiming(@speed)
   }
 
-  change(it => (it.plan, it.preset) = (started, chosen))
+  @draft = Draft { plan: started, speed: @speed, preset: chosen }
   settle()
 }
 
