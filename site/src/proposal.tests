@@ -74,3 +74,28 @@ test "a drag that ends where it began leaves the proposal and its history as the
 
   expect_work_to_redo(tab)
 }
+
+fn open_on_phone() -> BrowserTab {
+  tab = open_blank_tab()
+  tab.add_touch_screen()
+  tab.resize(390, 800)
+  tab.visit("/")
+  tab
+}
+
+test "after an interrupted touch, the copied link has the cycle that the page shows" {
+  tab = open_on_phone()
+  tab.finger_down("Cycle length", thumb_x(tab, "Cycle length"), 7.0)
+  tab.finger_move("Cycle length", 200.0, 7.0)
+  tab.cancel_touch()
+  tab.tap("Copy link")
+  expect tab.copied() is some(copied) and copied.contains("=25-{tab.value("Cycle length")}-")
+}
+
+test "scrolling a phone's controls doesn't change the cycle" {
+  tab = open_on_phone()
+  tab.finger_down("Cycle length", 250.0, 7.0)
+  tab.finger_move("Cycle length", 250.0, -100.0)
+  tab.finger_up()
+  expect text_of(tab, "#cycle-value") == "60 s"
+}
