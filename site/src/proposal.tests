@@ -99,3 +99,33 @@ test "scrolling a phone's controls doesn't change the cycle" {
   tab.finger_up()
   expect text_of(tab, "#cycle-value") == "60 s"
 }
+
+type Takeover = interruption | scroll
+
+test "a touch that the browser takes over leaves the proposal and its history as they were" {
+  set_time_limit(120s)
+  takeover = each(Takeover.all)
+  tab = open_on_phone()
+  leave_work_to_redo(tab)
+  at_first = proposal_in(tab)
+
+  for slider in sliders() {
+    (value, x) = (tab.value(slider), thumb_x(tab, slider) + 25.0)
+    tab.finger_down(slider, x, 7.0)
+    match takeover {
+      :interruption => {
+        tab.finger_move(slider, x + 20.0, 7.0)
+        expect tab.value(slider) != value
+        tab.cancel_touch()
+      }
+      :scroll => {
+        tab.finger_move(slider, x, -40.0)
+        tab.finger_up()
+      }
+    }
+
+    expect tab.value(slider) == value and proposal_in(tab) == at_first
+  }
+
+  expect_work_to_redo(tab)
+}
