@@ -129,3 +129,15 @@ test "a touch that the browser takes over leaves the proposal and its history as
 
   expect_work_to_redo(tab)
 }
+
+test "a finger's drag still counts after one that was interrupted" {
+  tab = open_on_phone()
+  for is_interrupted in [true, false] {
+    tab.finger_down("Cycle length", thumb_x(tab, "Cycle length"), 7.0)
+    tab.finger_move("Cycle length", 200.0, -5.0)
+    if is_interrupted { tab.cancel_touch() } else { tab.finger_up() }
+  }
+
+  wait(1s)
+  expect tab.address() == "/?plan=25-89-15-0-19-24-17-52-15-16"
+}

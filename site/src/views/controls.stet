@@ -15,8 +15,9 @@ table describe_speed(tenths: Int) -> Str {
   else    => "The pace that signals are often timed for"
 }
 
+// A slider jumps to a finger as it lands, before the browser knows whether it's there to scroll.
 pub view Controls() {
-  <aside aria-label="Your proposal">
+  <aside aria-label="Your proposal" on.pointercancel={proposal.abandon()}>
     <Speed/>
     <Presets/>
     <CycleLength/>
