@@ -40,3 +40,9 @@ test "dragging a red light away and back keeps what there was to redo" {
   tab.press("ctrl+shift+z")
   expect text_of(tab, ".offset") == "30 s | 24 s | 52 s | 16 s"
 }
+
+test "tapping a red light marks that second" {
+  tab = open_today()
+  tab.tap(css("#handle-market"))
+  expect text_of(tab, ".mark text") == "3:00 | 3:00 | 3:00"
+}
