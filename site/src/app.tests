@@ -47,6 +47,13 @@ test "a proposal outlasts a reload, and its link opens it for someone else" {
   expect text_of(tab, ".toast") == ""
 }
 
+test "a proposal outlasts a reload that comes at once" {
+  tab = open_tab("/")
+  tab.click("Full retiming")
+  tab.reload()
+  expect text_of(tab, "#cycle-value") == "60 → 80 s"
+}
+
 test "a broken link says so, and opens the quick fix" {
   tab = open_tab("/?plan=25-9000")
   expect text_of(tab, ".toast").contains("couldn’t be read")
