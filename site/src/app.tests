@@ -54,6 +54,24 @@ test "a proposal outlasts a reload that comes at once" {
   expect text_of(tab, "#cycle-value") == "60 → 80 s"
 }
 
+// Safari refuses more than 100 changes of address in 30 seconds.
+test "at any pace of changes, the address is as fresh as browsers allow" {
+  gap = each(40, 110, 290, 400)
+  tab = open_tab("/")
+  var addresses = List<Text>(), written = Set<Text>()
+  for cycle in 61..=72 {
+    tab.press_in("Cycle length", "right")
+    addresses.push("/?plan=25-{cycle}-15-0-19-24-17-52-15-16")
+    expect addresses[max(0, addresses.size - 1 - 300 / gap)..].has(tab.address())
+    _ = written.add(tab.address())
+    wait(Duration.from_ms(gap))
+  }
+
+  expect written.size <= 1 + 12 * gap / 300
+  wait(300ms)
+  expect tab.address() == addresses.last()
+}
+
 test "a broken link says so, and opens the quick fix" {
   tab = open_tab("/?plan=25-9000")
   expect text_of(tab, ".toast").contains("couldn’t be read")
