@@ -56,13 +56,14 @@ test "a proposal outlasts a reload that comes at once" {
 
 // Safari refuses more than 100 changes of address in 30 seconds.
 test "at any pace of changes, the address is as fresh as browsers allow" {
-  gap = each(40, 110, 290, 400)
+  // Amid quick changes, it may have the proposal as that stood 300 ms ago.
+  (gap, changes_behind) = each((40, 8), (110, 3), (290, 2), (400, 0))
   tab = open_tab("/")
   var addresses = List<Text>(), written = Set<Text>()
   for cycle in 61..=72 {
     tab.press_in("Cycle length", "right")
     addresses.push("/?plan=25-{cycle}-15-0-19-24-17-52-15-16")
-    expect addresses[max(0, addresses.size - 1 - 300 / gap)..].has(tab.address())
+    expect addresses[max(0, addresses.size - 1 - changes_behind)..].has(tab.address())
     _ = written.add(tab.address())
     wait(Duration.from_ms(gap))
   }

@@ -51,9 +51,18 @@ task keep_in_address {
   run while @can_undo or @can_redo
   restart on @link_text
 
-  // Browsers limit how often an address may change, and a held arrow key would pass that limit.
-  await sleep(300ms)
-  router.replace("?plan={@link_text}")
+  update_address()
+}
+
+action update_address() {
+  skip if running
+
+  while router.query("plan") != @link_text {
+    router.replace("?plan={@link_text}")
+
+    // Browsers limit how often an address may change, and a held arrow key would pass that limit.
+    await sleep(300ms)
+  }
 }
 
 fn Draft.looks_like(self, other: Draft) -> Bool {
