@@ -87,3 +87,11 @@ test "the page fits a phone, with the controls in reach, and leaves them off pap
   tab.set_printing(true)
   expect not tab.is_visible("Cycle length") and tab.is_visible("Where every second goes")
 }
+
+test "in a narrow window, tabbing to Play brings it out from under the controls" {
+  tab = open_tab("/")
+  tab.resize(900, 600)
+  tab.press_in("Line up the greens", "tab")
+  expect tab.is_focused("Play")
+  expect not tab.bounding_box("Play").overlaps(tab.bounding_box(css("aside")))
+}
