@@ -1,4 +1,4 @@
-import test_tabs { css, open_tab, wait }
+import test_tabs { BoundingBox, css, open_tab, wait }
 import ./views/helpers { text_of }
 
 with test_tabs
@@ -94,4 +94,23 @@ test "in a narrow window, tabbing to Play brings it out from under the controls"
   tab.press_in("Line up the greens", "tab")
   expect tab.is_focused("Play")
   expect not tab.bounding_box("Play").overlaps(tab.bounding_box(css("aside")))
+}
+
+test "at any size, the controls never cover the article's focus" {
+  set_time_limit(120s)
+  (width, height) = each((390, 800), (640, 360), (999, 700), (1280, 800))
+  tab = open_tab("/")
+  tab.resize(width, height)
+  tab.press_in("Line up the greens", "tab")
+  var stops = 0
+  while tab.count(css("article :focus")) == 1 {
+    // A chart or the sheet can be taller than the room, so only its top has to show.
+    box = tab.bounding_box(css(":focus"))
+    top = BoundingBox { ..box, height: min(box.height, 30.0) }
+    expect not top.overlaps(tab.bounding_box(css("aside")))
+    tab.press("tab")
+    stops += 1
+  }
+
+  expect stops == 11
 }
