@@ -11,6 +11,7 @@
   --ink: #1c1b19;
   --rule: #dfdad0;
   --panel: #f3efe7;
+  --tray-height: 30dvh;
   --serif: Charter, "Iowan Old Style", Georgia, "Liberation Serif", serif;
 
   --background: var(--paper);
@@ -70,6 +71,12 @@
   stroke: var(--paper);
   stroke-width: 3;
   stroke-linejoin: round;
+}
+
+/* The focus is scrolled clear of the tray of controls, unless it's in the tray. A browser
+   doesn't scroll to something that partly shows, so this adds the height of a button. */
+@media (width < 1000px) {
+  :root:not(:has(aside :focus)) { scroll-padding-bottom: calc(var(--tray-height) + 40px) }
 }
 
 @media print {

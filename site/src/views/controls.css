@@ -19,7 +19,7 @@ aside {
     position: sticky;
     bottom: 0;
     z-index: 5;
-    max-height: 30dvh;
+    max-height: var(--tray-height);
     margin-inline: -16px;
     padding-inline: 24px;
     overflow-y: auto;
