@@ -21,6 +21,12 @@ fn queue_sentences(from_link: Str, direction: Direction) -> List<Text> {
   on_queues(Traffic(today), Traffic(plan), direction).sentences
 }
 
+// Today's longest westbound queue is 8 cars, though Orchard Lane's own is only 4.
+test "a longest queue that has shrunk isn't said to be up" {
+  expect queue_sentences("25-76-12-48-11-31-10-15-23-23", :westbound)[0]
+    .contains("down from 8 today")
+}
+
 // In both, the last signal on the route hasn't left a car behind when the chart ends.
 test "a note says so if its overload doesn't show in the chart yet" {
   expect queue_sentences("25-114-47-5-41-79-43-46-55-42", :eastbound)[0]
