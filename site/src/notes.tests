@@ -27,6 +27,14 @@ test "a longest queue that has shrunk isn't said to be up" {
     .contains("down from 8 today")
 }
 
+test "the longest queue is compared with today's longest" (seed: u32, direction: Direction) {
+  traffic = Traffic(varied_plan(seed, direction))
+  longest = traffic.flow(direction).queues.flat_map(queue => queue).max() else panic("no queues")
+  longest_today = if direction == :eastbound { 7 } else { 8 }
+  note = on_queues(Traffic(today), traffic, direction).sentences.join(" ")
+  expect note.contains("is {cars(longest)}") and note.contains(versus(longest_today, longest))
+}
+
 // In both, the last signal on the route hasn't left a car behind when the chart ends.
 test "a note says so if its overload doesn't show in the chart yet" {
   expect queue_sentences("25-114-47-5-41-79-43-46-55-42", :eastbound)[0]

@@ -64,9 +64,7 @@ fn todays_figure(sentence: Str) -> F64? {
   if before.ends_with("the same as") { numbers.first() } else { numbers.last() }
 }
 
-fn todays_figures(tab: BrowserTab, selector: Str) -> List<F64> {
-  text_of(tab, selector).split_text(". ").list().filter_map(todays_figure)
-}
+fn todays_figures(note: Str) -> List<F64> { note.split_text(". ").list().filter_map(todays_figure) }
 
 fn gray_shapes(tab: BrowserTab) -> List<Text> {
   var groups: List<Text> = ["#avenue-today", "#road-today", "#labels-today", "#cars-today"]
@@ -79,8 +77,8 @@ fn gray_shapes(tab: BrowserTab) -> List<Text> {
 }
 
 fn gray_readings(tab: BrowserTab) -> List<Text> {
-  in_notes = todays_figures(tab, "#walkers .note") + todays_figures(tab, "#cars .note")
-  expect in_notes.size == 5
+  in_notes = tab.texts(css(".note")).flat_map(note => todays_figures(note))
+  expect in_notes.size == 6
   beside_sliders = tab.texts(css("#cycle-value, aside .walk")).map(text => numbers_in(text)[0])
   (in_notes + beside_sliders).map(figure => "{figure}")
     + tab.texts(css(".today"))
@@ -98,12 +96,6 @@ fn expect_today_to_be(tab: BrowserTab, at_first: Snapshot) {
   readings = gray_readings(tab)
   for at, reading in at_first.readings { expect readings.get(at) == reading }
   expect readings.size == at_first.readings.size
-
-  // This note gives today's queue at whichever signal has the proposal's longest.
-  note = text_of(tab, "#queues .note")
-  signal = Signal.all.first_where(it => note.contains("at {it.title},")) else panic("{note}")
-  tallest = queue_heights(tab, "#queue-today-{signal.name}").max() else panic("no queue is drawn")
-  expect todays_figures(tab, "#queues .note") == [(tallest / pixels_per_car(tab)).round()]
 }
 
 test "today stays put through each way of changing the proposal" {
