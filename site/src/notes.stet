@@ -65,9 +65,9 @@ fn wave_headline(direction: Direction, before: Int, after: Int) -> Text {
 
 pub fn on_queues(before: Traffic, after: Traffic, direction: Direction) -> Note {
   peak = after.flow(direction).peak()
-  peak_before = before.flow(direction).peak_at(peak.signal)
-  longest = "The longest {direction.name} queue in these six minutes is {cars(peak.cars)} at "
-    + "{peak.signal.title}, {versus(peak_before.cars, peak.cars)}."
+  peak_before = before.flow(direction).peak()
+  longest = "The longest {direction.name} queue in these six minutes is {cars(peak.cars)}, "
+    + "{versus(peak_before.cars, peak.cars)}, and forms at {peak.signal.title}."
 
   jams = overloads(after.plan, direction)
   worst = jams.max_by(jam => jam.extra_cars_an_hour) else return Note {

@@ -15,7 +15,8 @@ test "an overloaded signal leaves more cars behind each cycle, until the cycle i
   expect text_of(tab, "#queues h2") == "Orchard Lane can’t keep up, and its queue keeps growing"
   expect text_of(tab, "#queues .note")
     == "Orchard Lane’s green passes 9 cars, so each lane falls behind by 180 cars an hour. The "
-      + "longest eastbound queue in these six minutes is 28 cars at Orchard Lane, up from 0 today."
+      + "longest eastbound queue in these six minutes is 28 cars, up from 7 today, and forms at "
+      + "Orchard Lane."
   expect text_of(tab, ".left-behind.proposal") == "7 | 11 | 14 | 17 | 20 | 23"
   expect text_of(tab, ".peak") == "7 cars | 28 cars"
 
