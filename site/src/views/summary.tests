@@ -41,3 +41,13 @@ test "it doesn't advise a longer cycle when there is none" {
   expect text_of(tab, "#summary h2").ends_with("Traffic backs up at Mill Street.")
   expect text_of(tab, ".advice").starts_with("The cycle is as long as it can be")
 }
+
+// The walk has been squeezed, so it takes back every second that the cycle gains.
+test "it doesn't advise a longer cycle that would win no green" {
+  tab = open_today()
+  tab.click("Quick fix")
+  tab.type("Cycle length", "120")
+  tab.type("Green share at Mill Street", "10")
+  tab.type("Cycle length", "80")
+  expect not text_of(tab, ".advice").starts_with("A longer cycle")
+}
