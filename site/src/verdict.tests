@@ -13,6 +13,20 @@ test "the verdict reports a jam just when cars get stuck, either way" (
   expect verdict.advice.starts_with("Every signal keeps up") == (keeps_up and gets_across)
 }
 
+test "a longer cycle is advised just when one would clear the jam" (seed: u32, squeezed: Plan) {
+  for plan in [varied_plan(seed, :eastbound), squeezed] {
+    verdict = Verdict(Traffic(today), Traffic(plan), 40)
+    is_only_problem = verdict.drivers.starts_with("Traffic backs up")
+      and verdict.walkers == "A slow walker gets across at all four signals."
+    var clears = false
+    for cycle in plan.cycle + 1..=120 {
+      clears = clears or Direction.all.all(it => overloads(Plan { ..plan, cycle }, it).is_empty())
+    }
+
+    expect verdict.advice.starts_with("A longer cycle would") == (is_only_problem and clears)
+  }
+}
+
 // Each of the two shields the other from one direction's traffic.
 test "a signal that only jams westbound is named too" {
   var plan = copy today
