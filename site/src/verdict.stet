@@ -39,7 +39,7 @@ pub fn Verdict.new(before: Traffic, after: Traffic, speed: Speed) -> Verdict {
   Verdict {
     walkers,
     drivers,
-    advice: advice(after.plan.cycle, stranded.is_empty() and late.is_empty(), jammed.is_empty()),
+    advice: advice(after.plan, stranded.is_empty() and late.is_empty(), jammed.is_empty()),
   }
 }
 
@@ -49,16 +49,26 @@ fn cost(extra_delay: Int) -> Text {
   "The average drive is {wording.seconds(extra_delay.abs())} {change}."
 }
 
-fn advice(cycle: Int, gets_across: Bool, keeps_up: Bool) -> Str {
+fn advice(plan: Plan, gets_across: Bool, keeps_up: Bool) -> Str {
   if not gets_across {
     "To lengthen a walk signal, drag its green to the left. A longer cycle makes more room."
   } else if keeps_up {
     "Every signal keeps up. The longer the cycle, the more cars fit, and the longer walkers wait."
-  } else if cycle < max_cycle {
+  } else if fits_a_longer_cycle(plan) {
     "A longer cycle would win back green for the avenue, but walkers would wait longer."
+  } else if plan.cycle < max_cycle {
+    "Lengthening the cycle won’t clear it, so give the avenue any walk time that she can spare."
   } else {
     "The cycle is as long as it can be, so give the avenue any walk time that she can spare."
   }
+}
+
+fn fits_a_longer_cycle(plan: Plan) -> Bool {
+  for cycle in plan.cycle + 1..=max_cycle {
+    if overloaded(Plan { ..plan, cycle }).is_empty() { return true }
+  }
+
+  false
 }
 
 fn names(signals: [Signal]) -> Text {
