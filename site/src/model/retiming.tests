@@ -29,5 +29,12 @@ test "lining up mends a broken wave, and changes only the offsets" {
   expect mended.cycle == 75 and mended.settings.map(it => it.walk) == [15, 16, 10, 15]
 }
 
+test "the full retiming isn't beaten by starting Orchard Lane's green five seconds sooner" {
+  plan = full_retiming(25)
+  var sooner = copy plan
+  sooner.set_offset(:orchard, plan.timing(:orchard).offset - 5)
+  expect total_delay(plan) <= total_delay(sooner)
+}
+
 // Otherwise a proposal could hide its cost behind a gain that today's timing could have had too.
 expect line_up(today) == today
