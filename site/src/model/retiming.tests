@@ -1,3 +1,4 @@
+import ./helpers { varied_plan }
 import ./traffic { overloads }
 
 test "the quick fix changes only the two walks that are too short, and overloads the avenue" {
@@ -34,6 +35,19 @@ test "the full retiming isn't beaten by starting Orchard Lane's green five secon
   var sooner = copy plan
   sooner.set_offset(:orchard, plan.timing(:orchard).offset - 5)
   expect total_delay(plan) <= total_delay(sooner)
+}
+
+test "once lined up, no one offset past Mill Street can cut the wait" (seed: u32) {
+  set_time_limit(120s)
+  plan = line_up(varied_plan(seed, :eastbound))
+  least = total_delay(plan)
+  for signal in [Signal.orchard, :market, :quarry] {
+    var moved = copy plan
+    for offset in 0..plan.cycle {
+      moved.set_offset(signal, offset)
+      expect total_delay(moved) >= least
+    }
+  }
 }
 
 // Otherwise a proposal could hide its cost behind a gain that today's timing could have had too.
