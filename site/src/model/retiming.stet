@@ -47,28 +47,33 @@ fn has_spare_capacity(plan: Plan) -> Bool {
   fewest * Direction.eastbound.spacing * 10 >= plan.cycle * 11
 }
 
-// Looks for offsets that keep drivers waiting less, counting both directions. It tunes one block
-// at a time, so it may miss the very best.
+// Looks for offsets that keep drivers waiting less, counting both directions. It stops when no one
+// move helps, so it may miss the very best. Mill Street stays put, since moving it would only fit
+// the plan to the model's evenly spaced cars.
 pub fn line_up(plan: Plan) -> Plan {
   claim differs_only_in_offsets(result, plan)
 
   var best = copy plan
-  for _ in 0..2 {
-    for signal in Signal.all[1..] { best = tune_block(best, signal) }
-  }
+  loop {
+    before = copy best
 
-  best
+    // A block is tuned by moving all the signals east of it.
+    for first in 1..4 { best = shift_together(best, Signal.all[first..]) }
+    if best != before { continue }
+    for signal in Signal.all[1..3] { best = shift_together(best, [signal]) }
+    if best == before { return best }
+  }
 }
 
-// Tries every offset for this signal. The signals east of it move along with it.
-fn tune_block(plan: Plan, signal: Signal) -> Plan {
+// Tries moving these signals' offsets by each number of seconds, and keeps the best.
+fn shift_together(plan: Plan, signals: [Signal]) -> Plan {
   claim differs_only_in_offsets(result, plan)
 
   var best = copy plan, least = total_delay(plan)
   for shift in 1..plan.cycle {
     var shifted = copy plan
-    for moved in Signal.all[Int(signal)..] {
-      shifted.set_offset(moved, plan.timing(moved).offset + shift)
+    for signal in signals {
+      shifted.set_offset(signal, plan.timing(signal).offset + shift)
     }
 
     delay = total_delay(shifted)
