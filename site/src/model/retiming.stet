@@ -10,6 +10,10 @@ spec fn gets_across_everywhere(plan: Plan, speed: SlowSpeed) -> Bool {
   every signal: Signal { outcome(plan.timing(signal), speed) is :across(_) }
 }
 
+spec fn shortens_no_walk(plan: Plan) -> Bool {
+  every signal: Signal { plan.timing(signal).walk >= today.timing(signal).walk }
+}
+
 spec fn differs_only_in_offsets(a: Plan, b: Plan) -> Bool {
   a.cycle == b.cycle and every signal: Signal { a.timing(signal).walk == b.timing(signal).walk }
 }
@@ -18,6 +22,7 @@ spec fn differs_only_in_offsets(a: Plan, b: Plan) -> Bool {
 // has no room for that.
 pub fn quick_fix(speed: SlowSpeed) -> Plan {
   claim gets_across_everywhere(result, speed)
+  claim shortens_no_walk(result)
 
   var plan = copy today
   for signal in Signal.all {
@@ -32,6 +37,7 @@ pub fn quick_fix(speed: SlowSpeed) -> Plan {
 // Goes on from the quick fix to lengthen the cycle until the traffic fits, and then sets offsets.
 pub fn full_retiming(speed: SlowSpeed) -> Plan {
   claim gets_across_everywhere(result, speed)
+  claim shortens_no_walk(result)
 
   var plan = quick_fix(speed)
   while plan.cycle < max_cycle and not has_spare_capacity(plan) {
@@ -52,6 +58,7 @@ fn has_spare_capacity(plan: Plan) -> Bool {
 // the plan to the model's evenly spaced cars.
 pub fn line_up(plan: Plan) -> Plan {
   claim differs_only_in_offsets(result, plan)
+  claim total_delay(result) <= total_delay(plan)
 
   var best = copy plan
   loop {
@@ -68,6 +75,7 @@ pub fn line_up(plan: Plan) -> Plan {
 // Tries moving these signals' offsets by each number of seconds, and keeps the best.
 fn shift_together(plan: Plan, signals: [Signal]) -> Plan {
   claim differs_only_in_offsets(result, plan)
+  claim total_delay(result) <= total_delay(plan)
 
   var best = copy plan, least = total_delay(plan)
   for shift in 1..plan.cycle {

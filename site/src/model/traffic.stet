@@ -19,7 +19,13 @@ pub data Overload { signal: Signal, cars_per_green: Int, extra_cars_an_hour: Int
 // A car that leaves the first signal in the `seconds` from `start` meets only greens.
 pub data Band { start: Int, seconds: Int }
 
+spec fn Flow.obeys(self, plan: Plan, direction: Direction) -> Bool {
+  @lane.direction == direction
+    and every signal: Signal { @lane.line_at(signal).timing == plan.timing(signal) }
+}
+
 fn Flow.new(plan: Plan, direction: Direction) -> Flow {
+  claim result.obeys(plan, direction)
   claim every signal: Signal {
     every second in 0..=horizon {
       result.queues[Int(signal)][second] == result.lane.line_at(signal).queue_at(second)
@@ -51,6 +57,9 @@ pub fn Flow.visibly_worsens(self, signal: Signal) -> Bool {
 pub fn Flow.average_delay(self) -> Int { rounded(@lane.total_delay(), @lane.counted_cars().size) }
 
 pub fn Traffic.new(plan: Plan) -> Traffic {
+  claim result.plan == plan
+  claim every direction: Direction { result.flow(direction).obeys(plan, direction) }
+
   Traffic { plan, eastbound: Flow(plan, :eastbound), westbound: Flow(plan, :westbound) }
 }
 
