@@ -53,3 +53,11 @@ test "walkers and cars are drawn where they are" {
   expect tab.count(css(`#avenue-proposal .at-orchard[transform^="translate(311.5"]`)) == 1
   expect tab.count(css(`#avenue-proposal .eastbound.stopped[style*="(311.5"]`)) == 1
 }
+
+test "on a phone, the labels of two stranded walkers don't overlap" {
+  tab = open_tab("/?plan=15-60-15-0-7-24-10-52-15-16")
+  tab.resize(390, 800)
+  tab.type("Marked second", "182")
+  labels = tab.bounding_boxes(css("#avenue-today .stranded"))
+  expect labels.size == 2 and not labels[0].overlaps(labels[1])
+}
