@@ -61,3 +61,17 @@ test "on a phone, the labels of two stranded walkers don't overlap" {
   labels = tab.bounding_boxes(css("#avenue-today .stranded"))
   expect labels.size == 2 and not labels[0].overlaps(labels[1])
 }
+
+// All four greens start together, each with a walker in the road.
+test "at any width, every stranded walker's label is clear of the others, and on the page" {
+  tab = open_tab("/?plan=15-60-7-24-7-24-7-24-7-24")
+  for width in [320, 390, 640, 1000, 1400] {
+    tab.resize(width, 800)
+    expect tab.count(css("#avenue-proposal .stranded")) == 4
+    labels = tab.bounding_boxes(css("#avenue .stranded"))
+    for at, label in labels {
+      expect 0.0 <= label.x <= F64(width) - label.width
+      expect not labels[..at].any(other => other.overlaps(label))
+    }
+  }
+}
