@@ -116,15 +116,7 @@ view Junction(timing: Timing) {
     if seconds < seconds_needed(signal, proposal.speed) {
       <circle class="walker" cy={half - 2.0 * half * progress} r="3.5"/>
       if seconds >= timing.until_release() {
-        is_west = signal is :mill | :orchard
-        <text
-          class="plan stranded"
-          text-anchor={if is_west { "start" } else { "end" }}
-          x={if is_west { 12 } else { -12 }}
-          y={half + 13.0}
-        >
-          "Walker still in the road"
-        </text>
+        <text class="plan stranded" text-anchor="middle" y={half + 13.0}>"Stranded"</text>
       }
     }
   </g>

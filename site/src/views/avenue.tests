@@ -5,7 +5,7 @@ with test_tabs
 
 test "the street shows who is caught today, and who is queuing under the quick fix" {
   tab = open_tab("/")
-  expect text_of(tab, "#avenue-today .at-orchard .stranded") == "Walker still in the road"
+  expect text_of(tab, "#avenue-today .at-orchard .stranded") == "Stranded"
   expect tab.count(css("#avenue .stranded")) == 1
 
   // At 1:50 Orchard Lane still has its green today. The quick fix's has left 11 cars behind.
