@@ -1,4 +1,4 @@
-import test_tabs
+import test_tabs { open_tab }
 import ./helpers { open_today, text_of }
 
 with test_tabs
@@ -50,4 +50,31 @@ test "it doesn't advise a longer cycle that would win no green" {
   tab.type("Green share at Mill Street", "10")
   tab.type("Cycle length", "80")
   expect not text_of(tab, ".advice").starts_with("A longer cycle")
+}
+
+// Mill and Market also allow her 5 seconds, and lose the tie.
+test "under both presets, the summary says when she has to be at Orchard's curb" {
+  tab = open_tab("/")
+  tab.click(each("Quick fix", "Full retiming"))
+  expect text_of(tab, "#summary h2")
+    .contains("she has to be at the curb in the first 5 seconds of Orchard’s 19-second walk.")
+}
+
+test "the summary gives the walk signal that allows her the least, down to no time at all" {
+  for (walk, time) in [
+    (14, "in the first 2 seconds of Market’s 14-second walk"),
+    (13, "in the first second of Market’s 13-second walk"),
+    (12, "as Market’s 12-second walk comes on"),
+  ] {
+    tab = open_tab("/?plan=25-80-15-0-25-8-{walk}-39-15-48")
+    expect text_of(tab, "#summary h2").starts_with(
+      "A slow walker only just gets across at Market Street. "
+        + "To beat the traffic, she has to be at the curb {time}."
+    )
+  }
+}
+
+test "it gives no time to be at the curb if she's stranded" {
+  expect text_of(open_tab("/?plan=25-60-33-0-7-24-10-52-15-16"), "#summary h2")
+    == "A slow walker is stranded at Orchard and Market. Traffic backs up at Mill Street."
 }
