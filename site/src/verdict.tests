@@ -1,5 +1,6 @@
 import ./model/helpers { cars_stuck_an_hour, varied_plan }
-import ./model/plan { today }
+import ./model/plan { Setting, today }
+import ./model/walkers { SlowSpeed }
 
 test "the verdict reports a jam just when cars get stuck, either way" (
   seed: u32,
@@ -34,4 +35,61 @@ test "a signal that only jams westbound is named too" {
   plan.set_green(:quarry, 10)
   expect Verdict(Traffic(today), Traffic(plan), 25).drivers
     == "Traffic backs up at Mill and Quarry."
+}
+
+// Brings her to the curb at each second of each walk signal, up to its very end, and returns the
+// words for the last one before she's first caught. The signals are in the order that wins a tie.
+fn last_safe_arrival(plan: Plan, speed: Speed) -> Text? {
+  for arrival in 0..=plan.cycle {
+    for signal in [Signal.orchard, :mill, :market, :quarry] {
+      walk = plan.timing(signal).walk
+      walking = walk + signal.flashing + 5 - (arrival + 3)
+      if arrival > walk or walking * speed >= signal.width * 10 { continue }
+
+      name = "{signal.short}’s {walk}-second walk"
+      return match arrival {
+        0 => none
+        1 => "as {name} comes on"
+        2 => "in the first second of {name}"
+        else => "in the first {arrival - 1} seconds of {name}"
+      }
+    }
+  }
+
+  none
+}
+
+fn expect_time_to_be_at_curb(plan: Plan, speed: Speed) {
+  (_, caveat) = Verdict(Traffic(today), Traffic(plan), speed).walkers.cut_text(". ")
+  expect caveat == last_safe_arrival(plan, speed)
+    .map(time => "To beat the traffic, she has to be at the curb {time}.")
+}
+
+test "the verdict says when to be at the curb, unless she's stranded or never caught" (
+  seed: u32,
+  squeezed: Plan,
+  speed: SlowSpeed,
+) {
+  expect_time_to_be_at_curb(varied_plan(seed, :westbound), speed)
+  expect_time_to_be_at_curb(squeezed, speed)
+}
+
+// At 2.5 feet a second, the shorter walk of each pair allows her 5 seconds.
+test "a tie goes to Orchard, and then to the westmost" {
+  settings = [
+    Setting { walk: each(15, 16), offset: 0 },
+    Setting { walk: each(19, 20), offset: 0 },
+    Setting { walk: each(17, 18), offset: 0 },
+    Setting { walk: each(14, 15), offset: 0 },
+  ]
+  expect_time_to_be_at_curb(Plan { cycle: 60, settings }, 25)
+}
+
+// Only someone faster than the slider allows is safe to the end of a walk. At 5 feet a second she
+// can use all of Orchard's 7 seconds and Market's 8.
+test "a walk that's safe throughout is left out, however short it is" {
+  var plan = Plan { ..today, cycle: 80 }
+  for at, walk in [30, 7, 8, 31] { plan.settings[at].walk = walk }
+  expect Verdict(Traffic(today), Traffic(plan), 50).walkers
+    .ends_with("in the first 29 seconds of Mill’s 30-second walk.")
 }
