@@ -3,10 +3,11 @@ import ./model/plan { Plan }
 import ./model/street { Direction, Signal }
 import ./model/timing { max_cycle }
 import ./model/traffic { Traffic, overloads }
-import ./model/walkers { Speed, outcome }
+import ./model/walkers { Speed, outcome, tightest_window }
 import ./wording
 
-pub data Verdict { walkers: Text, drivers: Text, advice: Text }
+// `caveat` says when a slow walker has to be at the curb, for `walkers` to be true.
+pub data Verdict { walkers: Text, caveat: Text?, drivers: Text, advice: Text }
 
 pub fn stranded_at(plan: Plan, speed: Speed) -> List<Signal> {
   Signal.all.filter(signal => outcome(plan.timing(signal), speed) is :stranded(_))
@@ -38,9 +39,22 @@ pub fn Verdict.new(before: Traffic, after: Traffic, speed: Speed) -> Verdict {
 
   Verdict {
     walkers,
+    caveat: if stranded.is_empty() { when_to_arrive(after.plan, speed) } else { none },
     drivers,
     advice: advice(after.plan, stranded.is_empty() and late.is_empty(), jammed.is_empty()),
   }
+}
+
+fn when_to_arrive(plan: Plan, speed: Speed) -> Text? {
+  window = try tightest_window(plan, speed)
+  walk = "{window.signal.short}’s {plan.timing(window.signal).walk}-second walk"
+  time = match window.seconds {
+    0 => "as {walk} comes on"
+    1 => "in the first second of {walk}"
+    seconds => "in the first {seconds} seconds of {walk}"
+  }
+
+  "To beat the traffic, she has to be at the curb {time}."
 }
 
 fn cost(extra_delay: Int) -> Text {

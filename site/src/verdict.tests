@@ -60,7 +60,7 @@ fn last_safe_arrival(plan: Plan, speed: Speed) -> Text? {
 }
 
 fn expect_time_to_be_at_curb(plan: Plan, speed: Speed) {
-  (_, caveat) = Verdict(Traffic(today), Traffic(plan), speed).walkers.cut_text(". ")
+  caveat = Verdict(Traffic(today), Traffic(plan), speed).caveat
   expect caveat == last_safe_arrival(plan, speed)
     .map(time => "To beat the traffic, she has to be at the curb {time}.")
 }
@@ -90,6 +90,7 @@ test "a tie goes to Orchard, and then to the westmost" {
 test "a walk that's safe throughout is left out, however short it is" {
   var plan = Plan { ..today, cycle: 80 }
   for at, walk in [30, 7, 8, 31] { plan.settings[at].walk = walk }
-  expect Verdict(Traffic(today), Traffic(plan), 50).walkers
-    .ends_with("in the first 29 seconds of Mill’s 30-second walk.")
+  expect Verdict(Traffic(today), Traffic(plan), 50).caveat
+    == "To beat the traffic, she has to be at the curb in the first 29 seconds of Mill’s "
+      + "30-second walk."
 }

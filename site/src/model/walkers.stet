@@ -1,5 +1,6 @@
 // How far people get across the avenue, and how long they wait to start.
-import ./street { Signal }
+import ./plan { Plan }
+import ./street { Signal, home_signal }
 import ./timing { Timing, min_walk }
 
 // Speeds are in tenths of a foot per second, which keeps all the arithmetic exact.
@@ -73,11 +74,57 @@ pub fn average_wait(timing: Timing) -> Int {
   (wait * wait + timing.cycle) / (2 * timing.cycle)
 }
 
+// Whether someone who reaches the curb this long into the walk signal beats the traffic.
+spec fn is_in_time(timing: Timing, speed: Speed, arrival: Int) -> Bool {
+  (timing.until_release() - arrival - start_up) * speed >= timing.signal.width * 10
+}
+
 // For how many seconds of the walk signal someone can arrive at the curb and still beat the
 // traffic. It's none if they can't beat it at all.
 pub fn safe_window(timing: Timing, speed: Speed) -> Int? {
+  claim (result is none) == not is_in_time(timing, speed, 0)
+  claim if result is some(seconds) {
+    0 <= seconds <= timing.walk and every arrival in 0..=timing.walk {
+      is_in_time(timing, speed, arrival) == (arrival <= seconds)
+    }
+  }
+
   match outcome(timing, speed) {
     :across(spare) | :late(spare) => min(spare, timing.walk)
     :stranded(_) => none
   }
+}
+
+// A walker has to be at the curb in the first so many `seconds` of this signal's walk.
+pub data Window { signal: Signal, seconds: Int }
+
+spec fn is_only_partly_safe(timing: Timing, speed: Speed) -> Bool {
+  is_in_time(timing, speed, 0) and not is_in_time(timing, speed, timing.walk)
+}
+
+// Of the walk signals that are safe at their start but not to their end, the one that allows the
+// fewest whole seconds. Ties go to the home's crossing, and then to the westmost.
+pub fn tightest_window(plan: Plan, speed: Speed) -> Window? {
+  claim (result is none) == Signal.all.all(it => not is_only_partly_safe(plan.timing(it), speed))
+  claim if result is some(window) {
+    timing = plan.timing(window.signal)
+    0 <= window.seconds < timing.walk and not is_in_time(timing, speed, window.seconds + 1)
+  }
+
+  // If she steps off that early in a walk, she isn't caught anywhere that she can cross at all.
+  claim if result is some(window) {
+    every signal: Signal {
+      timing = plan.timing(signal)
+      is_in_time(timing, speed, min(window.seconds, timing.walk)) == is_in_time(timing, speed, 0)
+    }
+  }
+
+  var windows = List<Window>()
+  for signal in Signal.all {
+    timing = plan.timing(signal)
+    seconds = safe_window(timing, speed) else continue
+    if seconds < timing.walk { windows.push(Window { signal, seconds }) }
+  }
+
+  windows.min_by(window => (window.seconds, window.signal != home_signal, window.signal.drive))
 }

@@ -1,5 +1,6 @@
 h2 { margin: 4px 0; font: 700 clamp(22px, 2.3vw, 30px)/1.12 var(--serif); letter-spacing: -0.015em }
 h2 span { display: block }
+.caveat { margin: 2px 0 6px; font-size: max(16.5px, 0.66em); line-height: 1.25; letter-spacing: 0 }
 .today, .proposal { color: var(--plan-text) }
 .kicker span { border-bottom: 3px solid var(--plan) }
 .kicker { margin-bottom: 8px }

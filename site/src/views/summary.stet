@@ -14,7 +14,11 @@ pub view Summary() {
       ", against "
       <span class="today">"today’s timing"</span>
     </p>
-    <h2 aria-live="polite"><span>"{@verdict.walkers} "</span><span>{@verdict.drivers}</span></h2>
+    <h2 aria-live="polite">
+      <span>"{@verdict.walkers} "</span>
+      if @verdict.caveat is some(caveat) { <span class="caveat">"{caveat} "</span> }
+      <span>{@verdict.drivers}</span>
+    </h2>
     <p class="advice">{@verdict.advice}</p>
     <dl>
       <Comparison

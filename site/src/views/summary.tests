@@ -16,7 +16,8 @@ test "the quick fix jams the avenue, and the full retiming makes walkers wait in
   tab = open_today()
   tab.click("Quick fix")
   expect text_of(tab, "#summary h2")
-    == "A slow walker gets across at all four signals. Traffic backs up at Orchard Lane."
+    == "A slow walker gets across at all four signals. To beat the traffic, she has to be at the "
+      + "curb in the first 5 seconds of Orchard’s 19-second walk. Traffic backs up at Orchard Lane."
   expect text_of(tab, "#summary dd").ends_with("8 → 28 cars")
   expect text_of(tab, ".advice").starts_with("A longer cycle")
 
