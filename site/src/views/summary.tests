@@ -1,4 +1,4 @@
-import test_tabs { open_tab }
+import test_tabs { css, open_tab }
 import ./helpers { open_today, text_of }
 
 with test_tabs
@@ -78,4 +78,26 @@ test "the summary gives the walk signal that allows her the least, down to no ti
 test "it gives no time to be at the curb if she's stranded" {
   expect text_of(open_tab("/?plan=25-60-33-0-7-24-10-52-15-16"), "#summary h2")
     == "A slow walker is stranded at Orchard and Market. Traffic backs up at Mill Street."
+}
+
+test "the drivers' waits cover a rush hour" {
+  for (plan, both_ways, eastbound, westbound) in [
+    ("25-60-15-0-19-24-17-52-15-16", "416", "654", "35 seconds, the same as today"),
+    ("25-80-15-0-19-8-17-39-15-48", "27", "22", "36 seconds, up from 35 today"),
+    ("25-60-33-0-7-24-10-52-15-16", "2,040", "2,701", "982 seconds, up from 35 today"),
+  ] {
+    tab = open_tab("/?plan={plan}")
+    expect tab.texts(css("#summary dd"))[2] == "22 → {both_ways} s"
+    expect tab.texts(css("#summary dt"))[2].contains("rush hour")
+    expect text_of(tab, "#cars .note").contains("for {eastbound} seconds, up from 14 today.")
+    tab.click(css("#cars button", text: "Westbound"))
+    expect text_of(tab, "#cars .note").contains("for {westbound}.")
+  }
+}
+
+test "the cost to drivers covers a rush hour, while the nonstop cars cover six minutes" {
+  tab = open_tab("/?plan=25-80-15-0-19-8-17-39-15-48")
+  expect text_of(tab, "#summary h2").ends_with("The average drive is 5 seconds longer.")
+  expect text_of(tab, "#cars .note").starts_with("Once past Mill Street, 49 of 72 cars")
+  expect text_of(tab, "#model").contains("Average waits cover a rush hour")
 }
