@@ -112,19 +112,14 @@ fn expect_same_queues(flow: Flow, cars: [Car]) {
 }
 
 fn expect_same_delays(flow: Flow, cars: [Car]) {
-  var counted = 0, ticks_lost = 0, riders = 0
+  var riders = 0
   for number, car in cars[..flow.traces.size] {
     standing = car.standing()
     expect 2 * flow.lane.delay(number) == standing.size
     expect flow.traces[number].stops() == Set.of(standing).size
-    if 0 <= car.due < 360 {
-      counted += 1
-      ticks_lost += standing.size
-      if standing.all(cell => cell <= 0) { riders += 1 }
-    }
+    if 0 <= car.due < 360 and standing.all(cell => cell <= 0) { riders += 1 }
   }
 
-  expect F64(flow.average_delay()) == (F64(ticks_lost) / F64(2 * counted)).round()
   expect flow.lane.wave_riders() == riders
 }
 
@@ -167,4 +162,27 @@ test "a queue that fills its block holds cars at the signal before" {
   lane = Lane(plan, :eastbound)
   expect List.filled_by(361, second => lane.line_at(:orchard).queue_at(second)).max() == 48
   expect lane.line_at(:mill).queue_at(360) > 20
+}
+
+// The seconds that each car of the rush hour stands still, however long it takes to get through.
+fn rush_hour_by_ticks(plan: Plan, direction: Direction) -> List<F64> {
+  var waits = List<F64>(), cells = List<Int>()
+  for due in -120..60 * 60 by direction.spacing {
+    cells = cells_of_next_car(plan, direction, due, cells)
+    if due >= 0 { waits.push(F64(Car { due, cells }.standing().size) / 2.0) }
+  }
+
+  waits
+}
+
+fn rounded_mean(waits: [F64]) -> F64 { (waits.sum() / F64(waits.size)).round() }
+
+test "every average wait matches an hour of the tick-by-tick model" (seed: u32, tight: Direction) {
+  set_time_limit(120s)
+  traffic = Traffic(varied_plan(seed, tight))
+  eastbound = rush_hour_by_ticks(traffic.plan, :eastbound)
+  westbound = rush_hour_by_ticks(traffic.plan, :westbound)
+  expect F64(traffic.eastbound.average_delay()) == rounded_mean(eastbound)
+  expect F64(traffic.westbound.average_delay()) == rounded_mean(westbound)
+  expect F64(traffic.average_delay()) == rounded_mean(eastbound + westbound)
 }
