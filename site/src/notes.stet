@@ -45,7 +45,8 @@ pub fn on_wave(before: Traffic, after: Traffic, direction: Direction) -> Note {
   sentences: List<Text> = [
     "Once past {direction.route()[0].title}, {riders} of {flow.lane.counted_cars().size} cars go "
       + "the rest of the way nonstop, {versus(old_riders, riders)}.",
-    "The average driver stands still for {seconds(delay)}, {versus(old_delay, delay)}.",
+    "Over the rush hour, the average driver stands still for {seconds(delay)}, "
+      + "{versus(old_delay, delay)}.",
     "The four greens line up for {seconds(band.seconds)} a cycle, "
       + "{versus(old_band.seconds, band.seconds)}.",
   ]

@@ -60,7 +60,7 @@ spec fn gap_arrives(line: StopLine, car: Int, places: Int) -> Int {
 }
 
 // The seconds that it takes to drive to a stop on the route from the one before it.
-fn block_before(direction: Direction, stop: Int) -> Int {
+pub fn block_before(direction: Direction, stop: Int) -> Int {
   route = direction.route()
   drive_between(route[stop - 1], route[stop])
 }
@@ -115,7 +115,7 @@ pub fn Lane.line_at(self, signal: Signal) -> read StopLine {
   @lines[if @direction == :eastbound { Int(signal) } else { 3 - Int(signal) }]
 }
 
-// The cars that the figures describe, which are those due at the first signal during the charts.
+// The cars that the count of nonstop ones covers: those due at the first signal during the charts.
 pub fn Lane.counted_cars(self) -> List<Int> {
   List.filled_by(@cars, car => car).filter(car => 0 <= @lines[0].passages[car].due < horizon)
 }
@@ -132,8 +132,6 @@ pub fn Lane.delay(self, car: Int) -> Int {
 
   @lines.sum(line => line.passages[car].leaves - line.passages[car].due)
 }
-
-pub fn Lane.total_delay(self) -> Int { @counted_cars().sum(car => @delay(car)) }
 
 // How many cars never stop again, once they're past the first signal.
 pub fn Lane.wave_riders(self) -> Int {

@@ -5,7 +5,7 @@ import ./plan { today }
 test "today, eastbound cars stop only at the first signal" {
   lane = Lane(today, :eastbound)
   expect lane.counted_cars().size == 72 and lane.wave_riders() == 72
-  expect lane.total_delay() == 6 * 165
+  expect lane.counted_cars().sum(car => lane.delay(car)) == 6 * 165
 }
 
 test "a bad offset breaks the wave" {

@@ -1,6 +1,6 @@
 // Works out proposals for the engineer to start from.
-import ./lane { Lane }
 import ./plan { Plan, today }
+import ./rush_hour { total_wait }
 import ./stop_line { cars_per_green }
 import ./street { Direction, Signal }
 import ./timing { clearance, max_cycle, min_green }
@@ -53,9 +53,9 @@ fn has_spare_capacity(plan: Plan) -> Bool {
   fewest * Direction.eastbound.spacing * 10 >= plan.cycle * 11
 }
 
-// Looks for offsets that keep drivers waiting less, counting both directions. It stops when no one
-// move helps, so it may miss the very best. Mill Street stays put, since moving it would only fit
-// the plan to the model's evenly spaced cars.
+// Looks for offsets that keep drivers waiting less over the rush hour, in both directions. It stops
+// when no one move helps, so it may miss the very best. Mill Street stays put, since moving it
+// would only fit the plan to the model's evenly spaced cars.
 pub fn line_up(plan: Plan) -> Plan {
   claim differs_only_in_offsets(result, plan)
   claim total_delay(result) <= total_delay(plan)
@@ -91,6 +91,4 @@ fn shift_together(plan: Plan, signals: [Signal]) -> Plan {
   best
 }
 
-fn total_delay(plan: Plan) -> Int {
-  Direction.all.sum(direction => Lane(plan, direction).total_delay())
-}
+fn total_delay(plan: Plan) -> Int { Direction.all.sum(direction => total_wait(plan, direction)) }

@@ -2,12 +2,14 @@
 import ./capacity { shortfall }
 import ./lane { Lane, horizon }
 import ./plan { Plan }
+import ./rush_hour { cars_an_hour, total_wait }
 import ./stop_line { cars_per_green }
 import ./street { Direction, Signal, drive_between }
 import ./trace { Trace, traces }
 
-// One direction's traffic. `queues` has each signal's queue at each second of the charts.
-pub data Flow { lane: Lane, traces: List<Trace>, queues: List<List<Int>> }
+// One direction's traffic. `queues` has each signal's queue at each second of the charts, and
+// `total_delay` covers the whole rush hour.
+pub data Flow { lane: Lane, traces: List<Trace>, queues: List<List<Int>>, total_delay: Int }
 
 pub data Traffic { plan: Plan, eastbound: Flow, westbound: Flow }
 
@@ -38,7 +40,7 @@ fn Flow.new(plan: Plan, direction: Direction) -> Flow {
     List.filled_by(horizon + 1, second => line.queue_at(second))
   })
 
-  Flow { traces: traces(lane), queues, lane }
+  Flow { traces: traces(lane), queues, lane, total_delay: total_wait(plan, direction) }
 }
 
 pub fn Flow.peak_at(self, signal: Signal) -> Peak {
@@ -54,7 +56,7 @@ pub fn Flow.visibly_worsens(self, signal: Signal) -> Bool {
   line.left_behind(ends[ends.size - 1]) > line.left_behind(ends[0])
 }
 
-pub fn Flow.average_delay(self) -> Int { rounded(@lane.total_delay(), @lane.counted_cars().size) }
+pub fn Flow.average_delay(self) -> Int { rounded(@total_delay, cars_an_hour(@lane.direction)) }
 
 pub fn Traffic.new(plan: Plan) -> Traffic {
   claim result.plan == plan
@@ -71,8 +73,8 @@ pub fn Traffic.peak(self) -> Peak { highest([@eastbound.peak(), @westbound.peak(
 
 // The mean over every driver, so the busier direction counts for more.
 pub fn Traffic.average_delay(self) -> Int {
-  cars = @eastbound.lane.counted_cars().size + @westbound.lane.counted_cars().size
-  rounded(@eastbound.lane.total_delay() + @westbound.lane.total_delay(), cars)
+  cars = cars_an_hour(:eastbound) + cars_an_hour(:westbound)
+  rounded(@eastbound.total_delay + @westbound.total_delay, cars)
 }
 
 fn highest(peaks: [Peak]) -> Peak { peaks.max_by(peak => peak.cars) else panic("no peaks") }

@@ -17,9 +17,9 @@ test "an offset that's half a cycle out breaks the wave" {
   tab.type("Offset at Quarry Road", "46")
   expect text_of(tab, "#cars h2") == "The eastbound green wave is broken"
   expect text_of(tab, "#cars .note")
-    == "Once past Mill Street, 0 of 72 cars go the rest of the way nonstop, down from 72 today. The average "
-      + "driver stands still for 44 seconds, up from 14 today. The four greens line up for 0 "
-      + "seconds a cycle, down from 28 today."
+    == "Once past Mill Street, 0 of 72 cars go the rest of the way nonstop, down from 72 today. "
+      + "Over the rush hour, the average driver stands still for 44 seconds, up from 14 today. The "
+      + "four greens line up for 0 seconds a cycle, down from 28 today."
 
   // The car due at 0:30 waits at Mill Street until 1:00, and at Market Street from 1:52 to 2:22.
   tab.point_at(css("#cars-chart"), 124.0, 170.0)

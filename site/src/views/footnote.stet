@@ -12,8 +12,13 @@ pub view Footnote() {
       "either move at 30 mph or stand still, and none enters on a yellow. A queue takes 22 feet a "
       "car, and moves off at one car every 2 seconds. Cars that miss a green keep their places for "
       "the next, and a full block holds up the signal behind it. A car counts as queuing from its "
-      "first stop until it crosses the line. Averages cover the cars that are due at the first "
-      "signal in the six minutes shown, so an overload would make them worse over a whole rush hour."
+      "first stop until it crosses the line."
+    </p>
+    <p>
+      <b>"Average waits "</b>
+      "cover a rush hour for drivers: every car that’s due at the first signal in the 60 minutes "
+      "from 0:00, followed until it’s through, however long a jam holds it. Both plans get the "
+      "same cars. The charts, queue lengths and counts of nonstop cars cover the first six minutes."
     </p>
     <p>
       <b>"Walkers "</b>

@@ -34,7 +34,7 @@ pub view Summary() {
         unit="s"
       />
       <Comparison
-        label="Average driver’s wait, both ways"
+        label="Average driver’s wait in the rush hour, both ways"
         before={proposal.traffic_today.average_delay()}
         after={proposal.traffic.average_delay()}
         unit="s"
@@ -53,8 +53,8 @@ view Comparison(label: Str, before: Int, after: Int, unit: Str) {
   <div>
     <dt>{label}</dt>
     <dd>
-      <span class="today">"{before} " <small>"→ "</small></span>
-      <span class="proposal">"{after} " <small>{unit}</small></span>
+      <span class="today">"{before.with_commas()} " <small>"→ "</small></span>
+      <span class="proposal">"{after.with_commas()} " <small>{unit}</small></span>
     </dd>
   </div>
 }

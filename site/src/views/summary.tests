@@ -22,8 +22,8 @@ test "the quick fix jams the avenue, and the full retiming makes walkers wait in
   expect text_of(tab, ".advice").starts_with("A longer cycle")
 
   tab.click("Full retiming")
-  expect text_of(tab, "#summary h2").ends_with("The average drive is 4 seconds longer.")
-  expect text_of(tab, "#summary dd").starts_with("2 → 4 of 4 | 53 → 61 s | 22 → 26 s")
+  expect text_of(tab, "#summary h2").ends_with("The average drive is 5 seconds longer.")
+  expect text_of(tab, "#summary dd").starts_with("2 → 4 of 4 | 53 → 61 s | 22 → 27 s")
 }
 
 test "finishing during the yellow isn't passed off as a fix" {
