@@ -91,4 +91,8 @@ fn shift_together(plan: Plan, signals: [Signal]) -> Plan {
   best
 }
 
-fn total_delay(plan: Plan) -> Int { Direction.all.sum(direction => total_wait(plan, direction)) }
+fn total_delay(plan: Plan) -> Int {
+  claim result == total_wait(plan, :eastbound) + total_wait(plan, :westbound)
+
+  Direction.all.sum(direction => total_wait(plan, direction))
+}

@@ -23,6 +23,7 @@ pub data Band { start: Int, seconds: Int }
 
 spec fn Flow.obeys(self, plan: Plan, direction: Direction) -> Bool {
   @lane.direction == direction
+    and @total_delay == total_wait(plan, direction)
     and every signal: Signal { @lane.line_at(signal).timing == plan.timing(signal) }
 }
 
