@@ -1,4 +1,4 @@
-import test_tabs { BrowserTab, css }
+import test_tabs { BrowserTab, css, open_tab }
 import ../model/street { Direction }
 import ../model/traffic { Traffic }
 import ./helpers {
@@ -111,4 +111,21 @@ test "at any cycle, each plan's cars, red lights and bands are drawn where they 
         == seconds_when(it => not plan.timing(signal).is_green(it))
     }
   }
+}
+
+const jam_at_mill = "/?plan=25-60-33-0-7-24-10-52-15-16"
+
+test "the wave isn't said to hold while Mill Street is jammed" {
+  expect text_of(open_tab(jam_at_mill), "#cars h2")
+    == "Eastbound drivers are stuck in a jam at Mill Street"
+}
+
+// The car is due at 3:25. Five go on each green, so it crosses at 11:06.
+test "the readout says when the bold car is too far back to show" {
+  tab = open_tab(jam_at_mill)
+  expect text_of(tab, "#cars dt") == "Today at 3:24 | Proposal at 3:24"
+  expect tab.texts(css("#cars dd")) == [
+    "The next car due at Mill, in bold, never stops",
+    "The next car due at Mill, too far back to show, stops 10 times, for 461 seconds",
+  ]
 }
