@@ -1,6 +1,7 @@
 import ./link
 import ./model/helpers { cars_stuck_an_hour, varied_plan }
 import ./model/plan { Plan, today }
+import ./model/street { Signal }
 
 test "the queues' headline says “keeps up” just when the cars do" (
   seed: u32,
@@ -67,4 +68,38 @@ test "an overload visibly gets worse, or its note says that it doesn't" (
 ) {
   expect_overloads_to_show_or_say_so(plan, direction)
   expect_overloads_to_show_or_say_so(varied_plan(seed, direction), direction)
+}
+
+// A green passes a car in its first second, and one every two after that.
+fn is_too_short(plan: Plan, signal: Signal, direction: Direction) -> Bool {
+  F64((plan.timing(signal).green + 1) / 2) < F64(plan.cycle) / F64(direction.spacing)
+}
+
+fn expect_headline_to_fit(plan: Plan, direction: Direction) {
+  (before, after) = (Traffic(today), Traffic(plan))
+  headline = on_wave(before, after, direction).headline
+  riders = after.flow(direction).lane.wave_riders()
+  looks_good = riders > 0 and riders >= before.flow(direction).lane.wave_riders()
+  jam = direction.route().first_where(signal => is_too_short(plan, signal, direction))
+
+  is_praise = headline.ends_with("holds") or headline.starts_with("More")
+  expect is_praise == (looks_good and jam is none)
+  (_, named) = headline.cut_text(" drivers are stuck in a jam at ")
+  expect named == if looks_good { jam?.title } else { none }
+}
+
+// The offsets make a wave, which short greens would otherwise seldom have.
+test "in a jam, the drive's headline names its first signal in place of any praise" (
+  cuts: [u8; 4],
+  direction: Direction,
+) {
+  var plan = copy today
+  for signal in Signal.all {
+    plan.set_offset(signal, if direction == :eastbound { signal.drive } else { -signal.drive })
+    plan.set_green(signal, 29 - Int(cuts[Int(signal)]) % 20)
+  }
+
+  expect_headline_to_fit(plan, direction)
+  plan.set_green(direction.route()[0], 10)
+  expect_headline_to_fit(plan, direction)
 }

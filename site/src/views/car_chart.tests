@@ -129,3 +129,34 @@ test "the readout says when the bold car is too far back to show" {
     "The next car due at Mill, too far back to show, stops 10 times, for 461 seconds",
   ]
 }
+
+// Whether any of a line is inside the plot, which runs from 64 to 784 and is 340 pixels tall.
+fn is_in_plot(path: Str) -> Bool {
+  numbers = numbers_in(path)
+  for at in 2..numbers.size by 2 {
+    (x1, y1, x2, y2) = (numbers[at - 2], numbers[at - 1], numbers[at], numbers[at + 1])
+    (from, to) = (max(x1, 64.0), min(x2, 784.0))
+    if from >= to { continue }
+    ends = [from, to].map(x => y1 + (y2 - y1) * (x - x1) / (x2 - x1))
+    if ends.any(y => y < 340.0) and ends.any(y => y > 0.0) { return true }
+  }
+
+  false
+}
+
+test "in any jam, a readout calls its car bold just when some of it is in the chart" {
+  set_time_limit(120s)
+  (direction, stop, cycle) = (each(Direction.all), each(0, 1), each(60, 120))
+  var plan = Plan { ..today, cycle }
+  plan.set_green(direction.route()[stop], 10)
+  tab = open_plan(plan)
+  tab.click(css("#cars button", text: direction.title))
+  for second in 0..=360 by direction.spacing {
+    tab.type("Marked second", "{second}")
+    for side in Side.all {
+      shows = is_in_plot(attribute_of(tab, "#cars-{side.name} .followed", "d"))
+      expect text_of(tab, "#cars .{side.name} dd")
+        .contains(if shows { ", in bold," } else { ", too far back to show," })
+    }
+  }
+}
