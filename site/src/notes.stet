@@ -1,5 +1,5 @@
 // The headline and the note over each chart, which rewrite themselves as the proposal changes.
-import ./model/street { Direction }
+import ./model/street { Direction, Signal }
 import ./model/timing { Timing }
 import ./model/traffic { Flow, Overload, Traffic, green_band, overloads }
 import ./model/walkers { Speed, brisk_speed, outcome, seconds_needed }
@@ -51,17 +51,24 @@ pub fn on_wave(before: Traffic, after: Traffic, direction: Direction) -> Note {
       + "{versus(old_band.seconds, band.seconds)}.",
   ]
 
-  Note { headline: wave_headline(direction, old_riders, riders), sentences }
+  first_jam = overloads(after.plan, direction).first()?.signal
+  Note { headline: wave_headline(direction, old_riders, riders, first_jam), sentences }
 }
 
-fn wave_headline(direction: Direction, before: Int, after: Int) -> Text {
+fn wave_headline(direction: Direction, before: Int, after: Int, first_jam: Signal?) -> Text {
   wave = "{direction.name} green wave"
   if after == 0 {
     return if before == 0 { "There’s no {wave}, just as today" } else { "The {wave} is broken" }
   }
 
-  if after == before { return "The {wave} holds" }
-  "{if after > before { "More" } else { "Fewer" }} drivers catch the {wave}"
+  if after < before { return "Fewer drivers catch the {wave}" }
+
+  // Cars can go nonstop after standing for minutes at the first signal, or until a queue builds.
+  if first_jam is some(signal) {
+    return "{direction.title} drivers are stuck in a jam at {signal.title}"
+  }
+
+  if after == before { "The {wave} holds" } else { "More drivers catch the {wave}" }
 }
 
 pub fn on_queues(before: Traffic, after: Traffic, direction: Direction) -> Note {

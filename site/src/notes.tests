@@ -1,7 +1,6 @@
 import ./link
 import ./model/helpers { cars_stuck_an_hour, varied_plan }
 import ./model/plan { Plan, today }
-import ./model/street { Signal }
 
 test "the queues' headline says “keeps up” just when the cars do" (
   seed: u32,

@@ -1,7 +1,7 @@
 // The chart that traces cars through the lights. Time runs across it, and the street up it.
 import ../model/lane { horizon }
 import ../model/plan { Plan, today }
-import ../model/street { Signal, drive_between }
+import ../model/street { Direction, Signal, drive_between }
 import ../model/trace { Trace }
 import ../model/traffic { Flow, green_band }
 import ../notes
@@ -122,6 +122,12 @@ fn bands(plan: Plan) -> Text {
   path
 }
 
+// A car never goes backward, so none of its line shows if it's short of the chart at the very end.
+fn is_too_far_back(trace: Trace, direction: Direction) -> Bool {
+  at_end = trace.at(F64(horizon)) else return false
+  if direction == :eastbound { y_of(at_end.feet) >= height } else { y_of(at_end.feet) <= 0.0 }
+}
+
 fn describe_trip(flow: Flow) -> Text {
   car = flow.lane.next_car(viewing.second)
   lost = wording.seconds(flow.lane.delay(car))
@@ -131,5 +137,12 @@ fn describe_trip(flow: Flow) -> Text {
     stops => "stops {stops} times, for {lost}"
   }
 
-  "The next car due at {flow.lane.direction.route()[0].short}, in bold, {trip}"
+  direction = flow.lane.direction
+  look = if is_too_far_back(flow.traces[car], direction) {
+    "too far back to show"
+  } else {
+    "in bold"
+  }
+
+  "The next car due at {direction.route()[0].short}, {look}, {trip}"
 }

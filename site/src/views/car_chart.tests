@@ -1,5 +1,4 @@
 import test_tabs { BrowserTab, css, open_tab }
-import ../model/street { Direction }
 import ../model/traffic { Traffic }
 import ./helpers {
   attribute_of, number_of, numbers_in, open_plan, open_today, sample_plans, second_at,
