@@ -1,4 +1,4 @@
-import test_tabs { css }
+import test_tabs { css, open_tab }
 import ../model/plan { today }
 import ../model/street { Direction }
 import ../model/traffic { Traffic }
@@ -98,4 +98,18 @@ test "at any cycle, both plans' queues are drawn to one scale" {
 
     expect tab.texts(css(".left-behind.{side.name}")) == carried
   }
+}
+
+test "the quick fix's note names Market Street's green as too short as well" {
+  tab = open_tab("/?plan=25-60-15-0-19-24-17-52-15-16")
+  expect text_of(tab, "#queues .note")
+    == "Orchard Lane’s green passes 9 cars, so each lane falls behind by 180 cars an hour. Market "
+      + "Street’s green is too short as well: it passes 11 cars where 12 enter each cycle, so it "
+      + "would back up next. The longest eastbound queue in these six minutes is 28 cars, up from "
+      + "7 today, and forms at Orchard Lane."
+
+  tab.click(css("#queues button", text: "Westbound"))
+  expect text_of(tab, "#queues h2") == "Every signal keeps up with westbound traffic"
+  expect text_of(tab, "#queues .note").starts_with("The longest westbound queue")
+  expect not text_of(tab, "#queues .note").contains("too short")
 }
