@@ -102,3 +102,33 @@ test "in a jam, the drive's headline names its first signal in place of any prai
   plan.set_green(direction.route()[0], 10)
   expect_headline_to_fit(plan, direction)
 }
+
+fn expect_short_greens_to_be_named(plan: Plan, direction: Direction) {
+  sentences = on_queues(Traffic(today), Traffic(plan), direction).sentences
+  for signal in Signal.all {
+    named = sentences.filter(sentence => sentence.starts_with("{signal.title}’s green"))
+    expect named.size == Int(is_too_short(plan, signal, direction))
+
+    falls_behind = overloads(plan, direction).any(jam => jam.signal == signal)
+    for sentence in named {
+      expect sentence.contains("passes {(plan.timing(signal).green + 1) / 2} cars")
+      expect sentence.ends_with("would back up next.") == not falls_behind
+    }
+  }
+}
+
+test "the queues' note names each green that's too short, once, and no other" (
+  plan: Plan,
+  seed: u32,
+  direction: Direction,
+) {
+  expect_short_greens_to_be_named(plan, direction)
+  expect_short_greens_to_be_named(varied_plan(seed, direction), direction)
+}
+
+// An 81-second cycle brings 10⅛ westbound cars.
+test "a green that's short by a fraction of a car isn't said to pass all that enter" {
+  expect queue_sentences("25-81-44-0-7-0-7-0-55-0", :westbound)[1]
+    == "Mill Street’s green is too short as well: it passes 10 cars where 10.1 enter each cycle, "
+      + "so it would back up next."
+}
