@@ -1,9 +1,10 @@
 // The headline and the note over each chart, which rewrite themselves as the proposal changes.
+import ./model/stop_line { cars_per_green }
 import ./model/street { Direction, Signal }
 import ./model/timing { Timing }
-import ./model/traffic { Flow, Overload, Traffic, green_band, overloads }
+import ./model/traffic { Flow, Overload, Traffic, green_band, next_to_back_up, overloads }
 import ./model/walkers { Speed, brisk_speed, outcome, seconds_needed }
-import ./wording { cars, feet, seconds, versus }
+import ./wording { cars, feet, ratio, seconds, versus }
 
 pub data Note { headline: Text, sentences: List<Text> }
 
@@ -78,15 +79,19 @@ pub fn on_queues(before: Traffic, after: Traffic, direction: Direction) -> Note 
     + "{versus(peak_before.cars, peak.cars)}, and forms at {peak.signal.title}."
 
   jams = overloads(after.plan, direction)
-  worst = jams.max_by(jam => jam.extra_cars_an_hour) else return Note {
-    headline: "Every signal keeps up with {direction.name} traffic",
-    sentences: [longest],
+  headline = if jams.max_by(jam => jam.extra_cars_an_hour) is some(worst) {
+    "{worst.signal.title} can’t keep up, and its queue keeps growing"
+  } else {
+    "Every signal keeps up with {direction.name} traffic"
   }
 
-  Note {
-    headline: "{worst.signal.title} can’t keep up, and its queue keeps growing",
-    sentences: jams.map(jam => describe_overload(jam, after.flow(direction))) + [longest],
+  var sentences = jams.map(jam => describe_overload(jam, after.flow(direction)))
+  for signal in next_to_back_up(after.plan, direction) {
+    sentences.push(describe_short_green(after.plan.timing(signal), direction))
   }
+
+  sentences.push(longest)
+  Note { headline, sentences }
 }
 
 fn describe_overload(jam: Overload, flow: Flow) -> Text {
@@ -101,4 +106,9 @@ fn describe_overload(jam: Overload, flow: Flow) -> Text {
 
   "{jam.signal.title}’s green passes {cars(jam.cars_per_green)}, so each lane falls behind by "
     + "{cars(jam.extra_cars_an_hour)} an hour{pace}."
+}
+
+fn describe_short_green(timing: Timing, direction: Direction) -> Text {
+  "{timing.signal.title}’s green is too short as well: it passes {cars(cars_per_green(timing))} "
+    + "where {ratio(timing.cycle, direction.spacing)} enter each cycle, so it would back up next."
 }

@@ -5,6 +5,12 @@ pub fn speed(tenths: Int) -> Text { "{tenths / 10}.{tenths % 10}" }
 
 pub fn percent(part: Int, whole: Int) -> Text { "{(200 * part + whole) / (2 * whole)}%" }
 
+// To the nearest tenth, which is left off a whole number.
+pub fn ratio(total: Int, count: Int) -> Text {
+  tenths = (20 * total + count) / (2 * count)
+  if tenths % 10 == 0 { "{tenths / 10}" } else { "{tenths / 10}.{tenths % 10}" }
+}
+
 pub fn clock(second: Int) -> Text { "{second / 60}:{(second % 60).zero_pad(2)}" }
 
 pub fn seconds(count: Int) -> Text { count.with_noun("second", "seconds") }
@@ -26,5 +32,6 @@ pub fn versus(before: Int, after: Int) -> Text {
 }
 
 expect speed(25) == "2.5" and percent(29, 60) == "48%" and percent(28, 60) == "47%"
+expect ratio(60, 5) == "12" and ratio(62, 5) == "12.4" and ratio(63, 8) == "7.9"
 expect clock(65) == "1:05"
 expect versus(7, 9) == "up from 7 today" and versus(7, 0) == "down from 7 today"

@@ -103,6 +103,21 @@ pub fn overloads(plan: Plan, direction: Direction) -> List<Overload> {
   found
 }
 
+// The other signals whose greens pass fewer cars than enter the street. They only keep up because
+// one before them doesn't.
+pub fn next_to_back_up(plan: Plan, direction: Direction) -> List<Signal> {
+  claim every signal: Signal {
+    is_overloaded = overloads(plan, direction).any(jam => jam.signal == signal)
+    result.has(signal) == (shortfall(plan.timing(signal), direction) > 0 and not is_overloaded)
+  }
+
+  jams = overloads(plan, direction)
+  direction.route().filter(signal => {
+    is_short = cars_per_green(plan.timing(signal)) * direction.spacing < plan.cycle
+    is_short and not jams.any(jam => jam.signal == signal)
+  })
+}
+
 // The widest green band, on an empty street.
 pub fn green_band(plan: Plan, direction: Direction) -> Band {
   first = plan.timing(direction.route()[0])
