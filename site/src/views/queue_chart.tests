@@ -113,3 +113,17 @@ test "the quick fix's note names Market Street's green as too short as well" {
   expect text_of(tab, "#queues .note").starts_with("The longest westbound queue")
   expect not text_of(tab, "#queues .note").contains("too short")
 }
+
+test "the note explains a full block, and doesn't blame the green behind it" {
+  tab = open_tab("/?plan=15-120-7-0-120-0-7-0-7-0")
+  expect text_of(tab, "#queues .note")
+    == "Orchard Lane’s green passes 5 cars, so each lane falls behind by 570 cars an hour. Orchard "
+      + "Lane’s queue has reached back to Mill Street, and holds cars there on a green. The longest "
+      + "eastbound queue in these six minutes is 48 cars, up from 7 today, and forms at Orchard Lane."
+
+  tab.click(css("#queues button", text: "Westbound"))
+  expect text_of(tab, "#queues .note").starts_with(
+    "Orchard Lane’s green passes 5 cars, so each lane falls behind by 300 cars an hour. The longest"
+  )
+  expect not text_of(tab, "#queues .note").contains("reached back")
+}
