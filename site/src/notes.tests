@@ -132,3 +132,48 @@ test "a green that's short by a fraction of a car isn't said to pass all that en
     == "Mill Street’s green is too short as well: it passes 10 cars where 10.1 enter each cycle, "
       + "so it would back up next."
 }
+
+// Whether the chart of cars shows one standing on this signal's line while the light is green.
+fn stands_on_a_green(flow: Flow, timing: Timing) -> Bool {
+  line = F64(timing.signal.feet())
+  for trace in flow.traces {
+    seconds = trace.corners.filter(corner => corner.feet == line).map(corner => corner.second)
+    for second in 0..360 {
+      is_there = seconds[0] <= F64(second) < seconds[seconds.size - 1]
+      if is_there and timing.phase_at(second) == :green { return true }
+    }
+  }
+
+  false
+}
+
+fn expect_full_blocks_to_be_named(plan: Plan, direction: Direction) {
+  (traffic, route) = (Traffic(plan), direction.route())
+  var expected = List<Text>()
+  for stop, signal in route {
+    if stands_on_a_green(traffic.flow(direction), plan.timing(signal)) {
+      expected.push("{route[stop + 1].title}’s queue has reached back to {signal.title}")
+    }
+  }
+
+  sentences = on_queues(Traffic(today), traffic, direction).sentences
+  expect sentences.filter(it => it.contains("reached back")).map(it => "{it.cut(',').0}")
+    == expected
+}
+
+test "the note says whose queue has reached back, just where a car is held on a green" (
+  seed: u32,
+  direction: Direction,
+  choked: Signal,
+) {
+  var plan = varied_plan(seed, direction)
+  expect_full_blocks_to_be_named(plan, direction)
+  plan.set_green(choked, 10)
+  expect_full_blocks_to_be_named(plan, direction)
+}
+
+// Mill Street's first car to be held would have crossed at 6:00 exactly.
+test "a block that fills only after the six minutes isn't mentioned" {
+  sentences = queue_sentences("25-119-7-32-64-68-7-93-66-37", :eastbound)
+  expect not sentences.any(sentence => sentence.contains("reached back"))
+}
