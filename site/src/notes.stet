@@ -90,6 +90,7 @@ pub fn on_queues(before: Traffic, after: Traffic, direction: Direction) -> Note 
     sentences.push(describe_short_green(after.plan.timing(signal), direction))
   }
 
+  sentences.append(describe_full_blocks(after.flow(direction)))
   sentences.push(longest)
   Note { headline, sentences }
 }
@@ -111,4 +112,18 @@ fn describe_overload(jam: Overload, flow: Flow) -> Text {
 fn describe_short_green(timing: Timing, direction: Direction) -> Text {
   "{timing.signal.title}’s green is too short as well: it passes {cars(cars_per_green(timing))} "
     + "where {ratio(timing.cycle, direction.spacing)} enter each cycle, so it would back up next."
+}
+
+fn describe_full_blocks(flow: Flow) -> List<Text> {
+  route = flow.lane.direction.route()
+  var sentences = List<Text>()
+  for stop in 0..3 {
+    if not flow.lane.is_blocked_at(stop) { continue }
+    sentences.push(
+      "{route[stop + 1].title}’s queue has reached back to {route[stop].title}, and holds cars "
+        + "there on a green."
+    )
+  }
+
+  sentences
 }

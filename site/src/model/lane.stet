@@ -139,6 +139,30 @@ pub fn Lane.wave_riders(self) -> Int {
     .count(car => @lines[1..].all(line => line.passages[car].leaves == line.passages[car].due))
 }
 
+// Whether, in the charts' six minutes, a full block beyond this stop holds back a car that could
+// otherwise have crossed: one that has come, has a green, and has no car just ahead.
+pub fn Lane.is_blocked_at(self, stop: Size) -> Bool {
+  require stop < 4
+  claim result == any car in 0..@cars { is_held_back(@lines[stop], car) }
+
+  line = @lines[stop]
+  for car, passage in line.passages {
+    turn = if car > 0 { line.passages[car - 1].leaves + headway } else { passage.due }
+    chance = line.timing.next_green(max(max(passage.due, turn), 0))
+    if chance < min(passage.room_from, horizon) { return true }
+  }
+
+  false
+}
+
+spec fn is_held_back(line: StopLine, car: Int) -> Bool {
+  any second in 0..6 * 60 {
+    line.passages[car].due <= second < line.passages[car].leaves
+      and line.timing.shows_green(second)
+      and (car == 0 or second >= line.passages[car - 1].leaves + 2)
+  }
+}
+
 // Only three things hold a car at a line: the light, the car ahead, and a full block beyond.
 spec fn can_cross(lane: Lane, stop: Int, car: Int, second: Int) -> Bool {
   line = lane.lines[stop]
