@@ -1,6 +1,6 @@
 // A gesture that comes to nothing loses nothing, whichever control it's made on.
 import test_tabs { BrowserTab, css, open_blank_tab, wait }
-import ./views/helpers { text_of }
+import ./views/helpers { text_of, thumb_x }
 
 with test_tabs
 
@@ -15,17 +15,6 @@ fn sliders() -> List<Text> {
   }
 
   labels
-}
-
-fn number_from(text: Str?) -> F64 { text?.to_float() else panic("a slider has numbers") }
-
-// How far along a slider its thumb is, in pixels.
-fn thumb_x(tab: BrowserTab, slider: Str) -> F64 {
-  low = number_from(tab.attribute(slider, "min"))
-  high = number_from(tab.attribute(slider, "max"))
-  thumb = if slider.starts_with("Green") { 10.0 } else { 16.0 }
-  travel = tab.bounding_box(slider).width - thumb
-  thumb / 2.0 + travel * (number_from(tab.value(slider)) - low) / (high - low)
 }
 
 // The proposal as the controls and the address give it.

@@ -1,5 +1,5 @@
 import test_tabs { BrowserTab, css, open_tab }
-import ./helpers { open_today, text_of }
+import ./helpers { open_today, text_of, thumb_x }
 
 with test_tabs
 
@@ -56,4 +56,20 @@ test "lining up the greens mends the wave, and says so when it can do no more" {
   expect tab.count(css(".toast")) == 0
   tab.click("Line up the greens")
   expect tab.has_text(css(".toast"), "no better offsets")
+}
+
+// A number is in the middle of its phase's bar. Each digit is 6.2 pixels wide, and the handle 10.
+fn expect_number_to_show(tab: BrowserTab, signal: Signal, phase: Phase) {
+  (bar, slider) = ("#controls-{signal.name} .phase-{phase.name}", "Green share at {signal.title}")
+  box = tab.bounding_box(css(bar))
+  width = 6.2 * F64(text_of(tab, bar).size)
+  handle = tab.bounding_box(slider).x + thumb_x(tab, slider)
+  expect 0.0 < width <= box.width
+  expect (box.x + box.width / 2.0 - handle).abs() >= (width + 10.0) / 2.0
+}
+
+test "at a 120-second cycle, a 10-second green's number is clear of its handle" {
+  tab = open_tab("/?plan=15-120-7-0-120-0-7-0-7-0")
+  expect text_of(tab, "#controls-orchard .phase-green") == "10"
+  expect_number_to_show(tab, :orchard, :green)
 }

@@ -72,3 +72,14 @@ pub fn pixels_per_car(tab: BrowserTab) -> F64 {
   cars = numbers_in(text_of(tab, "#queues .peak")).max() else panic("no peak is labeled")
   (heights.max() else panic("no queue is drawn")) / cars
 }
+
+fn number_from(text: Str?) -> F64 { text?.to_float() else panic("a slider has numbers") }
+
+// How far along a slider its thumb is, in pixels.
+pub fn thumb_x(tab: BrowserTab, slider: Str) -> F64 {
+  low = number_from(tab.attribute(slider, "min"))
+  high = number_from(tab.attribute(slider, "max"))
+  thumb = if slider.starts_with("Green") { 10.0 } else { 16.0 }
+  travel = tab.bounding_box(slider).width - thumb
+  thumb / 2.0 + travel * (number_from(tab.value(slider)) - low) / (high - low)
+}
