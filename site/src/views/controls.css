@@ -51,7 +51,10 @@ input { width: 100%; height: 18px; min-height: 0; margin: 0; accent-color: var(-
 .buttons { display: flex; gap: 6px }
 .buttons button:not(.icon) { flex: auto }
 
-.cycle { position: relative; display: flex; height: 20px }
+/* The thumb has a gap of its own after the green, so that it covers no number. */
+.cycle { position: relative; display: flex; height: 20px; margin-right: 10px }
+.cycle i { flex: none }
+.cycle .phase-green { margin-right: 10px }
 
 i {
   background: repeating-linear-gradient(135deg, var(--today) 0 1px, var(--paper) 1px 4px);
@@ -62,7 +65,7 @@ i {
 i.phase-green { background: var(--plan); color: white }
 i.phase-walk { background: color-mix(in srgb, var(--plan) 24%, white); color: var(--plan) }
 
-/* A thumb's middle stops half its width short of each end, so the slider overhangs by that much. */
+/* The thumb's left edge follows the end of the green, so the slider overhangs by its width. */
 .travel { position: absolute; inset-block: -4px }
 
 .travel input {
@@ -71,7 +74,6 @@ i.phase-walk { background: color-mix(in srgb, var(--plan) 24%, white); color: va
   width: calc(100% + 10px);
   max-width: none;
   height: 100%;
-  margin-left: -5px;
   overflow: visible;
   background: none;
   cursor: ew-resize;

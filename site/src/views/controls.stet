@@ -151,7 +151,7 @@ view SignalControls(timing: Timing) {
   </div>
 }
 
-// The bar is one whole cycle. The slider lies over it, with its thumb on the end of the green.
+// The bar is one whole cycle. The slider lies over it, with its thumb at the end of the green.
 view GreenShare(timing: Timing) {
   longest = max_green(timing.signal, timing.cycle)
 
