@@ -34,7 +34,7 @@ pub view Summary() {
         unit="s"
       />
       <Comparison
-        label="Average driver’s wait in the rush hour, both ways"
+        label="Average driver’s rush hour wait, both ways"
         before={proposal.traffic_today.average_delay()}
         after={proposal.traffic.average_delay()}
         unit="s"

@@ -101,3 +101,12 @@ test "the cost to drivers covers a rush hour, while the nonstop cars cover six m
   expect text_of(tab, "#cars .note").starts_with("Once past Mill Street, 49 of 72 cars")
   expect text_of(tab, "#model").contains("Average waits cover a rush hour")
 }
+
+test "in the worst jam, each figure stays on one line and on the page" {
+  tab = open_tab("/?plan=25-120-120-0-120-0-120-0-120-0")
+  for width in [320, 390, 680, 1000, 1400] {
+    tab.resize(width, 800)
+    expect tab.bounding_boxes(css("#summary dd")).all(figure => figure.height < 40.0)
+    expect not tab.overflows_horizontally(css("#summary dl"))
+  }
+}
