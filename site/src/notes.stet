@@ -1,4 +1,5 @@
 // The headline and the note over each chart, which rewrite themselves as the proposal changes.
+import ./model/counts { Stream, seconds_an_hour }
 import ./model/stop_line { cars_per_green }
 import ./model/street { Direction, Signal }
 import ./model/timing { Timing }
@@ -52,7 +53,7 @@ pub fn on_wave(before: Traffic, after: Traffic, direction: Direction) -> Note {
       + "{versus(old_band.seconds, band.seconds)}.",
   ]
 
-  first_jam = overloads(after.plan, direction).first()?.signal
+  first_jam = overloads(after.plan, flow.lane.stream).first()?.signal
   Note { headline: wave_headline(direction, old_riders, riders, first_jam), sentences }
 }
 
@@ -78,7 +79,8 @@ pub fn on_queues(before: Traffic, after: Traffic, direction: Direction) -> Note 
   longest = "The longest {direction.name} queue in these six minutes is {cars(peak.cars)}, "
     + "{versus(peak_before.cars, peak.cars)}, and forms at {peak.signal.title}."
 
-  jams = overloads(after.plan, direction)
+  stream = after.counts.stream(direction)
+  jams = overloads(after.plan, stream)
   headline = if jams.max_by(jam => jam.extra_cars_an_hour) is some(worst) {
     "{worst.signal.title} can’t keep up, and its queue keeps growing"
   } else {
@@ -86,8 +88,8 @@ pub fn on_queues(before: Traffic, after: Traffic, direction: Direction) -> Note 
   }
 
   var sentences = jams.map(jam => describe_overload(jam, after.flow(direction)))
-  for signal in next_to_back_up(after.plan, direction) {
-    sentences.push(describe_short_green(after.plan.timing(signal), direction))
+  for signal in next_to_back_up(after.plan, stream) {
+    sentences.push(describe_short_green(after.plan.timing(signal), stream))
   }
 
   sentences.append(describe_full_blocks(after.flow(direction)))
@@ -109,13 +111,14 @@ fn describe_overload(jam: Overload, flow: Flow) -> Text {
     + "{cars(jam.extra_cars_an_hour)} an hour{pace}."
 }
 
-fn describe_short_green(timing: Timing, direction: Direction) -> Text {
+fn describe_short_green(timing: Timing, stream: Stream) -> Text {
+  entering = ratio(timing.cycle * stream.count, seconds_an_hour)
   "{timing.signal.title}’s green is too short as well: it passes {cars(cars_per_green(timing))} "
-    + "where {ratio(timing.cycle, direction.spacing)} enter each cycle, so it would back up next."
+    + "where {entering} enter each cycle, so it would back up next."
 }
 
 fn describe_full_blocks(flow: Flow) -> List<Text> {
-  route = flow.lane.direction.route()
+  route = flow.lane.stream.direction.route()
   var sentences = List<Text>()
   for stop in 0..3 {
     if not flow.lane.is_blocked_at(stop) { continue }

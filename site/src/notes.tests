@@ -1,24 +1,39 @@
 import ./link
-import ./model/helpers { cars_stuck_an_hour, varied_plan }
+import ./model/counts { Counts, morning_counts }
+import ./model/helpers { cars_stuck_an_hour, repeating_counts, varied_counts, varied_plan }
 import ./model/plan { Plan, today }
 
 test "the queues' headline says “keeps up” just when the cars do" (
   seed: u32,
   direction: Direction,
 ) {
-  plan = varied_plan(seed, direction)
-  headline = on_queues(Traffic(today), Traffic(plan), direction).headline
-  if cars_stuck_an_hour(plan, direction) == 0.0 {
+  counts = repeating_counts[Int(seed) % 3]
+  stream = counts.stream(direction)
+  plan = varied_plan(seed, stream)
+  headline = queue_note(plan, counts, direction).headline
+  if cars_stuck_an_hour(plan, stream) == 0.0 {
     expect headline == "Every signal keeps up with {direction.name} traffic"
   } else {
-    expect overloads(plan, direction)
+    expect overloads(plan, stream)
       .any(jam => headline == "{jam.signal.title} can’t keep up, and its queue keeps growing")
   }
 }
 
-fn queue_sentences(from_link: Str, direction: Direction) -> List<Text> {
+fn queue_note(plan: Plan, counts: Counts, direction: Direction) -> Note {
+  on_queues(Traffic(today, counts), Traffic(plan, counts), direction)
+}
+
+fn plan_in(from_link: Str) -> Plan {
   (plan, _) = link.parse(from_link) else panic("{from_link} isn't a plan")
-  on_queues(Traffic(today), Traffic(plan), direction).sentences
+  plan
+}
+
+fn queue_sentences(
+  from_link: Str,
+  direction: Direction,
+  counts: Counts = morning_counts,
+) -> List<Text> {
+  queue_note(plan_in(from_link), counts, direction).sentences
 }
 
 // Today's longest westbound queue is 8 cars, though Orchard Lane's own is only 4.
@@ -28,10 +43,10 @@ test "a longest queue that has shrunk isn't said to be up" {
 }
 
 test "the longest queue is compared with today's longest" (seed: u32, direction: Direction) {
-  traffic = Traffic(varied_plan(seed, direction))
+  traffic = Traffic(varied_plan(seed, morning_counts.stream(direction)), morning_counts)
   longest = traffic.flow(direction).queues.flat_map(queue => queue).max() else panic("no queues")
   longest_today = if direction == :eastbound { 7 } else { 8 }
-  note = on_queues(Traffic(today), traffic, direction).sentences.join(" ")
+  note = on_queues(Traffic(today, morning_counts), traffic, direction).sentences.join(" ")
   expect note.contains("is {cars(longest)}") and note.contains(versus(longest_today, longest))
 }
 
@@ -47,10 +62,10 @@ test "a note says so if its overload doesn't show in the chart yet" {
   ]
 }
 
-fn expect_overloads_to_show_or_say_so(plan: Plan, direction: Direction) {
-  traffic = Traffic(plan)
-  note = on_queues(Traffic(today), traffic, direction)
-  for number, jam in overloads(plan, direction) {
+fn expect_overloads_to_show_or_say_so(plan: Plan, counts: Counts, direction: Direction) {
+  traffic = Traffic(plan, counts)
+  note = on_queues(Traffic(today, counts), traffic, direction)
+  for number, jam in overloads(plan, counts.stream(direction)) {
     line = traffic.flow(direction).lane.line_at(jam.signal)
     carried = line.timing.starts_between(:yellow, 1, 360).map(end => line.left_behind(end))
     (sentence, is_slow) = (note.sentences[number], jam.extra_cars_an_hour < 20)
@@ -65,21 +80,23 @@ test "an overload visibly gets worse, or its note says that it doesn't" (
   seed: u32,
   direction: Direction,
 ) {
-  expect_overloads_to_show_or_say_so(plan, direction)
-  expect_overloads_to_show_or_say_so(varied_plan(seed, direction), direction)
+  counts = varied_counts(seed)
+  expect_overloads_to_show_or_say_so(plan, counts, direction)
+  expect_overloads_to_show_or_say_so(varied_plan(seed, counts.stream(direction)), counts, direction)
 }
 
 // A green passes a car in its first second, and one every two after that.
-fn is_too_short(plan: Plan, signal: Signal, direction: Direction) -> Bool {
-  F64((plan.timing(signal).green + 1) / 2) < F64(plan.cycle) / F64(direction.spacing)
+fn is_too_short(plan: Plan, signal: Signal, stream: Stream) -> Bool {
+  F64((plan.timing(signal).green + 1) / 2) < F64(plan.cycle * stream.count) / 3600.0
 }
 
-fn expect_headline_to_fit(plan: Plan, direction: Direction) {
-  (before, after) = (Traffic(today), Traffic(plan))
+fn expect_headline_to_fit(plan: Plan, counts: Counts, direction: Direction) {
+  (before, after) = (Traffic(today, counts), Traffic(plan, counts))
   headline = on_wave(before, after, direction).headline
   riders = after.flow(direction).lane.wave_riders()
   looks_good = riders > 0 and riders >= before.flow(direction).lane.wave_riders()
-  jam = direction.route().first_where(signal => is_too_short(plan, signal, direction))
+  jam = direction.route()
+    .first_where(signal => is_too_short(plan, signal, counts.stream(direction)))
 
   is_praise = headline.ends_with("holds") or headline.starts_with("More")
   expect is_praise == (looks_good and jam is none)
@@ -90,26 +107,28 @@ fn expect_headline_to_fit(plan: Plan, direction: Direction) {
 // The offsets make a wave, which short greens would otherwise seldom have.
 test "in a jam, the drive's headline names its first signal in place of any praise" (
   cuts: [u8; 4],
+  seed: u32,
   direction: Direction,
 ) {
+  counts = varied_counts(seed)
   var plan = copy today
   for signal in Signal.all {
     plan.set_offset(signal, if direction == :eastbound { signal.drive } else { -signal.drive })
     plan.set_green(signal, 29 - Int(cuts[Int(signal)]) % 20)
   }
 
-  expect_headline_to_fit(plan, direction)
+  expect_headline_to_fit(plan, counts, direction)
   plan.set_green(direction.route()[0], 10)
-  expect_headline_to_fit(plan, direction)
+  expect_headline_to_fit(plan, counts, direction)
 }
 
-fn expect_short_greens_to_be_named(plan: Plan, direction: Direction) {
-  sentences = on_queues(Traffic(today), Traffic(plan), direction).sentences
+fn expect_short_greens_to_be_named(plan: Plan, counts: Counts, direction: Direction) {
+  sentences = queue_note(plan, counts, direction).sentences
   for signal in Signal.all {
     named = sentences.filter(sentence => sentence.starts_with("{signal.title}’s green"))
-    expect named.size == Int(is_too_short(plan, signal, direction))
+    expect named.size == Int(is_too_short(plan, signal, counts.stream(direction)))
 
-    falls_behind = overloads(plan, direction).any(jam => jam.signal == signal)
+    falls_behind = overloads(plan, counts.stream(direction)).any(jam => jam.signal == signal)
     for sentence in named {
       expect sentence.contains("passes {(plan.timing(signal).green + 1) / 2} cars")
       expect sentence.ends_with("would back up next.") == not falls_behind
@@ -122,8 +141,9 @@ test "the queues' note names each green that's too short, once, and no other" (
   seed: u32,
   direction: Direction,
 ) {
-  expect_short_greens_to_be_named(plan, direction)
-  expect_short_greens_to_be_named(varied_plan(seed, direction), direction)
+  counts = varied_counts(seed)
+  expect_short_greens_to_be_named(plan, counts, direction)
+  expect_short_greens_to_be_named(varied_plan(seed, counts.stream(direction)), counts, direction)
 }
 
 // An 81-second cycle brings 10⅛ westbound cars.
@@ -147,8 +167,8 @@ fn stands_on_a_green(flow: Flow, timing: Timing) -> Bool {
   false
 }
 
-fn expect_full_blocks_to_be_named(plan: Plan, direction: Direction) {
-  (traffic, route) = (Traffic(plan), direction.route())
+fn expect_full_blocks_to_be_named(plan: Plan, counts: Counts, direction: Direction) {
+  (traffic, route) = (Traffic(plan, counts), direction.route())
   var expected = List<Text>()
   for stop, signal in route {
     if stands_on_a_green(traffic.flow(direction), plan.timing(signal)) {
@@ -156,7 +176,7 @@ fn expect_full_blocks_to_be_named(plan: Plan, direction: Direction) {
     }
   }
 
-  sentences = on_queues(Traffic(today), traffic, direction).sentences
+  sentences = on_queues(Traffic(today, counts), traffic, direction).sentences
   expect sentences.filter(it => it.contains("reached back")).map(it => "{it.cut(',').0}")
     == expected
 }
@@ -166,10 +186,11 @@ test "the note says whose queue has reached back, just where a car is held on a 
   direction: Direction,
   choked: Signal,
 ) {
-  var plan = varied_plan(seed, direction)
-  expect_full_blocks_to_be_named(plan, direction)
+  counts = varied_counts(seed)
+  var plan = varied_plan(seed, counts.stream(direction))
+  expect_full_blocks_to_be_named(plan, counts, direction)
   plan.set_green(choked, 10)
-  expect_full_blocks_to_be_named(plan, direction)
+  expect_full_blocks_to_be_named(plan, counts, direction)
 }
 
 // Mill Street's first car to be held would have crossed at 6:00 exactly.

@@ -3,6 +3,7 @@ import router
 import extra/undo
 import widgets/toasts
 import ./link
+import ./model/counts { morning_counts }
 import ./model/plan { Plan, today }
 import ./model/retiming
 import ./model/street { Signal }
@@ -110,7 +111,7 @@ pub fn start_from(chosen: Preset) {
   started = match chosen {
     :today => today
     :quick_fix => retiming.quick_fix(@speed)
-    :full_retiming => retiming.full_retiming(@speed)
+    :full_retiming => retiming.full_retiming(@speed, morning_counts)
   }
 
   @draft = Draft { plan: started, speed: @speed, preset: chosen }
@@ -119,7 +120,7 @@ pub fn start_from(chosen: Preset) {
 
 // Returns false if it found no better offsets.
 pub fn line_up() -> Bool {
-  lined_up = retiming.line_up(@plan)
+  lined_up = retiming.line_up(@plan, morning_counts)
   if lined_up == @plan { return false }
   change(it => it.plan = lined_up)
   settle()
@@ -132,8 +133,8 @@ pub table Side | title: Str {
   proposal     | "Proposal"
 }
 
-pub live traffic_today = Traffic(today)
-pub live traffic = Traffic(@plan)
+pub live traffic_today = Traffic(today, morning_counts)
+pub live traffic = Traffic(@plan, morning_counts)
 
 pub fn timing_of(side: Side, signal: Signal) -> Timing {
   if side == :today { today.timing(signal) } else { @plan.timing(signal) }

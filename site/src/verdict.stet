@@ -1,4 +1,5 @@
 // The proposal in a nutshell, for the council.
+import ./model/counts { Counts }
 import ./model/plan { Plan }
 import ./model/street { Direction, Signal }
 import ./model/timing { max_cycle }
@@ -13,15 +14,15 @@ pub fn stranded_at(plan: Plan, speed: Speed) -> List<Signal> {
   Signal.all.filter(signal => outcome(plan.timing(signal), speed) is :stranded(_))
 }
 
-fn overloaded(plan: Plan) -> List<Signal> {
-  jams = Direction.all.flat_map(direction => overloads(plan, direction))
+fn overloaded(plan: Plan, counts: Counts) -> List<Signal> {
+  jams = Direction.all.flat_map(direction => overloads(plan, counts.stream(direction)))
   Signal.all.filter(signal => jams.any(jam => jam.signal == signal))
 }
 
 pub fn Verdict.new(before: Traffic, after: Traffic, speed: Speed) -> Verdict {
   stranded = stranded_at(after.plan, speed)
   late = Signal.all.filter(signal => outcome(after.plan.timing(signal), speed) is :late(_))
-  jammed = overloaded(after.plan)
+  jammed = overloaded(after.plan, after.counts)
 
   walkers = if not stranded.is_empty() {
     "A slow walker is stranded at {names(stranded)}."
@@ -41,7 +42,7 @@ pub fn Verdict.new(before: Traffic, after: Traffic, speed: Speed) -> Verdict {
     walkers,
     caveat: if stranded.is_empty() { when_to_arrive(after.plan, speed) } else { none },
     drivers,
-    advice: advice(after.plan, stranded.is_empty() and late.is_empty(), jammed.is_empty()),
+    advice: advice(after, stranded.is_empty() and late.is_empty(), jammed.is_empty()),
   }
 }
 
@@ -63,23 +64,23 @@ fn cost(extra_delay: Int) -> Text {
   "The average drive is {wording.seconds(extra_delay.abs())} {change}."
 }
 
-fn advice(plan: Plan, gets_across: Bool, keeps_up: Bool) -> Str {
+fn advice(traffic: Traffic, gets_across: Bool, keeps_up: Bool) -> Str {
   if not gets_across {
     "To lengthen a walk signal, drag its green to the left. A longer cycle makes more room."
   } else if keeps_up {
     "Every signal keeps up. The longer the cycle, the more cars fit, and the longer walkers wait."
-  } else if fits_a_longer_cycle(plan) {
+  } else if fits_a_longer_cycle(traffic.plan, traffic.counts) {
     "A longer cycle would win back green for the avenue, but walkers would wait longer."
-  } else if plan.cycle < max_cycle {
+  } else if traffic.plan.cycle < max_cycle {
     "Lengthening the cycle won’t clear it, so give the avenue any walk time that she can spare."
   } else {
     "The cycle is as long as it can be, so give the avenue any walk time that she can spare."
   }
 }
 
-fn fits_a_longer_cycle(plan: Plan) -> Bool {
+fn fits_a_longer_cycle(plan: Plan, counts: Counts) -> Bool {
   for cycle in plan.cycle + 1..=max_cycle {
-    if overloaded(Plan { ..plan, cycle }).is_empty() { return true }
+    if overloaded(Plan { ..plan, cycle }, counts).is_empty() { return true }
   }
 
   false

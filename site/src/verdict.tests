@@ -1,27 +1,37 @@
-import ./model/helpers { cars_stuck_an_hour, varied_plan }
+import ./model/counts { morning_counts }
+import ./model/helpers {
+  cars_stuck_an_hour, morning_east, morning_west, repeating_counts, varied_plan,
+}
 import ./model/plan { Setting, today }
 import ./model/walkers { SlowSpeed }
+
+fn verdict_on(plan: Plan, speed: Speed, counts: Counts = morning_counts) -> Verdict {
+  Verdict(Traffic(today, counts), Traffic(plan, counts), speed)
+}
 
 test "the verdict reports a jam just when cars get stuck, either way" (
   seed: u32,
   tight: Direction,
 ) {
-  plan = varied_plan(seed, tight)
-  verdict = Verdict(Traffic(today), Traffic(plan), 40)
-  keeps_up = Direction.all.all(direction => cars_stuck_an_hour(plan, direction) == 0.0)
+  counts = repeating_counts[Int(seed) % 3]
+  plan = varied_plan(seed, counts.stream(tight))
+  verdict = verdict_on(plan, 40, counts: counts)
+  keeps_up =
+    Direction.all.all(direction => cars_stuck_an_hour(plan, counts.stream(direction)) == 0.0)
   gets_across = verdict.walkers == "A slow walker gets across at all four signals."
   expect verdict.drivers.starts_with("Traffic backs up") == not keeps_up
   expect verdict.advice.starts_with("Every signal keeps up") == (keeps_up and gets_across)
 }
 
 test "a longer cycle is advised just when one would clear the jam" (seed: u32, squeezed: Plan) {
-  for plan in [varied_plan(seed, :eastbound), squeezed] {
-    verdict = Verdict(Traffic(today), Traffic(plan), 40)
+  for plan in [varied_plan(seed, morning_east), squeezed] {
+    verdict = verdict_on(plan, 40)
     is_only_problem = verdict.drivers.starts_with("Traffic backs up")
       and verdict.walkers == "A slow walker gets across at all four signals."
     var clears = false
     for cycle in plan.cycle + 1..=120 {
-      clears = clears or Direction.all.all(it => overloads(Plan { ..plan, cycle }, it).is_empty())
+      clears = clears
+        or [morning_east, morning_west].all(it => overloads(Plan { ..plan, cycle }, it).is_empty())
     }
 
     expect verdict.advice.starts_with("A longer cycle would") == (is_only_problem and clears)
@@ -33,8 +43,7 @@ test "a signal that only jams westbound is named too" {
   var plan = copy today
   plan.set_green(:mill, 10)
   plan.set_green(:quarry, 10)
-  expect Verdict(Traffic(today), Traffic(plan), 25).drivers
-    == "Traffic backs up at Mill and Quarry."
+  expect verdict_on(plan, 25).drivers == "Traffic backs up at Mill and Quarry."
 }
 
 // Brings her to the curb at each second of each walk signal, up to its very end, and returns the
@@ -60,7 +69,7 @@ fn last_safe_arrival(plan: Plan, speed: Speed) -> Text? {
 }
 
 fn expect_time_to_be_at_curb(plan: Plan, speed: Speed) {
-  caveat = Verdict(Traffic(today), Traffic(plan), speed).caveat
+  caveat = verdict_on(plan, speed).caveat
   expect caveat == last_safe_arrival(plan, speed)
     .map(time => "To beat the traffic, she has to be at the curb {time}.")
 }
@@ -70,7 +79,7 @@ test "the verdict says when to be at the curb, unless she's stranded or never ca
   squeezed: Plan,
   speed: SlowSpeed,
 ) {
-  expect_time_to_be_at_curb(varied_plan(seed, :westbound), speed)
+  expect_time_to_be_at_curb(varied_plan(seed, morning_west), speed)
   expect_time_to_be_at_curb(squeezed, speed)
 }
 
@@ -90,7 +99,7 @@ test "a tie goes to Orchard, and then to the westmost" {
 test "a walk that's safe throughout is left out, however short it is" {
   var plan = Plan { ..today, cycle: 80 }
   for at, walk in [30, 7, 8, 31] { plan.settings[at].walk = walk }
-  expect Verdict(Traffic(today), Traffic(plan), 50).caveat
+  expect verdict_on(plan, 50).caveat
     == "To beat the traffic, she has to be at the curb in the first 29 seconds of Mill’s "
       + "30-second walk."
 }

@@ -1,20 +1,31 @@
 // What the generated tests share.
 import random
+import ./counts { Counts, Stream, morning_counts }
 import ./lane { Lane }
 import ./plan { Plan, today }
-import ./street { Direction, Signal }
+import ./street { Signal }
 import ./timing { max_cycle, max_green, min_cycle, min_green }
+
+pub const morning_east = morning_counts.stream(:eastbound)
+pub const morning_west = morning_counts.stream(:westbound)
+
+// A quarter of these are the morning's, and the rest are spread over the whole range.
+pub fn varied_counts(seed: u32) -> Counts {
+  var rng = random.new(Int(seed) + 1)
+  if rng.below(4) == 0 { return morning_counts }
+  Counts { eastbound: 100 + rng.below(901), westbound: 100 + rng.below(901) }
+}
 
 // A generated Plan often asks for more walk than there's room for, which leaves its greens at their
 // shortest. These have any cycle and offsets. In half of them the greens can be anything too, and
-// in the rest each is within a few seconds of what this direction's traffic needs.
-pub fn varied_plan(seed: u32, direction: Direction) -> Plan {
+// in the rest each is within a few seconds of what this stream needs.
+pub fn varied_plan(seed: u32, stream: Stream) -> Plan {
   var rng = random.new(seed)
   var plan = Plan { ..today, cycle: min_cycle + rng.below(max_cycle - min_cycle + 1) }
   is_tight = rng.below(2) == 0
   for signal in Signal.all {
     green = if is_tight {
-      2 * plan.cycle / direction.spacing - 2 + rng.below(8)
+      2 * plan.cycle * stream.count / 3600 - 2 + rng.below(8)
     } else {
       min_green + rng.below(max_green(signal, plan.cycle) - min_green + 1)
     }
@@ -26,14 +37,29 @@ pub fn varied_plan(seed: u32, direction: Direction) -> Plan {
   plan
 }
 
-// Runs the rush for two hours, and compares the cars that come in the second with those that get
+// Runs the traffic for two hours, and compares the cars that come in the second with those that get
 // out at the far end. It counts over a time after which both the lights and the arrivals repeat.
-pub fn cars_stuck_an_hour(plan: Plan, direction: Direction) -> F64 {
-  var lane = Lane(plan, direction)
-  while lane.cars * direction.spacing < 7200 { lane.add_car() }
+pub fn cars_stuck_an_hour(plan: Plan, stream: Stream) -> F64 {
+  var lane = Lane(plan, stream)
+  while lane.next_due() < 7200 { lane.add_car() }
 
-  period = plan.cycle * direction.spacing
+  period = repeats_after(plan, stream)
   came = lane.lines[0].passages.count(car => 3600 <= car.due < 3600 + period)
   went = lane.lines[3].passages.count(car => 3600 <= car.leaves < 3600 + period)
   F64((came - went) * 3600) / F64(period)
 }
+
+// The seconds in the fewest whole cycles that bring a whole number of cars.
+pub fn repeats_after(plan: Plan, stream: Stream) -> Int {
+  var seconds: Int = plan.cycle
+  while seconds * stream.count % 3600 != 0 { seconds += plan.cycle }
+  seconds
+}
+
+// Counts whose cars repeat within 30 cycles, so that two hours show exactly how many get stuck.
+// None is above 720, where a full block can add to them.
+pub const repeating_counts = [
+  morning_counts,
+  Counts { eastbound: 400, westbound: 675 },
+  Counts { eastbound: 540, westbound: 480 },
+]

@@ -1,4 +1,5 @@
 // Drives a steady stream of cars through the four signals, in one lane of one direction.
+import ./counts { Stream, margin }
 import ./plan { Plan }
 import ./stop_line { StopLine, headway }
 import ./street { Direction, Signal, drive_between }
@@ -6,30 +7,24 @@ import ./street { Direction, Signal, drive_between }
 // The charts run from second 0 to this one.
 pub const horizon = 360
 
-// Cars start this long before the charts do, so that the street isn't empty, and keep coming for
-// as long afterward, since the back of a long queue is made of cars that aren't due yet.
-pub const margin = 120
-
 // `lines` are in the order that a driver meets them.
 pub type Lane {
-  pub readonly direction: Direction,
+  pub readonly stream: Stream,
   pub readonly cars: Size,
   pub readonly lines: [StopLine; 4],
 }
-  claim every stop, signal in @direction.route() { @lines[stop].timing.signal == signal }
+  claim every stop, signal in @stream.direction.route() { @lines[stop].timing.signal == signal }
   claim every stop in 1..4 { @lines[stop].timing.cycle == @lines[0].timing.cycle }
 
   // Cars are due at the first signal at a steady pace, whatever is queuing there.
-  claim every car, passage in @lines[0].passages {
-    passage.due == car * @direction.spacing - margin
-  }
+  claim every car, passage in @lines[0].passages { passage.due == @stream.due_time(car) }
 
   // No car is lost or added along the way, and each takes the whole drive between two signals.
   claim every line in @lines { line.passages.size == @cars }
   claim every stop in 1..4 {
     every car in 0..@cars {
       @lines[stop].passages[car].due
-        == @lines[stop - 1].passages[car].leaves + block_before(@direction, stop)
+        == @lines[stop - 1].passages[car].leaves + block_before(@stream.direction, stop)
     }
   }
 
@@ -37,7 +32,7 @@ pub type Lane {
   claim every stop in 0..3 {
     every car in 0..@cars {
       passage = @lines[stop].passages[car]
-      places = places_before(@direction, stop + 1)
+      places = places_before(@stream.direction, stop + 1)
       passage.room_from
         == if car < places { passage.due } else { gap_arrives(@lines[stop + 1], car, places) }
     }
@@ -65,34 +60,37 @@ pub fn block_before(direction: Direction, stop: Int) -> Int {
   drive_between(route[stop - 1], route[stop])
 }
 
-pub fn Lane.new(plan: Plan, direction: Direction) -> Lane {
-  claim every stop, signal in direction.route() { result.lines[stop].timing == plan.timing(signal) }
-  claim result.direction == direction
+pub fn Lane.new(plan: Plan, stream: Stream) -> Lane {
+  claim every stop, signal in stream.direction.route() {
+    result.lines[stop].timing == plan.timing(signal)
+  }
+
+  claim result.stream == stream
 
   // Every car that's due enters the street, from two minutes before the charts to two after.
-  claim result.cars == (10 * 60).ceil_div(direction.spacing)
+  claim stream.due_time(result.cars - 1) < 8 * 60 <= stream.due_time(result.cars)
 
-  [a, b, c, d] = direction.route()
+  [a, b, c, d] = stream.direction.route()
   lines = [
     StopLine(plan.timing(a)), StopLine(plan.timing(b)),
     StopLine(plan.timing(c)), StopLine(plan.timing(d)),
   ]
 
-  var lane = Lane { direction, cars: 0, lines }
+  var lane = Lane { stream, cars: 0, lines }
   while lane.next_due() < horizon + margin { lane.add_car() }
   lane
 }
 
-fn Lane.next_due(self) -> Int { @cars * @direction.spacing - margin }
+pub fn Lane.next_due(self) -> Int { @stream.due(@cars) }
 
-// Lets the rush go on for one more car.
+// Lets the traffic go on for one more car.
 pub fn Lane.add_car(edit self) {
   claim every stop in 0..4 { @lines[stop].timing == (old @lines)[stop].timing }
-  claim @direction == old @direction and @cars == old @cars + 1
+  claim @stream == old @stream and @cars == old @cars + 1
 
   var due = @next_due()
   for stop in 0..3 {
-    drive = block_before(@direction, stop + 1)
+    drive = block_before(@stream.direction, stop + 1)
     room_from = room_in_block(@lines[stop + 1], drive) else due
     due = @lines[stop].admit(due, room_from) + drive
   }
@@ -112,7 +110,7 @@ fn room_in_block(line: StopLine, drive: Int) -> Int? {
 pub fn Lane.line_at(self, signal: Signal) -> read StopLine {
   claim result.timing.signal == signal
 
-  @lines[if @direction == :eastbound { Int(signal) } else { 3 - Int(signal) }]
+  @lines[if @stream.direction == :eastbound { Int(signal) } else { 3 - Int(signal) }]
 }
 
 // The cars that the count of nonstop ones covers: those due at the first signal during the charts.
@@ -169,7 +167,7 @@ spec fn can_cross(lane: Lane, stop: Int, car: Int, second: Int) -> Bool {
   if not line.timing.shows_green(second) { return false }
   if car > 0 and second < line.passages[car - 1].leaves + 2 { return false }
   if stop == 3 { return true }
-  places = places_before(lane.direction, stop + 1)
+  places = places_before(lane.stream.direction, stop + 1)
   car < places or second >= gap_arrives(lane.lines[stop + 1], car, places)
 }
 

@@ -1,6 +1,7 @@
 // Works out proposals for the engineer to start from.
+import ./counts { Counts, seconds_an_hour }
+import ./hour { total_wait }
 import ./plan { Plan, today }
-import ./rush_hour { total_wait }
 import ./stop_line { cars_per_green }
 import ./street { Direction, Signal }
 import ./timing { clearance, max_cycle, min_green }
@@ -35,64 +36,65 @@ pub fn quick_fix(speed: SlowSpeed) -> Plan {
 }
 
 // Goes on from the quick fix to lengthen the cycle until the traffic fits, and then sets offsets.
-pub fn full_retiming(speed: SlowSpeed) -> Plan {
+pub fn full_retiming(speed: SlowSpeed, counts: Counts) -> Plan {
   claim gets_across_everywhere(result, speed)
   claim shortens_no_walk(result)
 
   var plan = quick_fix(speed)
-  while plan.cycle < max_cycle and not has_spare_capacity(plan) {
+  while plan.cycle < max_cycle and not has_spare_capacity(plan, counts) {
     plan.cycle = min(max_cycle, (plan.cycle / 5 + 1) * 5)
   }
 
-  line_up(plan)
+  line_up(plan, counts)
 }
 
 // Whether every green could pass a tenth more cars than the busier direction sends it.
-fn has_spare_capacity(plan: Plan) -> Bool {
+fn has_spare_capacity(plan: Plan, counts: Counts) -> Bool {
   fewest = Signal.all.map(signal => cars_per_green(plan.timing(signal))).min() else 0
-  fewest * Direction.eastbound.spacing * 10 >= plan.cycle * 11
+  fewest * seconds_an_hour * 10 >= max(counts.eastbound, counts.westbound) * plan.cycle * 11
 }
 
-// Looks for offsets that keep drivers waiting less over the rush hour, in both directions. It stops
+// Looks for offsets that keep drivers waiting less over the hour, in both directions. It stops
 // when no one move helps, so it may miss the very best. Mill Street stays put, since moving it
 // would only fit the plan to the model's evenly spaced cars.
-pub fn line_up(plan: Plan) -> Plan {
+pub fn line_up(plan: Plan, counts: Counts) -> Plan {
   claim differs_only_in_offsets(result, plan)
-  claim total_delay(result) <= total_delay(plan)
+  claim total_delay(result, counts) <= total_delay(plan, counts)
 
   var best = copy plan
   loop {
     before = copy best
 
     // A block is tuned by moving all the signals east of it.
-    for first in 1..4 { best = shift_together(best, Signal.all[first..]) }
+    for first in 1..4 { best = shift_together(best, counts, Signal.all[first..]) }
     if best != before { continue }
-    for signal in Signal.all[1..3] { best = shift_together(best, [signal]) }
+    for signal in Signal.all[1..3] { best = shift_together(best, counts, [signal]) }
     if best == before { return best }
   }
 }
 
 // Tries moving these signals' offsets by each number of seconds, and keeps the best.
-fn shift_together(plan: Plan, signals: [Signal]) -> Plan {
+fn shift_together(plan: Plan, counts: Counts, signals: [Signal]) -> Plan {
   claim differs_only_in_offsets(result, plan)
-  claim total_delay(result) <= total_delay(plan)
+  claim total_delay(result, counts) <= total_delay(plan, counts)
 
-  var best = copy plan, least = total_delay(plan)
+  var best = copy plan, least = total_delay(plan, counts)
   for shift in 1..plan.cycle {
     var shifted = copy plan
     for signal in signals {
       shifted.set_offset(signal, plan.timing(signal).offset + shift)
     }
 
-    delay = total_delay(shifted)
+    delay = total_delay(shifted, counts)
     if delay < least { (best, least) = (shifted, delay) }
   }
 
   best
 }
 
-fn total_delay(plan: Plan) -> Int {
-  claim result == total_wait(plan, :eastbound) + total_wait(plan, :westbound)
+fn total_delay(plan: Plan, counts: Counts) -> Int {
+  claim result
+    == total_wait(plan, counts.stream(:eastbound)) + total_wait(plan, counts.stream(:westbound))
 
-  Direction.all.sum(direction => total_wait(plan, direction))
+  Direction.all.sum(direction => total_wait(plan, counts.stream(direction)))
 }

@@ -1,10 +1,11 @@
-import ./helpers { varied_plan }
+import ./counts { morning_counts }
+import ./helpers { morning_east, varied_counts, varied_plan }
 import ./traffic { overloads }
 
 test "the quick fix changes only the two walks that are too short, and overloads the avenue" {
   plan = quick_fix(25)
   expect plan.cycle == 60 and plan.settings.map(it => it.walk) == [15, 19, 17, 15]
-  expect overloads(plan, :eastbound).map(it => it.signal) == [Signal.orchard]
+  expect overloads(plan, morning_east).map(it => it.signal) == [Signal.orchard]
 }
 
 expect quick_fix(15).cycle == 72
@@ -12,9 +13,11 @@ expect quick_fix(15).cycle == 72
 test "at every speed, the full retiming gets walkers across and overloads nothing" {
   set_time_limit(120s)
   for speed in 15..=40 {
-    plan = full_retiming(speed)
+    plan = full_retiming(speed, morning_counts)
     expect Signal.all.all(signal => outcome(plan.timing(signal), speed) is :across(_))
-    expect Direction.all.all(direction => overloads(plan, direction).is_empty())
+    expect Direction.all.all(
+      direction => overloads(plan, morning_counts.stream(direction)).is_empty()
+    )
   }
 }
 
@@ -22,33 +25,43 @@ test "lining up mends a broken wave, and changes only the offsets" {
   var broken = Plan { ..today, cycle: 75 }
   broken.set_green(:orchard, 35)
   broken.set_offset(:market, 15)
-  mended = line_up(broken)
+  mended = line_up(broken, morning_counts)
 
   var eastbound_wave = copy broken
   for signal in Signal.all { eastbound_wave.set_offset(signal, signal.drive) }
-  expect total_delay(mended) <= total_delay(eastbound_wave) < total_delay(broken)
+  expect total_delay(mended, morning_counts)
+    <= total_delay(eastbound_wave, morning_counts)
+    < total_delay(broken, morning_counts)
   expect mended.cycle == 75 and mended.settings.map(it => it.walk) == [15, 16, 10, 15]
 }
 
 test "the full retiming isn't beaten by starting Orchard Lane's green five seconds sooner" {
-  plan = full_retiming(25)
+  plan = full_retiming(25, morning_counts)
   var sooner = copy plan
   sooner.set_offset(:orchard, plan.timing(:orchard).offset - 5)
-  expect total_delay(plan) <= total_delay(sooner)
+  expect total_delay(plan, morning_counts) <= total_delay(sooner, morning_counts)
 }
 
 test "once lined up, no one offset past Mill Street can cut the wait" (seed: u32) {
   set_time_limit(120s)
-  plan = line_up(varied_plan(seed, :eastbound))
-  least = total_delay(plan)
+  counts = varied_counts(seed)
+  plan = line_up(varied_plan(seed, counts.stream(:eastbound)), counts)
+  least = total_delay(plan, counts)
   for signal in [Signal.orchard, :market, :quarry] {
     var moved = copy plan
     for offset in 0..plan.cycle {
       moved.set_offset(signal, offset)
-      expect total_delay(moved) >= least
+      expect total_delay(moved, counts) >= least
     }
   }
 }
 
 // Otherwise a proposal could hide its cost behind a gain that today's timing could have had too.
-expect line_up(today) == today
+expect line_up(today, morning_counts) == today
+
+// At 80 seconds, Orchard Lane's green passes 855 cars an hour, which is a tenth more than 777.
+test "the full retiming's spare tenth is for the busier direction" {
+  (busier, cycle) = each((400, 60), (777, 80), (778, 85))
+  expect full_retiming(25, Counts { eastbound: busier, westbound: 100 }).cycle == cycle
+  expect full_retiming(25, Counts { eastbound: 100, westbound: busier }).cycle == cycle
+}

@@ -16,10 +16,9 @@ pub table Signal | title: Str      | short: Str | drive: Int | width: Int | flas
 // The retirement home's residents cross here.
 pub const home_signal = Signal.orchard
 
-// `spacing` is the number of seconds between the cars that enter one lane in the morning rush.
-pub table Direction | title: Str  | spacing: Int {
-  eastbound         | "Eastbound" | 5
-  westbound         | "Westbound" | 8
+pub table Direction | title: Str {
+  eastbound         | "Eastbound"
+  westbound         | "Westbound"
 }
 
 // How far east of Mill Street the signal is.

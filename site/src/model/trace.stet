@@ -23,9 +23,9 @@ fn Point.driven(self, direction: Direction, seconds: F64) -> Point {
 }
 
 fn trace_car(lane: Lane, car: Size) -> Trace {
-  var corners = lane.lines.flat_map(line => approach(line, lane.direction, car))
-  corners.insert(0, corners[0].driven(lane.direction, -run_on))
-  corners.push(corners[corners.size - 1].driven(lane.direction, run_on))
+  var corners = lane.lines.flat_map(line => approach(line, lane.stream.direction, car))
+  corners.insert(0, corners[0].driven(lane.stream.direction, -run_on))
+  corners.push(corners[corners.size - 1].driven(lane.stream.direction, run_on))
   Trace { car, corners }
 }
 

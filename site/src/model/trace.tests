@@ -1,4 +1,5 @@
-import ./helpers { varied_plan }
+import ./counts { Counts, morning_counts }
+import ./helpers { morning_east, varied_counts, varied_plan }
 import ./plan { Plan, today }
 import ./street { Signal }
 import ./traffic { Flow, Traffic }
@@ -34,10 +35,22 @@ fn cells_of_next_car(plan: Plan, direction: Direction, due: Int, ahead: [Int]) -
   cells
 }
 
+// Car k is due at k × 3600 / N seconds, rounded down, and the first are those due from −2:00.
+fn due_times(counts: Counts, direction: Direction, until: Int) -> List<Int> {
+  count = if direction == :eastbound { counts.eastbound } else { counts.westbound }
+  var times = List<Int>()
+  for k in -2000..2000 {
+    due = (F64(k * 3600) / F64(count)).floor().to_int() else panic("not a number")
+    if -120 <= due < until { times.push(due) }
+  }
+
+  times
+}
+
 // These keep coming for a minute longer than a lane's do, to show that the charts miss none.
-fn drive_by_ticks(plan: Plan, direction: Direction) -> List<Car> {
+fn drive_by_ticks(plan: Plan, counts: Counts, direction: Direction) -> List<Car> {
   var cars = List<Car>(), cells = List<Int>()
-  for due in -120..540 by direction.spacing {
+  for due in due_times(counts, direction, 540) {
     cells = cells_of_next_car(plan, direction, due, cells)
     cars.push(Car { due, cells })
   }
@@ -85,7 +98,7 @@ fn expect_same_positions(flow: Flow, cars: [Car]) {
     for second in 0..=360 {
       cell = car.cells[tick_of(second)]
       if not (-40 <= cell <= last_cell) { continue }
-      feet = 22 * (if flow.lane.direction == :eastbound { cell } else { 152 - cell })
+      feet = 22 * (if flow.lane.stream.direction == :eastbound { cell } else { 152 - cell })
       seen = trace.at(F64(second)) else panic("car {trace.car} is missing at {second}")
       expect (seen.feet - F64(feet)).abs() < 0.001
       expect seen.is_stopped == car.is_stopped(tick_of(second))
@@ -96,7 +109,7 @@ fn expect_same_positions(flow: Flow, cars: [Car]) {
 }
 
 fn expect_same_queues(flow: Flow, cars: [Car]) {
-  queues = count_queues(cars, flow.lane.direction)
+  queues = count_queues(cars, flow.lane.stream.direction)
   for signal in Signal.all {
     (line, queue) = (flow.lane.line_at(signal), queues[Int(signal)])
     expect flow.queues[Int(signal)] == queue
@@ -123,51 +136,57 @@ fn expect_same_delays(flow: Flow, cars: [Car]) {
   expect flow.lane.wave_riders() == riders
 }
 
-fn expect_models_to_agree(plan: Plan, direction: Direction) {
-  traffic = Traffic(plan)
-  cars = drive_by_ticks(plan, direction)
+fn expect_models_to_agree(plan: Plan, counts: Counts, direction: Direction) {
+  traffic = Traffic(plan, counts)
+  cars = drive_by_ticks(plan, counts, direction)
   expect_same_positions(traffic.flow(direction), cars)
   expect_same_queues(traffic.flow(direction), cars)
   expect_same_delays(traffic.flow(direction), cars)
 }
 
-test "positions, queues and delays match a tick-by-tick model" (plan: Plan, direction: Direction) {
+test "positions, queues and delays match a tick-by-tick model" (
+  plan: Plan,
+  counts: Counts,
+  direction: Direction,
+) {
   set_time_limit(120s)
-  expect_models_to_agree(plan, direction)
+  expect_models_to_agree(plan, counts, direction)
 }
 
 test "the models agree on greens of every length" (seed: u32, direction: Direction) {
   set_time_limit(120s)
-  expect_models_to_agree(varied_plan(seed, direction), direction)
+  counts = varied_counts(seed)
+  expect_models_to_agree(varied_plan(seed, counts.stream(direction)), counts, direction)
 }
 
 test "the models agree on today's timing" {
-  for direction in Direction.all { expect_models_to_agree(today, direction) }
+  for direction in Direction.all { expect_models_to_agree(today, morning_counts, direction) }
 }
 
 test "the models agree on the longest queue that a first signal can have" {
   for direction in Direction.all {
     var plan = Plan { ..today, cycle: 120 }
     plan.set_green(direction.route()[0], 10)
-    expect_models_to_agree(plan, direction)
+    expect_models_to_agree(plan, morning_counts, direction)
+    expect_models_to_agree(plan, Counts { eastbound: 1000, westbound: 1000 }, direction)
   }
 }
 
 test "a queue that fills its block holds cars at the signal before" {
   var plan = Plan { ..today, cycle: 120 }
   plan.set_green(:orchard, 10)
-  expect_models_to_agree(plan, :eastbound)
+  expect_models_to_agree(plan, morning_counts, :eastbound)
 
   // The block is 1,056 feet long, which is 48 cars.
-  lane = Lane(plan, :eastbound)
+  lane = Lane(plan, morning_east)
   expect List.filled_by(361, second => lane.line_at(:orchard).queue_at(second)).max() == 48
   expect lane.line_at(:mill).queue_at(360) > 20
 }
 
-// The seconds that each car of the rush hour stands still, however long it takes to get through.
-fn rush_hour_by_ticks(plan: Plan, direction: Direction) -> List<F64> {
+// The seconds that each car of the hour stands still, however long it takes to get through.
+fn hour_by_ticks(plan: Plan, counts: Counts, direction: Direction) -> List<F64> {
   var waits = List<F64>(), cells = List<Int>()
-  for due in -120..60 * 60 by direction.spacing {
+  for due in due_times(counts, direction, 60 * 60) {
     cells = cells_of_next_car(plan, direction, due, cells)
     if due >= 0 { waits.push(F64(Car { due, cells }.standing().size) / 2.0) }
   }
@@ -179,9 +198,11 @@ fn rounded_mean(waits: [F64]) -> F64 { (waits.sum() / F64(waits.size)).round() }
 
 test "every average wait matches an hour of the tick-by-tick model" (seed: u32, tight: Direction) {
   set_time_limit(120s)
-  traffic = Traffic(varied_plan(seed, tight))
-  eastbound = rush_hour_by_ticks(traffic.plan, :eastbound)
-  westbound = rush_hour_by_ticks(traffic.plan, :westbound)
+  counts = varied_counts(seed)
+  traffic = Traffic(varied_plan(seed, counts.stream(tight)), counts)
+  eastbound = hour_by_ticks(traffic.plan, counts, :eastbound)
+  westbound = hour_by_ticks(traffic.plan, counts, :westbound)
+  expect eastbound.size == counts.eastbound and westbound.size == counts.westbound
   expect F64(traffic.eastbound.average_delay()) == rounded_mean(eastbound)
   expect F64(traffic.westbound.average_delay()) == rounded_mean(westbound)
   expect F64(traffic.average_delay()) == rounded_mean(eastbound + westbound)

@@ -1,17 +1,18 @@
 // What a plan does to drivers: the figures that the charts and their notes are drawn from.
 import ./capacity { shortfall }
+import ./counts { Counts, Stream, seconds_an_hour }
+import ./hour { total_wait }
 import ./lane { Lane, horizon }
 import ./plan { Plan }
-import ./rush_hour { cars_an_hour, total_wait }
 import ./stop_line { cars_per_green }
 import ./street { Direction, Signal, drive_between }
 import ./trace { Trace, traces }
 
 // One direction's traffic. `queues` has each signal's queue at each second of the charts, and
-// `total_delay` covers the whole rush hour.
+// `total_delay` covers the whole hour.
 pub data Flow { lane: Lane, traces: List<Trace>, queues: List<List<Int>>, total_delay: Int }
 
-pub data Traffic { plan: Plan, eastbound: Flow, westbound: Flow }
+pub data Traffic { plan: Plan, counts: Counts, eastbound: Flow, westbound: Flow }
 
 pub data Peak { signal: Signal, cars: Int }
 
@@ -21,27 +22,27 @@ pub data Overload { signal: Signal, cars_per_green: Int, extra_cars_an_hour: Int
 // A car that leaves the first signal in the `seconds` from `start` meets only greens.
 pub data Band { start: Int, seconds: Int }
 
-spec fn Flow.obeys(self, plan: Plan, direction: Direction) -> Bool {
-  @lane.direction == direction
-    and @total_delay == total_wait(plan, direction)
+spec fn Flow.obeys(self, plan: Plan, stream: Stream) -> Bool {
+  @lane.stream == stream
+    and @total_delay == total_wait(plan, stream)
     and every signal: Signal { @lane.line_at(signal).timing == plan.timing(signal) }
 }
 
-fn Flow.new(plan: Plan, direction: Direction) -> Flow {
-  claim result.obeys(plan, direction)
+fn Flow.new(plan: Plan, stream: Stream) -> Flow {
+  claim result.obeys(plan, stream)
   claim every signal: Signal {
     every second in 0..=horizon {
       result.queues[Int(signal)][second] == result.lane.line_at(signal).queue_at(second)
     }
   }
 
-  lane = Lane(plan, direction)
+  lane = Lane(plan, stream)
   queues = Signal.all.map(signal => {
     line = lane.line_at(signal)
     List.filled_by(horizon + 1, second => line.queue_at(second))
   })
 
-  Flow { traces: traces(lane), queues, lane, total_delay: total_wait(plan, direction) }
+  Flow { traces: traces(lane), queues, lane, total_delay: total_wait(plan, stream) }
 }
 
 pub fn Flow.peak_at(self, signal: Signal) -> Peak {
@@ -57,13 +58,18 @@ pub fn Flow.visibly_worsens(self, signal: Signal) -> Bool {
   line.left_behind(ends[ends.size - 1]) > line.left_behind(ends[0])
 }
 
-pub fn Flow.average_delay(self) -> Int { rounded(@total_delay, cars_an_hour(@lane.direction)) }
+pub fn Flow.average_delay(self) -> Int { rounded(@total_delay, @lane.stream.count) }
 
-pub fn Traffic.new(plan: Plan) -> Traffic {
-  claim result.plan == plan
-  claim every direction: Direction { result.flow(direction).obeys(plan, direction) }
+pub fn Traffic.new(plan: Plan, counts: Counts) -> Traffic {
+  claim result.plan == plan and result.counts == counts
+  claim every direction: Direction { result.flow(direction).obeys(plan, counts.stream(direction)) }
 
-  Traffic { plan, eastbound: Flow(plan, :eastbound), westbound: Flow(plan, :westbound) }
+  Traffic {
+    plan,
+    counts,
+    eastbound: Flow(plan, counts.stream(:eastbound)),
+    westbound: Flow(plan, counts.stream(:westbound)),
+  }
 }
 
 pub fn Traffic.flow(self, direction: Direction) -> read Flow {
@@ -74,7 +80,7 @@ pub fn Traffic.peak(self) -> Peak { highest([@eastbound.peak(), @westbound.peak(
 
 // The mean over every driver, so the busier direction counts for more.
 pub fn Traffic.average_delay(self) -> Int {
-  cars = cars_an_hour(:eastbound) + cars_an_hour(:westbound)
+  cars = @counts.eastbound + @counts.westbound
   rounded(@eastbound.total_delay + @westbound.total_delay, cars)
 }
 
@@ -82,20 +88,19 @@ fn highest(peaks: [Peak]) -> Peak { peaks.max_by(peak => peak.cars) else panic("
 
 fn rounded(total: Int, count: Int) -> Int { (2 * total + count) / (2 * count) }
 
-// A signal is only sent what the ones before it let through. Flows are counted here as the seconds
-// of arrivals that a cycle's cars stand for, which is always a whole number.
-pub fn overloads(plan: Plan, direction: Direction) -> List<Overload> {
-  claim result.is_empty()
-    == Signal.all.all(signal => shortfall(plan.timing(signal), direction) <= 0)
-  claim every jam in result { shortfall(plan.timing(jam.signal), direction) > 0 }
+// A signal is only sent what the ones before it let through. Flows are counted here as cars an hour
+// times the cycle, which is always a whole number.
+pub fn overloads(plan: Plan, stream: Stream) -> List<Overload> {
+  claim result.is_empty() == Signal.all.all(signal => shortfall(plan.timing(signal), stream) <= 0)
+  claim every jam in result { shortfall(plan.timing(jam.signal), stream) > 0 }
 
   var found = List<Overload>()
-  var sent: Int = plan.cycle
-  for signal in direction.route() {
+  var sent: Int = stream.count * plan.cycle
+  for signal in stream.direction.route() {
     cars = cars_per_green(plan.timing(signal))
-    passed = cars * direction.spacing
+    passed = cars * seconds_an_hour
     if passed >= sent { continue }
-    extra_cars_an_hour = rounded((sent - passed) * 3600, plan.cycle * direction.spacing)
+    extra_cars_an_hour = rounded(sent - passed, plan.cycle)
     found.push(Overload { signal, cars_per_green: cars, extra_cars_an_hour })
     sent = passed
   }
@@ -105,15 +110,15 @@ pub fn overloads(plan: Plan, direction: Direction) -> List<Overload> {
 
 // The other signals whose greens pass fewer cars than enter the street. They only keep up because
 // one before them doesn't.
-pub fn next_to_back_up(plan: Plan, direction: Direction) -> List<Signal> {
+pub fn next_to_back_up(plan: Plan, stream: Stream) -> List<Signal> {
   claim every signal: Signal {
-    is_overloaded = overloads(plan, direction).any(jam => jam.signal == signal)
-    result.has(signal) == (shortfall(plan.timing(signal), direction) > 0 and not is_overloaded)
+    is_overloaded = overloads(plan, stream).any(jam => jam.signal == signal)
+    result.has(signal) == (shortfall(plan.timing(signal), stream) > 0 and not is_overloaded)
   }
 
-  jams = overloads(plan, direction)
-  direction.route().filter(signal => {
-    is_short = cars_per_green(plan.timing(signal)) * direction.spacing < plan.cycle
+  jams = overloads(plan, stream)
+  stream.direction.route().filter(signal => {
+    is_short = cars_per_green(plan.timing(signal)) * seconds_an_hour < stream.count * plan.cycle
     is_short and not jams.any(jam => jam.signal == signal)
   })
 }

@@ -1,4 +1,7 @@
-import ./helpers { cars_stuck_an_hour, varied_plan }
+import ./counts { morning_counts }
+import ./helpers {
+  cars_stuck_an_hour, morning_east, morning_west, repeating_counts, repeats_after, varied_plan,
+}
 import ./plan { today }
 import ./stop_line { StopLine }
 import ./timing { max_green }
@@ -11,18 +14,20 @@ fn with_greens(orchard: Int, market: Int) -> Plan {
 }
 
 test "today, nothing is overloaded and the longest queue is at the first signal" {
-  expect Direction.all.all(direction => overloads(today, direction).is_empty())
-  eastbound = Traffic(today).eastbound
+  expect Direction.all.all(
+    direction => overloads(today, morning_counts.stream(direction)).is_empty()
+  )
+  eastbound = Traffic(today, morning_counts).eastbound
   expect eastbound.average_delay() == 14  // 165 seconds among 12 cars.
   expect eastbound.peak() == Peak { signal: :mill, cars: 7 }
 }
 
 test "a signal behind a tighter one isn't overloaded" {
-  expect overloads(with_greens(17, 22), :eastbound)
+  expect overloads(with_greens(17, 22), morning_east)
     == [Overload { signal: :orchard, cars_per_green: 9, extra_cars_an_hour: 180 }]
-  expect overloads(with_greens(22, 17), :eastbound).map(it => it.extra_cars_an_hour) == [60, 120]
-  expect overloads(with_greens(23, 23), :eastbound).is_empty()
-  expect overloads(with_greens(17, 22), :westbound).is_empty()
+  expect overloads(with_greens(22, 17), morning_east).map(it => it.extra_cars_an_hour) == [60, 120]
+  expect overloads(with_greens(23, 23), morning_east).is_empty()
+  expect overloads(with_greens(17, 22), morning_west).is_empty()
 }
 
 test "the band is what all four greens have in common" {
@@ -45,7 +50,7 @@ fn meets_only_greens(plan: Plan, direction: Direction, start: Int) -> Bool {
 }
 
 test "the band is clear, and no wider one is" (seed: u32, direction: Direction) {
-  plan = varied_plan(seed, direction)
+  plan = varied_plan(seed, morning_counts.stream(direction))
   band = green_band(plan, direction)
   clear = List.filled_by(2 * plan.cycle, start => meets_only_greens(plan, direction, start))
   expect not clear[band.start..band.start + band.seconds].has(false)
@@ -55,18 +60,18 @@ test "the band is clear, and no wider one is" (seed: u32, direction: Direction) 
 // The two cars are a whole number of cycles apart, so they meet the same lights.
 test "an overload makes later cars wait longer" (orchard: u8, market: u8) {
   plan = with_greens(10 + Int(orchard) % 20, 10 + Int(market) % 20)
-  lane = Lane(plan, :eastbound)
-  expect (lane.delay(119) > lane.delay(47)) == not overloads(plan, :eastbound).is_empty()
+  lane = Lane(plan, morning_east)
+  expect (lane.delay(119) > lane.delay(47)) == not overloads(plan, morning_east).is_empty()
 }
 
 // Counts the cars in and out of each signal, on a street whose blocks never fill, so that none is
 // blamed for a queue that has backed up from the next.
-fn counted_overloads(plan: Plan, direction: Direction) -> List<Overload> {
-  period = plan.cycle * direction.spacing
+fn counted_overloads(plan: Plan, stream: Stream) -> List<Overload> {
+  period = repeats_after(plan, stream)
   var found = List<Overload>()
-  var arrivals = List.filled_by(7200 / direction.spacing, car => car * direction.spacing)
-  var previous = direction.route()[0]
-  for signal in direction.route() {
+  var arrivals = List.filled_by(2 * stream.count, car => car * 3600 / stream.count)
+  var previous = stream.direction.route()[0]
+  for signal in stream.direction.route() {
     var line = StopLine(plan.timing(signal))
     for arrival in arrivals { _ = line.admit(arrival + drive_between(previous, signal), 0) }
     (arrivals, previous) = (line.passages.map(car => car.leaves), signal)
@@ -77,7 +82,7 @@ fn counted_overloads(plan: Plan, direction: Direction) -> List<Overload> {
     extra = (F64((came - went) * 3600) / F64(period)).round().to_int() else panic("not a number")
     found.push(Overload {
       signal,
-      cars_per_green: went / direction.spacing,
+      cars_per_green: went * plan.cycle / period,
       extra_cars_an_hour: extra,
     })
   }
@@ -85,36 +90,46 @@ fn counted_overloads(plan: Plan, direction: Direction) -> List<Overload> {
   found
 }
 
-fn expect_cars_to_bear_out_overloads(plan: Plan, direction: Direction) {
-  jams = overloads(plan, direction)
-  expect jams == counted_overloads(plan, direction)
+fn expect_cars_to_bear_out_overloads(plan: Plan, stream: Stream) {
+  jams = overloads(plan, stream)
+  expect jams == counted_overloads(plan, stream)
 
   // Full blocks move a queue back along the street, but don't add to it. Each rate is rounded.
-  stuck = cars_stuck_an_hour(plan, direction)
+  stuck = cars_stuck_an_hour(plan, stream)
   expect (stuck - F64(jams.sum(jam => jam.extra_cars_an_hour))).abs() <= 0.5 * F64(jams.size)
 }
 
 test "overloads are where the cars fall behind, and by as much" (seed: u32, direction: Direction) {
   set_time_limit(120s)
-  expect_cars_to_bear_out_overloads(varied_plan(seed, direction), direction)
+  for counts in repeating_counts {
+    stream = counts.stream(direction)
+    expect_cars_to_bear_out_overloads(varied_plan(seed, stream), stream)
+  }
 }
 
 test "at every cycle and signal, one second of green decides whether it keeps up" {
   set_time_limit(120s)
-  (direction, signal) = (Direction.all[each(0..2)], Signal.all[each(0..4)])
+  (stream, signal) = (each(morning_east, morning_west), Signal.all[each(0..4)])
   for cycle in 45..=120 {
     var plan = Plan { ..today, cycle }
     for other in Signal.all { plan.set_green(other, cycle) }
 
     // A cycle's last car crosses in the last second of this green.
-    needed = 2 * cycle.ceil_div(direction.spacing) - 1
+    needed = 2 * (cycle * stream.count).ceil_div(3600) - 1
     is_only_limit = 10 < needed <= max_green(:orchard, cycle)
     for green in [needed - 1, needed] {
       plan.set_green(signal, green)
-      expect_cars_to_bear_out_overloads(plan, direction)
+      expect_cars_to_bear_out_overloads(plan, stream)
       if is_only_limit {
-        expect overloads(plan, direction).is_empty() == (green == needed)
+        expect overloads(plan, stream).is_empty() == (green == needed)
       }
     }
   }
+}
+
+// Today, Mill Street's green passes 14 cars a minute.
+test "one car an hour decides whether a signal keeps up" {
+  expect overloads(today, Stream { direction: :eastbound, count: 840 }).is_empty()
+  expect overloads(today, Stream { direction: :eastbound, count: 841 })
+    == [Overload { signal: :mill, cars_per_green: 14, extra_cars_an_hour: 1 }]
 }

@@ -125,12 +125,16 @@ view Junction(timing: Timing) {
 // The model's junctions have no width, so each lane is drawn shifted back to its own stop line.
 view Cars(flow: Flow) {
   length = x_of(17.0) - x_of(0.0)
-  (x, y) = if flow.lane.direction == :eastbound { (-10.0 - length, 4.5) } else { (10.0, -10.5) }
+  (x, y) = if flow.lane.stream.direction == :eastbound {
+    (-10.0 - length, 4.5)
+  } else {
+    (10.0, -10.5)
+  }
 
   for car in flow.traces.filter_map(trace => trace.at(F64(viewing.second))) {
     if not (left <= x_of(car.feet) + x <= viewing.axis.right() - length) { continue }
     <rect
-      class="car {flow.lane.direction.name}"
+      class="car {flow.lane.stream.direction.name}"
       class.stopped={car.is_stopped}
       x={x}
       y={y}

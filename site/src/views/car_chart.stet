@@ -137,7 +137,7 @@ fn describe_trip(flow: Flow) -> Text {
     stops => "stops {stops} times, for {lost}"
   }
 
-  direction = flow.lane.direction
+  direction = flow.lane.stream.direction
   look = if is_too_far_back(flow.traces[car], direction) {
     "too far back to show"
   } else {

@@ -1,4 +1,5 @@
 import test_tabs { BrowserTab, css, open_tab }
+import ../model/counts { morning_counts }
 import ../model/traffic { Traffic }
 import ./helpers {
   attribute_of, number_of, numbers_in, open_plan, open_today, sample_plans, second_at,
@@ -6,6 +7,10 @@ import ./helpers {
 }
 
 with test_tabs
+
+fn morning_spacing(direction: Direction) -> Int {
+  if direction == :eastbound { 5 } else { 8 }
+}
 
 // Each platoon reaches Market Street a second into its red, and its first car waits 30 seconds.
 // The platoon's last car was running 3 seconds further behind, so it waits 27.
@@ -100,10 +105,10 @@ test "at any cycle, each plan's cars, red lights and bands are drawn where they 
   tab.type("Marked second", "200")
 
   for (cars, plan) in [("#cars-today", today), ("#cars-proposal", proposed)] {
-    traffic = Traffic(plan)
+    traffic = Traffic(plan, morning_counts)
     traces = traffic.flow(direction).traces
     expect_corners(tab, "{cars} .cars", traces)
-    expect_corners(tab, "{cars} .followed", [traces[(120 + 200) / direction.spacing]])
+    expect_corners(tab, "{cars} .followed", [traces[(120 + 200) / morning_spacing(direction)]])
     expect_bands(tab, "{cars} .band", plan, direction)
     for signal in Signal.all {
       expect seconds_under(tab, "{cars} .at-{signal.name} .red")
@@ -150,7 +155,7 @@ test "in any jam, a readout calls its car bold just when some of it is in the ch
   plan.set_green(direction.route()[stop], 10)
   tab = open_plan(plan)
   tab.click(css("#cars button", text: direction.title))
-  for second in 0..=360 by direction.spacing {
+  for second in 0..=360 by morning_spacing(direction) {
     tab.type("Marked second", "{second}")
     for side in Side.all {
       shows = is_in_plot(attribute_of(tab, "#cars-{side.name} .followed", "d"))

@@ -1,7 +1,7 @@
 // What the page tests share.
 import test_tabs { BrowserTab, css, open_tab }
 import ../link
-import ../model/helpers as plans { varied_plan }
+import ../model/helpers as plans { morning_east, varied_plan }
 import ../model/plan { Plan }
 import ../model/street { Signal }
 
@@ -16,7 +16,10 @@ pub fn open_today() -> BrowserTab {
 
 // Plans from the shortest cycle to the longest, each with its own greens and offsets.
 pub fn sample_plans() -> List<Plan> {
-  [45, 52, 67, 80, 91, 107, 120].map(cycle => Plan { ..varied_plan(u32(cycle), :eastbound), cycle })
+  [45, 52, 67, 80, 91, 107, 120].map(cycle => Plan {
+    ..varied_plan(u32(cycle), morning_east),
+    cycle,
+  })
 }
 
 pub fn open_plan(plan: Plan, speed: Int = 25) -> BrowserTab {

@@ -1,4 +1,5 @@
 import test_tabs { css, open_tab }
+import ../model/counts { morning_counts }
 import ../model/plan { today }
 import ../model/street { Direction }
 import ../model/traffic { Traffic }
@@ -71,7 +72,7 @@ test "at any cycle, both plans' queues are drawn to one scale" {
   per_car = pixels_per_car(tab)
 
   for (side, plan) in [(Side.today, today), (Side.proposal, proposed)] {
-    traffic = Traffic(plan)
+    traffic = Traffic(plan, morning_counts)
     var carried = List<Text>()
     for signal in Signal.all {
       (row, timing) = ("#queue-{side.name}-{signal.name}", plan.timing(signal))

@@ -1,40 +1,36 @@
-// How long drivers wait over a whole rush hour. The search for offsets asks that thousands of
+// How long drivers wait over a whole hour. The search for offsets asks that thousands of
 // times, which is too often to build so long a Lane, so this only works out when the cars cross.
-import ./lane { Lane, block_before, margin }
+import ./counts { Stream, margin }
+import ./lane { Lane, block_before }
 import ./plan { Plan }
 import ./stop_line { StopLine, headway }
-import ./street { Direction, drive_between }
+import ./street { drive_between }
 import ./timing { Timing }
 
-const hour = 3600
-
-// The rush hour's cars are those that are due at the first signal in the hour from 0:00.
-pub fn cars_an_hour(direction: Direction) -> Int { hour / direction.spacing }
-
 // When a car is due at a stop on its route. Cars are numbered from the start of the run-in.
-spec fn due_at(plan: Plan, direction: Direction, stop: Int, car: Int) -> Int {
+spec fn due_at(plan: Plan, stream: Stream, stop: Int, car: Int) -> Int {
   require 0 <= stop < 4 and car >= 0
   decreases 8 * car + 2 * stop
 
-  if stop == 0 { return car * direction.spacing - margin }
-  crosses_at(plan, direction, stop - 1, car) + block_before(direction, stop)
+  if stop == 0 { return stream.due_time(car) }
+  crosses_at(plan, stream, stop - 1, car) + block_before(stream.direction, stop)
 }
 
 // When it crosses there, once the car ahead has gone, there's room beyond, and the light is green.
-spec fn crosses_at(plan: Plan, direction: Direction, stop: Int, car: Int) -> Int {
+spec fn crosses_at(plan: Plan, stream: Stream, stop: Int, car: Int) -> Int {
   require 0 <= stop < 4 and car >= 0
   decreases 8 * car + 2 * stop + 1
 
-  due = due_at(plan, direction, stop, car)
-  turn = if car == 0 { due } else { crosses_at(plan, direction, stop, car - 1) + 2 }
+  due = due_at(plan, stream, stop, car)
+  turn = if car == 0 { due } else { crosses_at(plan, stream, stop, car - 1) + 2 }
   places = if stop == 1 { 56 } else { 48 }
   room_from = if stop == 3 or car < places {
     due
   } else {
-    crosses_at(plan, direction, stop + 1, car - places) + places * 3 / 2
+    crosses_at(plan, stream, stop + 1, car - places) + places * 3 / 2
   }
 
-  green_from(plan.timing(direction.route()[stop]), max(max(due, room_from), turn))
+  green_from(plan.timing(stream.direction.route()[stop]), max(max(due, room_from), turn))
 }
 
 spec fn green_from(timing: Timing, second: Int) -> Int {
@@ -45,12 +41,12 @@ spec fn green_from(timing: Timing, second: Int) -> Int {
 // Those are the times of the cars in the charts, and of all that would follow them.
 pub proof fn a_lane_keeps_these_times(plan: Plan, lane: Lane, stop: Int, car: Int) {
   require every at in 0..4 {
-    lane.lines[at].timing == plan.timing(lane.direction.route()[at])
+    lane.lines[at].timing == plan.timing(lane.stream.direction.route()[at])
   }
 
   require 0 <= stop < 4 and 0 <= car < lane.cars
-  claim lane.lines[stop].passages[car].due == due_at(plan, lane.direction, stop, car)
-  claim lane.lines[stop].passages[car].leaves == crosses_at(plan, lane.direction, stop, car)
+  claim lane.lines[stop].passages[car].due == due_at(plan, lane.stream, stop, car)
+  claim lane.lines[stop].passages[car].leaves == crosses_at(plan, lane.stream, stop, car)
   decreases 4 * car + stop
 
   spec places = if stop == 1 { 56 } else { 48 }
@@ -59,7 +55,7 @@ pub proof fn a_lane_keeps_these_times(plan: Plan, lane: Lane, stop: Int, car: In
   if stop < 3 and car >= places { a_lane_keeps_these_times(plan, lane, stop + 1, car - places) }
 
   spec line = lane.lines[stop]
-  prove line.passages[car].due == due_at(plan, lane.direction, stop, car)
+  prove line.passages[car].due == due_at(plan, lane.stream, stop, car)
   a_car_takes_the_first_green(line, car)
 }
 
@@ -76,13 +72,13 @@ proof fn a_car_takes_the_first_green(line: StopLine, car: Int) {
 
 // The whole wait of those among the first so many `cars` that are due from 0:00 until before 60:00.
 // Which cars those are doesn't depend on the plan.
-spec fn hours_wait(plan: Plan, direction: Direction, cars: Int) -> Int {
+spec fn hours_wait(plan: Plan, stream: Stream, cars: Int) -> Int {
   decreases cars
 
   if cars <= 0 { return 0 }
-  due = due_at(plan, direction, 0, cars - 1)
-  wait = crosses_at(plan, direction, 3, cars - 1) - due - drive_between(:mill, :quarry)
-  hours_wait(plan, direction, cars - 1) + (if 0 <= due < 60 * 60 { wait } else { 0 })
+  due = due_at(plan, stream, 0, cars - 1)
+  wait = crosses_at(plan, stream, 3, cars - 1) - due - drive_between(:mill, :quarry)
+  hours_wait(plan, stream, cars - 1) + (if 0 <= due < 60 * 60 { wait } else { 0 })
 }
 
 // A stop line that keeps track of its current green, which saves a division for each car.
@@ -93,10 +89,10 @@ type Line { timing: Timing, green_end: Int, free_from: Int, crossings: List<Int>
   claim @free_from == if @crossings.last() is some(last) { last + headway } else { -margin }
   claim @free_from >= -margin
 
-spec fn Line.has_passed(self, plan: Plan, direction: Direction, stop: Int, cars: Int) -> Bool {
-  @timing == plan.timing(direction.route()[stop])
+spec fn Line.has_passed(self, plan: Plan, stream: Stream, stop: Int, cars: Int) -> Bool {
+  @timing == plan.timing(stream.direction.route()[stop])
     and @crossings.size == cars
-    and every car in 0..cars { @crossings[car] == crosses_at(plan, direction, stop, car) }
+    and every car in 0..cars { @crossings[car] == crosses_at(plan, stream, stop, car) }
 }
 
 fn Line.new(take timing: Timing) -> Line {
@@ -125,33 +121,34 @@ inline fn Line.send(edit self, due: Int, beyond: Line, drive: Int) -> Int {
   @admit(max(due, room_from)) + drive
 }
 
-// The seconds that the rush hour's cars stand still in all, however long they take to get through.
-pub fn total_wait(plan: Plan, direction: Direction) -> Int {
-  claim result == hours_wait(plan, direction, (margin + 60 * 60).ceil_div(direction.spacing))
+// The seconds that the hour's cars stand still in all, however long they take to get through.
+pub fn total_wait(plan: Plan, stream: Stream) -> Int {
+  claim result == hours_wait(plan, stream, stream.run_in() + stream.count)
 
+  direction = stream.direction
   [a, b, c, d] = direction.route()
   var first = Line(plan.timing(a)), second = Line(plan.timing(b))
   var third = Line(plan.timing(c)), last = Line(plan.timing(d))
   drives = [block_before(direction, 1), block_before(direction, 2), block_before(direction, 3)]
-  (spacing, whole_drive) = (direction.spacing, drive_between(a, d))
+  whole_drive = drive_between(a, d)
 
   var total = 0
-  for car in 0..(margin + hour) / spacing {
-    invariant first.has_passed(plan, direction, 0, car)
-    invariant second.has_passed(plan, direction, 1, car)
-    invariant third.has_passed(plan, direction, 2, car)
-    invariant last.has_passed(plan, direction, 3, car)
-    invariant total == hours_wait(plan, direction, car)
+  for car in 0..stream.run_in() + stream.count {
+    invariant first.has_passed(plan, stream, 0, car)
+    invariant second.has_passed(plan, stream, 1, car)
+    invariant third.has_passed(plan, stream, 2, car)
+    invariant last.has_passed(plan, stream, 3, car)
+    invariant total == hours_wait(plan, stream, car)
 
-    due = car * spacing - margin
+    due = stream.due(car)
     at_second = first.send(due, second, drives[0])
-    prove at_second == due_at(plan, direction, 1, car)
+    prove at_second == due_at(plan, stream, 1, car)
     at_third = second.send(at_second, third, drives[1])
-    prove at_third == due_at(plan, direction, 2, car)
+    prove at_third == due_at(plan, stream, 2, car)
     at_last = third.send(at_third, last, drives[2])
-    prove at_last == due_at(plan, direction, 3, car)
+    prove at_last == due_at(plan, stream, 3, car)
     through = last.admit(at_last)
-    prove through == crosses_at(plan, direction, 3, car)
+    prove through == crosses_at(plan, stream, 3, car)
     if due >= 0 { total += through - due - whole_drive }
   }
 
