@@ -74,11 +74,6 @@ fn wave_headline(direction: Direction, before: Int, after: Int, first_jam: Signa
 }
 
 pub fn on_queues(before: Traffic, after: Traffic, direction: Direction) -> Note {
-  peak = after.flow(direction).peak()
-  peak_before = before.flow(direction).peak()
-  longest = "The longest {direction.name} queue in these six minutes is {cars(peak.cars)}, "
-    + "{versus(peak_before.cars, peak.cars)}, and forms at {peak.signal.title}."
-
   stream = after.counts.stream(direction)
   jams = overloads(after.plan, stream)
   headline = if jams.max_by(jam => jam.extra_cars_an_hour) is some(worst) {
@@ -93,8 +88,15 @@ pub fn on_queues(before: Traffic, after: Traffic, direction: Direction) -> Note 
   }
 
   sentences.append(describe_full_blocks(after.flow(direction)))
-  sentences.push(longest)
+  sentences.push(describe_longest(before.flow(direction), after.flow(direction)))
   Note { headline, sentences }
+}
+
+fn describe_longest(before: Flow, after: Flow) -> Text {
+  peak = after.peak()
+  place = if peak.cars == 0 { "" } else { ", and forms at {peak.signal.title}" }
+  "The longest {after.lane.stream.direction.name} queue in these six minutes is {cars(peak.cars)}, "
+    + "{versus(before.peak().cars, peak.cars)}{place}."
 }
 
 fn describe_overload(jam: Overload, flow: Flow) -> Text {
@@ -107,14 +109,22 @@ fn describe_overload(jam: Overload, flow: Flow) -> Text {
     ""
   }
 
+  behind = if jam.extra_cars_an_hour == 0 {
+    "less than 1 car"
+  } else {
+    cars(jam.extra_cars_an_hour)
+  }
+
   "{jam.signal.title}’s green passes {cars(jam.cars_per_green)}, so each lane falls behind by "
-    + "{cars(jam.extra_cars_an_hour)} an hour{pace}."
+    + "{behind} an hour{pace}."
 }
 
 fn describe_short_green(timing: Timing, stream: Stream) -> Text {
-  entering = ratio(timing.cycle * stream.count, seconds_an_hour)
-  "{timing.signal.title}’s green is too short as well: it passes {cars(cars_per_green(timing))} "
-    + "where {entering} enter each cycle, so it would back up next."
+  passing = cars_per_green(timing)
+  rounded = ratio(timing.cycle * stream.count, seconds_an_hour)
+  entering = if rounded == "{passing}" { "just over {passing}" } else { rounded }
+  "{timing.signal.title}’s green is too short as well: it passes {cars(passing)} where {entering} "
+    + "enter each cycle, so it would back up next."
 }
 
 fn describe_full_blocks(flow: Flow) -> List<Text> {

@@ -198,3 +198,24 @@ test "a block that fills only after the six minutes isn't mentioned" {
   sentences = queue_sentences("25-119-7-32-64-68-7-93-66-37", :eastbound)
   expect not sentences.any(sentence => sentence.contains("reached back"))
 }
+
+test "a green that's short by less than a twentieth of a car isn't said to pass all that enter" {
+  counts = Counts { eastbound: 661, westbound: 450 }
+  expect queue_sentences("25-60-15-0-19-24-17-52-15-16", :eastbound, counts: counts)[1]
+    .contains("it passes 11 cars where just over 11 enter each cycle")
+}
+
+// Fourteen cars in 62 seconds are 812.9 an hour.
+test "a signal that barely falls behind isn't said to do so by 0 cars" {
+  counts = Counts { eastbound: 813, westbound: 450 }
+  expect queue_sentences("25-62-17-0-7-24-10-52-15-14", :eastbound, counts: counts)[0]
+    == "Mill Street’s green passes 14 cars, so each lane falls behind by less than 1 car an hour, "
+      + "too slowly to show much here."
+}
+
+// Two cars come in each cycle, 36 seconds apart, and both meet every green.
+test "a queue that never forms isn't said to form anywhere" {
+  counts = Counts { eastbound: 100, westbound: 450 }
+  expect queue_sentences("25-72-15-0-7-24-10-52-15-4", :eastbound, counts: counts)
+    == ["The longest eastbound queue in these six minutes is 0 cars, down from 1 today."]
+}
