@@ -1,9 +1,12 @@
 // The headline and the note over each chart, which rewrite themselves as the proposal changes.
 import ./model/counts { Stream, seconds_an_hour }
+import ./model/hour { blocked_stops }
 import ./model/stop_line { cars_per_green }
 import ./model/street { Direction, Signal }
 import ./model/timing { Timing }
-import ./model/traffic { Flow, Overload, Traffic, green_band, next_to_back_up, overloads }
+import ./model/traffic {
+  Flow, Overload, Traffic, green_band, jams_along, next_to_back_up, overloads,
+}
 import ./model/walkers { Speed, brisk_speed, outcome, seconds_needed }
 import ./wording { cars, feet, ratio, seconds, versus }
 
@@ -53,7 +56,7 @@ pub fn on_wave(before: Traffic, after: Traffic, direction: Direction) -> Note {
       + "{versus(old_band.seconds, band.seconds)}.",
   ]
 
-  first_jam = overloads(after.plan, flow.lane.stream).first()?.signal
+  first_jam = jams_along(after.plan, flow.lane.stream).first()
   Note { headline: wave_headline(direction, old_riders, riders, first_jam), sentences }
 }
 
@@ -76,8 +79,11 @@ fn wave_headline(direction: Direction, before: Int, after: Int, first_jam: Signa
 pub fn on_queues(before: Traffic, after: Traffic, direction: Direction) -> Note {
   stream = after.counts.stream(direction)
   jams = overloads(after.plan, stream)
+  jammed_stops = if jams.is_empty() { blocked_stops(after.plan, stream) } else { [] }
   headline = if jams.max_by(jam => jam.extra_cars_an_hour) is some(worst) {
     "{worst.signal.title} can’t keep up, and its queue keeps growing"
+  } else if jammed_stops.first() is some(stop) {
+    "{direction.route()[stop + 1].title}’s queue fills its block, and jams {direction.name} traffic"
   } else {
     "Every signal keeps up with {direction.name} traffic"
   }
@@ -87,7 +93,8 @@ pub fn on_queues(before: Traffic, after: Traffic, direction: Direction) -> Note 
     sentences.push(describe_short_green(after.plan.timing(signal), stream))
   }
 
-  sentences.append(describe_full_blocks(after.flow(direction)))
+  if not jammed_stops.is_empty() { sentences.push("Every green is long enough.") }
+  sentences.append(describe_full_blocks(after.flow(direction), jammed_stops))
   sentences.push(describe_longest(before.flow(direction), after.flow(direction)))
   Note { headline, sentences }
 }
@@ -127,15 +134,18 @@ fn describe_short_green(timing: Timing, stream: Stream) -> Text {
     + "enter each cycle, so it would back up next."
 }
 
-fn describe_full_blocks(flow: Flow) -> List<Text> {
+// Those that show in the charts, and those that make a jam at any time in the hour.
+fn describe_full_blocks(flow: Flow, jammed_stops: [Int]) -> List<Text> {
   route = flow.lane.stream.direction.route()
   var sentences = List<Text>()
   for stop in 0..3 {
-    if not flow.lane.is_blocked_at(stop) { continue }
-    sentences.push(
-      "{route[stop + 1].title}’s queue has reached back to {route[stop].title}, and holds cars "
-        + "there on a green."
-    )
+    queue = "{route[stop + 1].title}’s queue"
+    reach = "back to {route[stop].title}, and holds cars there on a green"
+    if flow.lane.is_blocked_at(stop) {
+      sentences.push("{queue} has reached {reach}.")
+    } else if jammed_stops.has(stop) {
+      sentences.push("After these six minutes, {queue} reaches {reach}.")
+    }
   }
 
   sentences

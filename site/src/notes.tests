@@ -1,6 +1,8 @@
 import ./link
 import ./model/counts { Counts, morning_counts }
-import ./model/helpers { cars_stuck_an_hour, repeating_counts, varied_counts, varied_plan }
+import ./model/helpers {
+  cars_stuck_an_hour, crowded_street, repeating_counts, varied_counts, varied_plan,
+}
 import ./model/plan { Plan, today }
 
 test "the queues' headline says “keeps up” just when the cars do" (
@@ -95,8 +97,10 @@ fn expect_headline_to_fit(plan: Plan, counts: Counts, direction: Direction) {
   headline = on_wave(before, after, direction).headline
   riders = after.flow(direction).lane.wave_riders()
   looks_good = riders > 0 and riders >= before.flow(direction).lane.wave_riders()
-  jam = direction.route()
-    .first_where(signal => is_too_short(plan, signal, counts.stream(direction)))
+  (stream, route) = (counts.stream(direction), direction.route())
+  short = route.filter(signal => is_too_short(plan, signal, stream))
+  jams = short + blocked_stops(plan, stream).map(stop => route[stop + 1])
+  jam = jams.first()
 
   is_praise = headline.ends_with("holds") or headline.starts_with("More")
   expect is_praise == (looks_good and jam is none)
@@ -194,7 +198,7 @@ test "the note says whose queue has reached back, just where a car is held on a 
 }
 
 // Mill Street's first car to be held would have crossed at 6:00 exactly.
-test "a block that fills only after the six minutes isn't mentioned" {
+test "behind a short green, a block that fills only after the six minutes isn't mentioned" {
   sentences = queue_sentences("25-119-7-32-64-68-7-93-66-37", :eastbound)
   expect not sentences.any(sentence => sentence.contains("reached back"))
 }
@@ -218,4 +222,40 @@ test "a queue that never forms isn't said to form anywhere" {
   counts = Counts { eastbound: 100, westbound: 450 }
   expect queue_sentences("25-72-15-0-7-24-10-52-15-4", :eastbound, counts: counts)
     == ["The longest eastbound queue in these six minutes is 0 cars, down from 1 today."]
+}
+
+test "a full block is a jam, though it first holds a car after the six minutes" {
+  counts = Counts { eastbound: 780, westbound: 450 }
+  note = queue_note(plan_in("25-120-52-27-42-28-48-78-53-55"), counts, :eastbound)
+  expect note.headline == "Quarry Road’s queue fills its block, and jams eastbound traffic"
+  expect note.sentences[..2] == [
+    "Every green is long enough.",
+    "After these six minutes, Quarry Road’s queue reaches back to Market Street, and holds cars "
+      + "there on a green.",
+  ]
+}
+
+test "a full block's jam is placed, and isn't said to grow, to keep up or to have a wave" (
+  seed: u32,
+  direction: Direction,
+) {
+  (plan, counts) = crowded_street(seed, direction)
+  (jams, route) = (jams_along(plan, counts.stream(direction)), direction.route())
+  note = queue_note(plan, counts, direction)
+  expect note.headline.contains("keeps up") == jams.is_empty()
+  expect not "{note.headline} {note.sentences.join(" ")}".contains("growing")
+  for stop in 1..4 {
+    named = note.sentences.filter(it => it.contains("{route[stop].title}’s queue"))
+    expect named.size == Int(jams.has(route[stop]))
+    expect named.all(it => it.contains("back to {route[stop - 1].title}"))
+  }
+
+  expect_headline_to_fit(plan, counts, direction)
+}
+
+// Market Street would first hold a car at 65:04. The README gives this as a limit of the rule.
+test "a block that fills only after the hour isn't a jam" {
+  counts = Counts { eastbound: 917, westbound: 450 }
+  expect queue_note(plan_in("25-110-35-77-29-69-31-4-37-93"), counts, :eastbound).headline
+    == "Every signal keeps up with eastbound traffic"
 }

@@ -3,7 +3,7 @@ import ./model/counts { Counts }
 import ./model/plan { Plan }
 import ./model/street { Direction, Signal }
 import ./model/timing { max_cycle }
-import ./model/traffic { Traffic, overloads }
+import ./model/traffic { Traffic, jammed_at, overloads }
 import ./model/walkers { Speed, outcome, tightest_window }
 import ./wording
 
@@ -14,15 +14,10 @@ pub fn stranded_at(plan: Plan, speed: Speed) -> List<Signal> {
   Signal.all.filter(signal => outcome(plan.timing(signal), speed) is :stranded(_))
 }
 
-fn overloaded(plan: Plan, counts: Counts) -> List<Signal> {
-  jams = Direction.all.flat_map(direction => overloads(plan, counts.stream(direction)))
-  Signal.all.filter(signal => jams.any(jam => jam.signal == signal))
-}
-
 pub fn Verdict.new(before: Traffic, after: Traffic, speed: Speed) -> Verdict {
   stranded = stranded_at(after.plan, speed)
   late = Signal.all.filter(signal => outcome(after.plan.timing(signal), speed) is :late(_))
-  jammed = overloaded(after.plan, after.counts)
+  jammed = jammed_at(after.plan, after.counts)
 
   walkers = if not stranded.is_empty() {
     "A slow walker is stranded at {names(stranded)}."
@@ -69,6 +64,8 @@ fn advice(traffic: Traffic, gets_across: Bool, keeps_up: Bool) -> Str {
     "To lengthen a walk signal, drag its green to the left. A longer cycle makes more room."
   } else if keeps_up {
     "Every signal keeps up. The longer the cycle, the more cars fit, and the longer walkers wait."
+  } else if Direction.all.all(it => overloads(traffic.plan, traffic.counts.stream(it)).is_empty()) {
+    "The greens are long enough, but a block fills up. Try lining them up, or a shorter cycle."
   } else if fits_a_longer_cycle(traffic.plan, traffic.counts) {
     "A longer cycle would win back green for the avenue, but walkers would wait longer."
   } else if traffic.plan.cycle < max_cycle {
@@ -80,7 +77,7 @@ fn advice(traffic: Traffic, gets_across: Bool, keeps_up: Bool) -> Str {
 
 fn fits_a_longer_cycle(plan: Plan, counts: Counts) -> Bool {
   for cycle in plan.cycle + 1..=max_cycle {
-    if overloaded(Plan { ..plan, cycle }, counts).is_empty() { return true }
+    if jammed_at(Plan { ..plan, cycle }, counts).is_empty() { return true }
   }
 
   false

@@ -1,6 +1,6 @@
 import ./model/counts { morning_counts }
 import ./model/helpers {
-  cars_stuck_an_hour, morning_east, morning_west, repeating_counts, varied_plan,
+  cars_stuck_an_hour, crowded_street, morning_east, morning_west, repeating_counts, varied_plan,
 }
 import ./model/plan { Setting, today }
 import ./model/walkers { SlowSpeed }
@@ -102,4 +102,18 @@ test "a walk that's safe throughout is left out, however short it is" {
   expect verdict_on(plan, 50).caveat
     == "To beat the traffic, she has to be at the curb in the first 29 seconds of Mill’s "
       + "30-second walk."
+}
+
+test "a full block is reported as a jam, and no more green is advised for it" (
+  seed: u32,
+  direction: Direction,
+) {
+  (plan, counts) = crowded_street(seed, direction)
+  verdict = verdict_on(plan, 25, counts: counts)
+  jams = jammed_at(plan, counts)
+  expect verdict.advice.starts_with("Every signal keeps up") == jams.is_empty()
+  expect verdict.advice.starts_with("The greens are long enough") == not jams.is_empty()
+  for signal in Signal.all {
+    expect verdict.drivers.contains(signal.short) == jams.has(signal)
+  }
 }

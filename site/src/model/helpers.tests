@@ -3,7 +3,7 @@ import random
 import ./counts { Counts, Stream, morning_counts }
 import ./lane { Lane }
 import ./plan { Plan, today }
-import ./street { Signal }
+import ./street { Direction, Signal, drive_between }
 import ./timing { max_cycle, max_green, min_cycle, min_green }
 
 pub const morning_east = morning_counts.stream(:eastbound)
@@ -35,6 +35,25 @@ pub fn varied_plan(seed: u32, stream: Stream) -> Plan {
   }
 
   plan
+}
+
+// A long cycle, with greens that are only just long enough for a count above 720. Half of them end
+// at about the time that the platoon arrives, which is what fills a block.
+pub fn crowded_street(seed: u32, direction: Direction) -> (Plan, Counts) {
+  var rng = random.new(seed)
+  var plan = Plan { ..today, cycle: max_cycle - rng.below(10) }
+  count = 721 + rng.below(280)
+  var previous = direction.route()[0]
+  for signal in direction.route() {
+    plan.set_green(signal, 2 * (plan.cycle * count).ceil_div(3600) - 1 + rng.below(3))
+    arrival = plan.timing(previous).offset + drive_between(previous, signal)
+    shift = if rng.below(2) == 0 { rng.below(12) - 4 } else { rng.below(plan.cycle) }
+    plan.set_offset(signal, arrival - plan.timing(signal).green + shift)
+    previous = signal
+  }
+
+  (eastbound, westbound) = if direction == :eastbound { (count, 100) } else { (100, count) }
+  (plan, Counts { eastbound, westbound })
 }
 
 // Runs the traffic for two hours, and compares the cars that come in the second with those that get

@@ -1,5 +1,5 @@
-// How long drivers wait over a whole hour. The search for offsets asks that thousands of
-// times, which is too often to build so long a Lane, so this only works out when the cars cross.
+// What a whole hour does to drivers. The search for offsets asks that thousands of times, which is
+// too often to build so long a Lane, so this only works out when the cars cross.
 import ./counts { Stream, margin }
 import ./lane { Lane, block_before }
 import ./plan { Plan }
@@ -121,9 +121,13 @@ inline fn Line.send(edit self, due: Int, beyond: Line, drive: Int) -> Int {
   @admit(max(due, room_from)) + drive
 }
 
-// The seconds that the hour's cars stand still in all, however long they take to get through.
-pub fn total_wait(plan: Plan, stream: Stream) -> Int {
-  claim result == hours_wait(plan, stream, stream.run_in() + stream.count)
+// `lines` are in the order that a driver meets them.
+data Hour { lines: [Line; 4], total_wait: Int }
+
+fn run_hour(plan: Plan, stream: Stream) -> Hour {
+  spec cars = stream.run_in() + stream.count
+  claim result.total_wait == hours_wait(plan, stream, cars)
+  claim every stop in 0..4 { result.lines[stop].has_passed(plan, stream, stop, cars) }
 
   direction = stream.direction
   [a, b, c, d] = direction.route()
@@ -152,5 +156,48 @@ pub fn total_wait(plan: Plan, stream: Stream) -> Int {
     if due >= 0 { total += through - due - whole_drive }
   }
 
-  total
+  Hour { lines: [first, second, third, last], total_wait: total }
+}
+
+// The seconds that the hour's cars stand still in all, however long they take to get through.
+pub fn total_wait(plan: Plan, stream: Stream) -> Int {
+  claim result == hours_wait(plan, stream, stream.run_in() + stream.count)
+
+  run_hour(plan, stream).total_wait
+}
+
+// Whether a car waits through a second of green with no car just ahead, as only a full block can
+// make it do.
+spec fn is_held(plan: Plan, stream: Stream, stop: Int, car: Int) -> Bool {
+  require 0 <= stop < 4 and car >= 1
+
+  ready = max(due_at(plan, stream, stop, car), crosses_at(plan, stream, stop, car - 1) + 2)
+  green_from(plan.timing(stream.direction.route()[stop]), ready) < crosses_at(plan, stream, stop, car)
+}
+
+pub spec fn holds_a_car(plan: Plan, stream: Stream, stop: Int) -> Bool {
+  require 0 <= stop < 4
+
+  any car in stream.run_in()..stream.run_in() + stream.count { is_held(plan, stream, stop, car) }
+}
+
+// The stops on the route where a full block holds any of the hour's cars on a green.
+pub fn blocked_stops(plan: Plan, stream: Stream) -> List<Int> {
+  claim every stop in result { 0 <= stop < 3 }
+  claim every stop in 0..3 { result.has(stop) == holds_a_car(plan, stream, stop) }
+
+  hour = run_hour(plan, stream)
+  [0, 1, 2].filter(stop => hour.is_blocked_at(stream, stop))
+}
+
+fn Hour.is_blocked_at(self, stream: Stream, stop: Int) -> Bool {
+  line = @lines[stop]
+  drive = if stop == 0 { 0 } else { block_before(stream.direction, stop) }
+  for car in stream.run_in()..line.crossings.size {
+    due = if stop == 0 { stream.due(car) } else { @lines[stop - 1].crossings[car] + drive }
+    ready = max(due, line.crossings[car - 1] + headway)
+    if line.timing.next_green(ready) < line.crossings[car] { return true }
+  }
+
+  false
 }

@@ -1,8 +1,8 @@
 import ./counts { Counts, morning_counts }
-import ./helpers { morning_east, varied_counts, varied_plan }
+import ./helpers { crowded_street, morning_east, varied_counts, varied_plan }
 import ./plan { Plan, today }
 import ./street { Signal }
-import ./traffic { Flow, Traffic }
+import ./traffic { Flow, Traffic, jams_along }
 
 // A second model of the traffic, which knows nothing of queues. Time goes in half seconds, and the
 // road in 22-foot cells. At each tick a car moves on one cell, unless it's at a light that isn't
@@ -206,4 +206,34 @@ test "every average wait matches an hour of the tick-by-tick model" (seed: u32, 
   expect F64(traffic.eastbound.average_delay()) == rounded_mean(eastbound)
   expect F64(traffic.westbound.average_delay()) == rounded_mean(westbound)
   expect F64(traffic.average_delay()) == rounded_mean(eastbound + westbound)
+}
+
+// The signals just beyond those where one of the hour's cars stands on the line during a green.
+fn full_blocks_by_ticks(plan: Plan, counts: Counts, direction: Direction) -> List<Signal> {
+  route = direction.route()
+  var found = Set<Signal>(), cells = List<Int>()
+  for due in due_times(counts, direction, 60 * 60) {
+    cells = cells_of_next_car(plan, direction, due, cells)
+    if due < 0 { continue }
+    for stop, signal in route {
+      (line, timing) = (cell_of(signal, direction), plan.timing(signal))
+      for tick in cells.partition_point(it => it < line)
+          ..cells.partition_point(it => it <= line) - 1 {
+        if timing.phase_at((first_tick + tick).floor_div(2)) == :green {
+          _ = found.add(route[stop + 1])
+        }
+      }
+    }
+  }
+
+  route.filter(signal => found.has(signal))
+}
+
+test "with no short green, the jams are where the tick-by-tick model's blocks fill" (
+  seed: u32,
+  direction: Direction,
+) {
+  set_time_limit(120s)
+  (plan, counts) = crowded_street(seed, direction)
+  expect jams_along(plan, counts.stream(direction)) == full_blocks_by_ticks(plan, counts, direction)
 }

@@ -1,7 +1,7 @@
 // What a plan does to drivers: the figures that the charts and their notes are drawn from.
 import ./capacity { shortfall }
 import ./counts { Counts, Stream, seconds_an_hour }
-import ./hour { total_wait }
+import ./hour { blocked_stops, holds_a_car, total_wait }
 import ./lane { Lane, horizon }
 import ./plan { Plan }
 import ./stop_line { cars_per_green }
@@ -121,6 +121,35 @@ pub fn next_to_back_up(plan: Plan, stream: Stream) -> List<Signal> {
     is_short = cars_per_green(plan.timing(signal)) * seconds_an_hour < stream.count * plan.cycle
     is_short and not jams.any(jam => jam.signal == signal)
   })
+}
+
+// Whether a green is too short, or a full block holds one of the hour's cars on a green.
+spec fn backs_up(plan: Plan, stream: Stream) -> Bool {
+  Signal.all.any(signal => shortfall(plan.timing(signal), stream) > 0)
+    or any stop in 0..3 { holds_a_car(plan, stream, stop) }
+}
+
+pub spec fn has_jam(plan: Plan, counts: Counts) -> Bool {
+  backs_up(plan, counts.stream(:eastbound)) or backs_up(plan, counts.stream(:westbound))
+}
+
+// Where one direction's traffic backs up, in the order that a driver gets there. If no green is too
+// short, that's at each signal whose queue fills the block before it.
+pub fn jams_along(plan: Plan, stream: Stream) -> List<Signal> {
+  claim result.is_empty() == not backs_up(plan, stream)
+
+  overloaded = overloads(plan, stream)
+  if not overloaded.is_empty() { return overloaded.map(jam => jam.signal) }
+  blocked_stops(plan, stream).map(stop => stream.direction.route()[stop + 1])
+}
+
+// Where traffic backs up either way, from west to east.
+pub fn jammed_at(plan: Plan, counts: Counts) -> List<Signal> {
+  claim result.is_empty() == not has_jam(plan, counts)
+
+  eastbound = jams_along(plan, counts.stream(:eastbound))
+  westbound = jams_along(plan, counts.stream(:westbound))
+  Signal.all.filter(signal => eastbound.has(signal) or westbound.has(signal))
 }
 
 // The widest green band, on an empty street.
