@@ -1,5 +1,6 @@
 // The headline and the note over each chart, which rewrite themselves as the proposal changes.
 import ./model/counts { Stream, seconds_an_hour }
+import ./model/day { Period }
 import ./model/hour { blocked_stops }
 import ./model/stop_line { cars_per_green }
 import ./model/street { Direction, Signal }
@@ -42,15 +43,16 @@ fn on_waiting(before: Timing, after: Timing, speed: Speed) -> Text {
     + "{after.cycle - window}."
 }
 
-pub fn on_wave(before: Traffic, after: Traffic, direction: Direction) -> Note {
+pub fn on_wave(before: Traffic, after: Traffic, direction: Direction, period: Period) -> Note {
   (old_flow, flow) = (before.flow(direction), after.flow(direction))
   (old_riders, riders) = (old_flow.lane.wave_riders(), flow.lane.wave_riders())
   (old_band, band) = (green_band(before.plan, direction), green_band(after.plan, direction))
   (old_delay, delay) = (old_flow.average_delay(), flow.average_delay())
+  hour = if period.is_rush { "the rush hour" } else { "a {period.name} hour" }
   sentences: List<Text> = [
     "Once past {direction.route()[0].title}, {riders} of {flow.lane.counted_cars().size} cars go "
       + "the rest of the way nonstop, {versus(old_riders, riders)}.",
-    "Over the rush hour, the average driver stands still for {seconds(delay)}, "
+    "Over {hour}, the average driver stands still for {seconds(delay)}, "
       + "{versus(old_delay, delay)}.",
     "The four greens line up for {seconds(band.seconds)} a cycle, "
       + "{versus(old_band.seconds, band.seconds)}.",

@@ -94,7 +94,7 @@ fn is_too_short(plan: Plan, signal: Signal, stream: Stream) -> Bool {
 
 fn expect_headline_to_fit(plan: Plan, counts: Counts, direction: Direction) {
   (before, after) = (Traffic(today, counts), Traffic(plan, counts))
-  headline = on_wave(before, after, direction).headline
+  headline = on_wave(before, after, direction, :morning).headline
   riders = after.flow(direction).lane.wave_riders()
   looks_good = riders > 0 and riders >= before.flow(direction).lane.wave_riders()
   (stream, route) = (counts.stream(direction), direction.route())

@@ -3,7 +3,7 @@ import router
 import extra/undo
 import widgets/toasts
 import ./link
-import ./model/counts { morning_counts }
+import ./model/day { Day, Period }
 import ./model/plan { Plan, today }
 import ./model/retiming
 import ./model/street { Signal }
@@ -17,10 +17,14 @@ pub table Preset | title: Str      | summary: Str {
   full_retiming  | "Full retiming" | "Longer walks, with a cycle and offsets to suit"
 }
 
-// `preset` is the one that was last chosen, until anything else is changed.
-data Draft { plan: Plan, speed: SlowSpeed, preset: Preset? = none }
+// `presets` has the one that was last chosen for each period, until anything else about that period
+// is changed, including the walking speed.
+data Draft { day: Day, speed: SlowSpeed, presets: [Preset?; 3] = [none; 3] }
 
 var draft = opening_draft(router.query("plan") else "")
+
+// The period that's shown, and that the controls change. Choosing it isn't a step to undo.
+pub var period = Period.morning
 
 // The draft as it was when the last gesture ended. A whole drag is one step to undo.
 var settled = @draft
@@ -28,14 +32,16 @@ var history = undo.History<Draft>.new()
 
 pub live can_undo = @history.can_undo()
 pub live can_redo = @history.can_redo()
-pub live plan = @draft.plan
+pub live plan = @draft.day.setup(@period).plan
+pub live counts = @draft.day.setup(@period).counts
 pub live speed = @draft.speed
-pub live preset = @draft.preset
-pub live link_text = link.write(@settled.plan, @settled.speed)
+pub live preset = @draft.presets[Int(@period)]
+pub live link_text = link.write(@settled.day.setup(@period).plan, @settled.speed)
 
 fn opening_draft(from_link: Str) -> Draft {
-  if link.parse(from_link) is some((plan, speed)) { return Draft { plan, speed } }
-  Draft { plan: retiming.quick_fix(resident_speed), speed: resident_speed, preset: :quick_fix }
+  if link.parse(from_link) is some((plan, speed)) { return Draft { day: Day(plan), speed } }
+  day = Day(retiming.quick_fix(resident_speed))
+  Draft { day, speed: resident_speed, presets: [Preset.quick_fix; 3] }
 }
 
 task report_broken_link {
@@ -67,15 +73,24 @@ action update_address() {
 }
 
 fn Draft.looks_like(self, other: Draft) -> Bool {
-  @speed == other.speed and Signal.all.all(it => @plan.timing(it) == other.plan.timing(it))
+  @speed == other.speed and Period.all.all(compared => {
+    (a, b) = (@day.setup(compared), other.day.setup(compared))
+    a.counts == b.counts and Signal.all.all(it => a.plan.timing(it) == b.plan.timing(it))
+  })
 }
 
 // A drag that comes back to where it began has changed nothing, not even the preset or a setting
 // that the cycle has no room for.
-fn change(make: fn(edit Draft)) {
-  var next = Draft { ..@draft, preset: none }
-  make(edit next)
+fn change_to(take next: Draft) {
   @draft = if next.looks_like(@settled) { @settled } else { next }
+}
+
+fn retime(make: fn(edit Plan)) {
+  var retimed = copy @plan, next = copy @draft
+  make(edit retimed)
+  next.day.set_plan(@period, retimed)
+  next.presets[Int(@period)] = none
+  change_to(next)
 }
 
 pub fn settle() {
@@ -87,42 +102,60 @@ pub fn settle() {
 // Takes back a gesture that was interrupted.
 pub fn abandon() { @draft = @settled }
 
+pub fn show_period(chosen: Period) {
+  settle()
+  @period = chosen
+}
+
 pub fn step_back() {
   settle()
   @history.undo(edit @settled)
-  @draft = @settled
+  show_step()
 }
 
 pub fn step_forward() {
   settle()
   @history.redo(edit @settled)
+  show_step()
+}
+
+// Goes to the period that an undo or a redo has changed. The walking speed belongs to no one
+// period.
+fn show_step() {
+  changed = Period.all.first_where(it => {
+    @draft.day.setup(it) != @settled.day.setup(it)
+      or (@draft.speed == @settled.speed and @draft.presets[Int(it)] != @settled.presets[Int(it)])
+  })
+
+  @period = changed else @period
   @draft = @settled
 }
 
-pub fn set_speed(chosen: SlowSpeed) { change(it => it.speed = chosen) }
+pub fn set_speed(chosen: SlowSpeed) { change_to(Draft { day: @draft.day, speed: chosen }) }
 
-pub fn set_cycle(cycle: Cycle) { change(it => it.plan.cycle = cycle) }
+pub fn set_cycle(cycle: Cycle) { retime(it => it.cycle = cycle) }
 
-pub fn set_green(signal: Signal, green: Int) { change(it => it.plan.set_green(signal, green)) }
+pub fn set_green(signal: Signal, green: Int) { retime(it => it.set_green(signal, green)) }
 
-pub fn set_offset(signal: Signal, offset: Int) { change(it => it.plan.set_offset(signal, offset)) }
+pub fn set_offset(signal: Signal, offset: Int) { retime(it => it.set_offset(signal, offset)) }
 
 pub fn start_from(chosen: Preset) {
   started = match chosen {
     :today => today
     :quick_fix => retiming.quick_fix(@speed)
-    :full_retiming => retiming.full_retiming(@speed, morning_counts)
+    :full_retiming => retiming.full_retiming(@speed, @counts)
   }
 
-  @draft = Draft { plan: started, speed: @speed, preset: chosen }
+  @draft.day.set_plan(@period, started)
+  @draft.presets[Int(@period)] = chosen
   settle()
 }
 
 // Returns false if it found no better offsets.
 pub fn line_up() -> Bool {
-  lined_up = retiming.line_up(@plan, morning_counts)
+  lined_up = retiming.line_up(@plan, @counts)
   if lined_up == @plan { return false }
-  change(it => it.plan = lined_up)
+  retime(it => it = lined_up)
   settle()
   true
 }
@@ -133,8 +166,8 @@ pub table Side | title: Str {
   proposal     | "Proposal"
 }
 
-pub live traffic_today = Traffic(today, morning_counts)
-pub live traffic = Traffic(@plan, morning_counts)
+pub live traffic_today = Traffic(today, @counts)
+pub live traffic = Traffic(@plan, @counts)
 
 pub fn timing_of(side: Side, signal: Signal) -> Timing {
   if side == :today { today.timing(signal) } else { @plan.timing(signal) }

@@ -1,4 +1,5 @@
 // How the page writes its numbers.
+import ./model/day { Period }
 import ./model/walkers { Outcome }
 
 pub fn speed(tenths: Int) -> Text { "{tenths / 10}.{tenths % 10}" }
@@ -18,6 +19,10 @@ pub fn seconds(count: Int) -> Text { count.with_noun("second", "seconds") }
 pub fn cars(count: Int) -> Text { count.with_noun("car", "cars") }
 
 pub fn feet(count: Int) -> Text { count.with_noun("foot", "feet") }
+
+pub fn during(period: Period) -> Text {
+  if period == :midday { "at {period.title}" } else { "in the {period.title}" }
+}
 
 pub fn margin(outcome: Outcome) -> Text {
   match outcome {

@@ -38,6 +38,9 @@ pub view Avenue() {
 }
 
 view Player() {
+  period = proposal.period
+  traffic = if period.is_rush { "the {period.name} rush" } else { "{period.name} traffic" }
+
   <div class="player">
     <button class="small" on.click={viewing.play_or_pause()}>
       if viewing.is_playing {
@@ -57,7 +60,7 @@ view Player() {
     />
     <p>
       <b>{wording.clock(viewing.second)}</b>
-      " into six minutes of the morning rush. Rings are slow walkers."
+      " into six minutes of {traffic}. Rings are slow walkers."
     </p>
   </div>
 }

@@ -37,6 +37,10 @@ aside {
   aside { grid-template-columns: 1fr 1fr; align-items: start }
 }
 
+.periods { display: flex; gap: 0; margin: 0; min-height: 30px }
+.periods :global([role=tab]) { flex: 1; justify-content: center; height: 30px; min-height: 0; font-size: 13px; font-weight: 700 }
+.period { grid-column: 1 / -1; display: grid; grid-template-columns: subgrid; row-gap: inherit; align-items: start; margin: 0; padding: 0 }
+
 .setting { display: grid; grid-template-columns: 1fr auto; gap: 3px 8px; align-items: baseline }
 .setting > :nth-child(n + 3) { grid-column: 1 / -1 }
 .signal { padding-top: 8px; border-top: 1px solid var(--rule) }

@@ -1,6 +1,8 @@
 // The panel of sliders.
 import icons { Icon }
+import widgets/tabs
 import widgets/toasts
+import ../model/day { Period }
 import ../model/plan { today }
 import ../model/street { Signal }
 import ../model/timing { Phase, Timing, max_cycle, max_green, min_cycle, min_green }
@@ -19,11 +21,23 @@ table describe_speed(tenths: Int) -> Str {
 pub view Controls() {
   <aside aria-label="Your proposal" on.pointercancel={proposal.abandon()}>
     <Speed/>
-    <Presets/>
-    <CycleLength/>
-    for signal in Signal.all {
-      <SignalControls timing={proposal.plan.timing(signal)}/>
-    }
+    <tabs.Tabs
+      id="periods"
+      class="periods"
+      aria-label="Period"
+      items={Period.all}
+      selected={proposal.period}
+      on.select={proposal.show_period(value)}
+    >
+      view label(period) { {period.title} }
+    </tabs.Tabs>
+    <tabs.Panel id="periods" class="period">
+      <Presets/>
+      <CycleLength/>
+      for signal in Signal.all {
+        <SignalControls timing={proposal.plan.timing(signal)}/>
+      }
+    </tabs.Panel>
     <p class="legend proposal">
       <span><i class="phase-green"></i>"Avenue green"</span>
       <span><i class="phase-walk"></i>"Walk"</span>

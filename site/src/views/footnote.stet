@@ -3,9 +3,14 @@ pub view Footnote() {
     <h2 class="kicker">"How the model works"</h2>
     <p>
       <b>"The street "</b>
-      "is invented, and so is its traffic. The model follows one lane each way. An eastbound car "
-      "enters every 5 seconds and a westbound one every 8, starting two minutes before the charts "
-      "do. Nobody turns, parks or overtakes, and cars on the side streets aren’t counted."
+      "is invented, and so are the counts that the page opens with. The model follows one lane "
+      "each way. Nobody turns, parks or overtakes, and cars on the side streets aren’t counted."
+    </p>
+    <p>
+      <b>"Counts "</b>
+      "are cars an hour in one lane, and each period has its own. Cars are evenly spaced, with "
+      "each one’s time rounded down to a whole second, so a count of 720 is a car every 5 seconds. "
+      "They start two minutes before the charts do."
     </p>
     <p>
       <b>"Cars "</b>
@@ -16,7 +21,7 @@ pub view Footnote() {
     </p>
     <p>
       <b>"Average waits "</b>
-      "cover a rush hour for drivers: every car that’s due at the first signal in the 60 minutes "
+      "cover an hour of the period: every car that’s due at the first signal in the 60 minutes "
       "from 0:00, followed until it’s through, however long a jam holds it. Both plans get the "
       "same cars. The charts, queue lengths and counts of nonstop cars cover the first six minutes."
     </p>

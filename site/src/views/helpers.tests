@@ -1,6 +1,7 @@
 // What the page tests share.
-import test_tabs { BrowserTab, css, open_tab }
+import test_tabs { BrowserTab, css, open_tab, role }
 import ../link
+import ../model/day { Period }
 import ../model/helpers as plans { morning_east, varied_plan }
 import ../model/plan { Plan }
 import ../model/street { Signal }
@@ -27,6 +28,15 @@ pub fn open_plan(plan: Plan, speed: Int = 25) -> BrowserTab {
   tab.resize(1180, 900)
   tab
 }
+
+// An old link to the morning's full retiming, which has an 80-second cycle.
+pub const retimed = "/?plan=25-80-15-0-19-8-17-39-15-48"
+
+pub fn choose(tab: BrowserTab, period: Period) { tab.click(role(:tab, period.title)) }
+
+pub fn period_shown(tab: BrowserTab) -> Text { text_of(tab, ".periods [aria-selected=true]") }
+
+pub fn drivers_wait(tab: BrowserTab) -> Text { tab.texts(css("#summary dd"))[2] }
 
 pub fn attribute_of(tab: BrowserTab, selector: Str, name: Str) -> Text {
   tab.attribute(css(selector), name) else panic("{selector} has no {name}")

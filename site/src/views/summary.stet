@@ -4,15 +4,18 @@ import ../model/street { home_signal }
 import ../model/walkers { longest_wait }
 import ../proposal
 import ../verdict { Verdict, stranded_at }
+import ../wording
 
 pub view Summary() {
   live verdict = Verdict(proposal.traffic_today, proposal.traffic, proposal.speed)
+  time: Str = if proposal.period.is_rush { "rush hour" } else { proposal.period.name }
 
   <section id="summary" aria-label="Summary">
     <p class="kicker">
       <span class="proposal">"Your proposal"</span>
       ", against "
       <span class="today">"today’s timing"</span>
+      ", {wording.during(proposal.period)}"
     </p>
     <h2 aria-live="polite">
       <span>"{@verdict.walkers} "</span>
@@ -34,7 +37,7 @@ pub view Summary() {
         unit="s"
       />
       <Comparison
-        label="Average driver’s rush hour wait, both ways"
+        label="Average driver’s {time} wait, both ways"
         before={proposal.traffic_today.average_delay()}
         after={proposal.traffic.average_delay()}
         unit="s"

@@ -99,7 +99,7 @@ test "the cost to drivers covers a rush hour, while the nonstop cars cover six m
   tab = open_tab("/?plan=25-80-15-0-19-8-17-39-15-48")
   expect text_of(tab, "#summary h2").ends_with("The average drive is 5 seconds longer.")
   expect text_of(tab, "#cars .note").starts_with("Once past Mill Street, 49 of 72 cars")
-  expect text_of(tab, "#model").contains("Average waits cover a rush hour")
+  expect text_of(tab, "#model").contains("Average waits cover an hour of the period")
 }
 
 test "in the worst jam, each figure stays on one line and on the page" {

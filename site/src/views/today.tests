@@ -2,13 +2,13 @@
 import test_tabs { BrowserTab, css }
 import ../model/street { Direction, Signal }
 import ./helpers {
-  attribute_of, number_of, numbers_in, open_plan, open_today, pixels_per_car, queue_heights,
+  attribute_of, choose, number_of, numbers_in, open_plan, open_today, pixels_per_car, queue_heights,
   sample_plans, seconds_under, text_of,
 }
 
 with test_tabs
 
-// All that today's marks may depend on.
+// All that today's marks may depend on, apart from the counts.
 data Viewpoint { speed: Int, second: Int, crossing: Signal, direction: Direction }
 
 const viewpoints = [
@@ -17,6 +17,7 @@ const viewpoints = [
 ]
 
 fn look_from(tab: BrowserTab, viewpoint: Viewpoint) {
+  choose(tab, :morning)
   tab.type("Slow walker’s speed", "{viewpoint.speed}")
   tab.click(css("#crosswalk-{viewpoint.crossing.name}"))
   tab.click(css("#cars button", text: viewpoint.direction.title))
