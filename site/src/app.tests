@@ -1,5 +1,5 @@
 import test_tabs { BoundingBox, css, open_tab, wait }
-import ./views/helpers { text_of }
+import ./views/helpers { address_with, text_of }
 
 with test_tabs
 
@@ -37,7 +37,7 @@ test "a proposal outlasts a reload, and its link opens it for someone else" {
   tab.type("Cycle length", "95")
   tab.click("Copy link")
   wait(1s)
-  expect tab.address() == "/?plan=30-95-15-0-19-24-17-52-15-16"
+  expect tab.address() == address_with(30, 95)
   expect tab.copied() is some(copied) and copied.ends_with(tab.address())
 
   other = open_tab(tab.address(), browser: "council")
@@ -62,7 +62,7 @@ test "at any pace of changes, the address is as fresh as browsers allow" {
   var addresses = List<Text>(), written = Set<Text>()
   for cycle in 61..=72 {
     tab.press_in("Cycle length", "right")
-    addresses.push("/?plan=25-{cycle}-15-0-19-24-17-52-15-16")
+    addresses.push(address_with(25, cycle))
     expect addresses[max(0, addresses.size - 1 - changes_behind)..].has(tab.address())
     _ = written.add(tab.address())
     wait(Duration.from_ms(gap))

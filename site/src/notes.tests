@@ -26,8 +26,8 @@ fn queue_note(plan: Plan, counts: Counts, direction: Direction) -> Note {
 }
 
 fn plan_in(from_link: Str) -> Plan {
-  (plan, _) = link.parse(from_link) else panic("{from_link} isn't a plan")
-  plan
+  linked = link.parse(from_link) else panic("{from_link} isn't a plan")
+  linked.day.setup(:morning).plan
 }
 
 fn queue_sentences(

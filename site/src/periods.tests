@@ -1,9 +1,9 @@
 // The page shows one period at a time, and each has its own timing.
-import test_tabs { BrowserTab, css, open_tab }
+import test_tabs { BrowserTab, css, open_tab, wait }
 import ./model/counts { Counts, morning_counts }
 import ./model/day { Period }
 import ./model/retiming { full_retiming, line_up }
-import ./views/helpers { choose, drivers_wait, period_shown, retimed, text_of }
+import ./views/helpers { address_with, choose, drivers_wait, period_shown, retimed, text_of }
 
 with test_tabs
 
@@ -102,4 +102,34 @@ test "lining up the greens goes by the counts shown" {
   best = line_up(full_retiming(25, morning_counts), Counts { eastbound: 500, westbound: 780 })
   expect tab.texts(css(".offset")) == best.settings.map(it => "{it.offset} s")
   expect in_each_period(tab, () => drivers_wait(tab)) == ["22 → 27 s", "23 → 29 s", "31 → 31 s"]
+}
+
+test "a link opens the same in a new tab, on the period that was shown" {
+  tab = open_tab(retimed)
+  choose(tab, :midday)
+  tab.click("Quick fix")
+  choose(tab, :evening)
+  tab.click("Full retiming")
+  tab.click("Copy link")
+  wait(1s)
+  expect tab.copied() is some(copied) and copied.ends_with(tab.address())
+
+  other = open_tab(tab.address(), browser: "council")
+  expect period_shown(other) == "Evening"
+  expect in_each_period(other, () => other.value("Cycle length")) == ["80", "60", "85"]
+  expect in_each_period(other, () => text_of(other, "article"))
+    == in_each_period(tab, () => text_of(tab, "article"))
+}
+
+test "the period shown outlasts a reload, though nothing else has changed" {
+  tab = open_tab("/")
+  choose(tab, :midday)
+  tab.reload()
+  expect period_shown(tab) == "Midday"
+}
+
+test "a link with a bad count says so, and none of it is used" {
+  tab = open_tab(address_with(30, 95).replace("-780_morning", "-1001_evening"))
+  expect text_of(tab, ".toast").contains("couldn’t be read")
+  expect text_of(tab, "aside, article") == text_of(open_tab("/"), "aside, article")
 }

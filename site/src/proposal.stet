@@ -2,7 +2,7 @@
 import router
 import extra/undo
 import widgets/toasts
-import ./link
+import ./link { Link }
 import ./model/day { Day, Period }
 import ./model/plan { Plan, today }
 import ./model/retiming
@@ -21,10 +21,12 @@ pub table Preset | title: Str      | summary: Str {
 // is changed, including the walking speed.
 data Draft { day: Day, speed: SlowSpeed, presets: [Preset?; 3] = [none; 3] }
 
-var draft = opening_draft(router.query("plan") else "")
+var opening_link = link.parse(router.query("plan") else "")
+var draft = opening_draft(@opening_link)
 
 // The period that's shown, and that the controls change. Choosing it isn't a step to undo.
-pub var period = Period.morning
+pub var period = @opening_link?.period else Period.morning
+var has_chosen_period = false
 
 // The draft as it was when the last gesture ended. A whole drag is one step to undo.
 var settled = @draft
@@ -36,10 +38,10 @@ pub live plan = @draft.day.setup(@period).plan
 pub live counts = @draft.day.setup(@period).counts
 pub live speed = @draft.speed
 pub live preset = @draft.presets[Int(@period)]
-pub live link_text = link.write(@settled.day.setup(@period).plan, @settled.speed)
+pub live link_text = link.write(Link { day: @settled.day, speed: @settled.speed, period: @period })
 
-fn opening_draft(from_link: Str) -> Draft {
-  if link.parse(from_link) is some((plan, speed)) { return Draft { day: Day(plan), speed } }
+fn opening_draft(from_link: Link?) -> Draft {
+  if from_link is some(linked) { return Draft { day: linked.day, speed: linked.speed } }
   day = Day(retiming.quick_fix(resident_speed))
   Draft { day, speed: resident_speed, presets: [Preset.quick_fix; 3] }
 }
@@ -47,7 +49,7 @@ fn opening_draft(from_link: Str) -> Draft {
 task report_broken_link {
   if router.query("plan") is some(text) and link.parse(text) is none {
     toasts.show(
-      "That link’s timing couldn’t be read, so this is the quick fix.",
+      "That link couldn’t be read, so this is the quick fix.",
       kind: :warning,
       duration: 0s,
     )
@@ -55,7 +57,7 @@ task report_broken_link {
 }
 
 task keep_in_address {
-  run while @can_undo or @can_redo
+  run while @can_undo or @can_redo or @has_chosen_period
   restart on @link_text
 
   update_address()
@@ -105,6 +107,7 @@ pub fn abandon() { @draft = @settled }
 pub fn show_period(chosen: Period) {
   settle()
   @period = chosen
+  @has_chosen_period = true
 }
 
 pub fn step_back() {

@@ -1,6 +1,6 @@
 // A gesture that comes to nothing loses nothing, whichever control it's made on.
 import test_tabs { BrowserTab, css, open_blank_tab, wait }
-import ./views/helpers { text_of, thumb_x }
+import ./views/helpers { address_with, text_of, thumb_x }
 
 with test_tabs
 
@@ -78,7 +78,7 @@ test "after an interrupted touch, the copied link has the cycle that the page sh
   tab.finger_move("Cycle length", 200.0, 7.0)
   tab.cancel_touch()
   tab.tap("Copy link")
-  expect tab.copied() is some(copied) and copied.contains("=25-{tab.value("Cycle length")}-")
+  expect tab.copied() is some(copied) and copied.contains("=25_{tab.value("Cycle length")}-")
 }
 
 test "scrolling a phone's controls doesn't change the cycle" {
@@ -128,5 +128,5 @@ test "a finger's drag still counts after one that was interrupted" {
   }
 
   wait(1s)
-  expect tab.address() == "/?plan=25-89-15-0-19-24-17-52-15-16"
+  expect tab.address() == address_with(25, 89)
 }

@@ -1,10 +1,11 @@
 // What the page tests share.
 import test_tabs { BrowserTab, css, open_tab, role }
-import ../link
-import ../model/day { Period }
+import ../link { Link }
+import ../model/day { Day, Period }
 import ../model/helpers as plans { morning_east, varied_plan }
 import ../model/plan { Plan }
 import ../model/street { Signal }
+import ../model/walkers { SlowSpeed }
 
 // Opens the page with the proposal set to today's timing. In a window of this size, a chart draws
 // each second 2 pixels wide, starting from 64.
@@ -23,14 +24,20 @@ pub fn sample_plans() -> List<Plan> {
   })
 }
 
-pub fn open_plan(plan: Plan, speed: Int = 25) -> BrowserTab {
-  tab = open_tab("/?plan={link.write(plan, speed)}")
+pub fn open_plan(plan: Plan, speed: SlowSpeed = 25) -> BrowserTab {
+  tab = open_tab("/?plan={link.write(Link { day: Day(plan), speed, period: :morning })}")
   tab.resize(1180, 900)
   tab
 }
 
 // An old link to the morning's full retiming, which has an 80-second cycle.
 pub const retimed = "/?plan=25-80-15-0-19-8-17-39-15-48"
+
+// The opening page's address, once the speed and the Morning's cycle have been set to these.
+pub fn address_with(speed: Int, cycle: Int) -> Text {
+  settings = "15-0-19-24-17-52-15-16"
+  "/?plan={speed}_{cycle}-{settings}-720-450_60-{settings}-400-400_60-{settings}-500-780_morning"
+}
 
 pub fn choose(tab: BrowserTab, period: Period) { tab.click(role(:tab, period.title)) }
 
