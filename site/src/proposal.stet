@@ -3,10 +3,11 @@ import router
 import extra/undo
 import widgets/toasts
 import ./link { Link }
+import ./model/counts { Count }
 import ./model/day { Day, Period }
 import ./model/plan { Plan, today }
 import ./model/retiming
-import ./model/street { Signal }
+import ./model/street { Direction, Signal }
 import ./model/timing { Cycle, Timing }
 import ./model/traffic { Traffic }
 import ./model/walkers { SlowSpeed, resident_speed }
@@ -87,12 +88,17 @@ fn change_to(take next: Draft) {
   @draft = if next.looks_like(@settled) { @settled } else { next }
 }
 
-fn retime(make: fn(edit Plan)) {
-  var retimed = copy @plan, next = copy @draft
-  make(edit retimed)
-  next.day.set_plan(@period, retimed)
+fn change_period(make: fn(edit Day)) {
+  var next = copy @draft
+  make(edit next.day)
   next.presets[Int(@period)] = none
   change_to(next)
+}
+
+fn retime(make: fn(edit Plan)) {
+  var retimed = copy @plan
+  make(edit retimed)
+  change_period(it => it.set_plan(@period, retimed))
 }
 
 pub fn settle() {
@@ -141,6 +147,11 @@ pub fn set_cycle(cycle: Cycle) { retime(it => it.cycle = cycle) }
 pub fn set_green(signal: Signal, green: Int) { retime(it => it.set_green(signal, green)) }
 
 pub fn set_offset(signal: Signal, offset: Int) { retime(it => it.set_offset(signal, offset)) }
+
+pub fn set_count(direction: Direction, count: Count) {
+  change_period(it => it.set_count(@period, direction, count))
+  settle()
+}
 
 pub fn start_from(chosen: Preset) {
   started = match chosen {

@@ -50,7 +50,7 @@ test "a drag that ends where it began leaves the proposal and its history as the
   leave_work_to_redo(tab)
   at_first = proposal_in(tab)
 
-  expect tab.count(css("aside input")) == sliders().size
+  expect tab.count(css("aside [type=range]")) == sliders().size
   for slider in sliders() {
     drag_away_and_back(tab, slider, thumb_x(tab, slider))
     expect proposal_in(tab) == at_first

@@ -19,6 +19,13 @@ pub data Stream { direction: Direction, count: Count }
 
 pub const morning_counts = Counts { eastbound: 720, westbound: 450 }
 
+// Reads a count as it's typed. The page writes the largest with a comma, so that's taken too.
+pub fn parse_count(typed: Str) -> Count? {
+  text = typed.trim()
+  if text == max_count.with_commas() { return max_count }
+  Count.of(try text.parse_digits(10))
+}
+
 pub fn Counts.stream(self, direction: Direction) -> Stream {
   Stream { direction, count: if direction == :eastbound { @eastbound } else { @westbound } }
 }

@@ -1,6 +1,7 @@
 // The three periods of the day, each with its own counts and its own proposed timing.
-import ./counts { Counts, morning_counts }
+import ./counts { Count, Counts, morning_counts }
 import ./plan { Plan }
+import ./street { Direction }
 
 pub table Period | title: Str | hours: Int | is_rush: Bool {
   morning        | "Morning"  | 2          | true
@@ -29,4 +30,19 @@ pub fn Day.set_plan(edit self, period: Period, take plan: Plan) {
   claim every other: Period { other == period or @setup(other) == (old self).setup(other) }
 
   @setups[Int(period)].plan = plan
+}
+
+pub fn Day.set_count(edit self, period: Period, direction: Direction, count: Count) {
+  spec before = (old self).setup(period)
+  claim @setup(period).plan == before.plan
+  claim every way: Direction {
+    @setup(period).counts.stream(way).count
+      == if way == direction { count } else { before.counts.stream(way).count }
+  }
+  claim every other: Period { other == period or @setup(other) == (old self).setup(other) }
+
+  match direction {
+    :eastbound => @setups[Int(period)].counts.eastbound = count
+    :westbound => @setups[Int(period)].counts.westbound = count
+  }
 }

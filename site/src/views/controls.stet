@@ -9,6 +9,7 @@ import ../model/timing { Phase, Timing, max_cycle, max_green, min_cycle, min_gre
 import ../model/walkers { max_slow_speed, min_speed }
 import ../proposal { Preset }
 import ../wording
+import ./count_fields { CountFields }
 
 table describe_speed(tenths: Int) -> Str {
   15..=21 => "About the pace of someone with a walker"
@@ -32,6 +33,7 @@ pub view Controls() {
       view label(period) { {period.title} }
     </tabs.Tabs>
     <tabs.Panel id="periods" class="period">
+      <CountFields/>
       <Presets/>
       <CycleLength/>
       for signal in Signal.all {

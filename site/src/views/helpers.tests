@@ -4,7 +4,7 @@ import ../link { Link }
 import ../model/day { Day, Period }
 import ../model/helpers as plans { morning_east, varied_plan }
 import ../model/plan { Plan }
-import ../model/street { Signal }
+import ../model/street { Direction, Signal }
 import ../model/walkers { SlowSpeed }
 
 // Opens the page with the proposal set to today's timing. In a window of this size, a chart draws
@@ -40,6 +40,11 @@ pub fn address_with(speed: Int, cycle: Int) -> Text {
 }
 
 pub fn choose(tab: BrowserTab, period: Period) { tab.click(role(:tab, period.title)) }
+
+pub fn enter_count(tab: BrowserTab, direction: Direction, count: Str) {
+  tab.type("{direction.title} count", count)
+  tab.press("enter")
+}
 
 pub fn period_shown(tab: BrowserTab) -> Text { text_of(tab, ".periods [aria-selected=true]") }
 

@@ -46,7 +46,7 @@ pub view Summary() {
         label="Longest queue in six minutes"
         before={proposal.traffic_today.peak().cars}
         after={proposal.traffic.peak().cars}
-        unit="cars"
+        unit={if proposal.traffic.peak().cars == 1 { "car" } else { "cars" }}
       />
     </dl>
   </section>

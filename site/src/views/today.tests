@@ -2,7 +2,7 @@
 import test_tabs { BrowserTab, css }
 import ../model/street { Direction, Signal }
 import ./helpers {
-  attribute_of, choose, number_of, numbers_in, open_plan, open_today, pixels_per_car, queue_heights,
+  attribute_of, choose, enter_count, number_of, numbers_in, open_plan, open_today, pixels_per_car, queue_heights,
   sample_plans, seconds_under, text_of,
 }
 
@@ -153,6 +153,8 @@ test "today stays put through random steps" {
   for _ in 0..4 {
     tab.run_random_steps(15)
     look_from(tab, viewpoints[0])
+    enter_count(tab, :eastbound, "720")
+    enter_count(tab, :westbound, "450")
     expect_today_to_be(tab, at_first)
   }
 }
