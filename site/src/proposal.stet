@@ -35,16 +35,17 @@ var history = undo.History<Draft>.new()
 
 pub live can_undo = @history.can_undo()
 pub live can_redo = @history.can_redo()
-pub live plan = @draft.day.setup(@period).plan
-pub live counts = @draft.day.setup(@period).counts
+pub live day = @draft.day
+pub live plan = @day.setup(@period).plan
+pub live counts = @day.setup(@period).counts
 pub live speed = @draft.speed
 pub live preset = @draft.presets[Int(@period)]
 pub live link_text = link.write(Link { day: @settled.day, speed: @settled.speed, period: @period })
 
 fn opening_draft(from_link: Link?) -> Draft {
   if from_link is some(linked) { return Draft { day: linked.day, speed: linked.speed } }
-  day = Day(retiming.quick_fix(resident_speed))
-  Draft { day, speed: resident_speed, presets: [Preset.quick_fix; 3] }
+  quick_fix = retiming.quick_fix(resident_speed)
+  Draft { day: Day(quick_fix), speed: resident_speed, presets: [Preset.quick_fix; 3] }
 }
 
 task report_broken_link {

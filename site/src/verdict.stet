@@ -1,18 +1,15 @@
 // The proposal in a nutshell, for the council.
 import ./model/counts { Counts }
-import ./model/plan { Plan }
+import ./model/day { Day, Period }
+import ./model/plan { Plan, today }
 import ./model/street { Direction, Signal }
 import ./model/timing { max_cycle }
 import ./model/traffic { Traffic, jammed_at, overloads }
-import ./model/walkers { Speed, outcome, tightest_window }
+import ./model/walkers { Speed, outcome, stranded_at, tightest_window }
 import ./wording
 
 // `caveat` says when a slow walker has to be at the curb, for `walkers` to be true.
 pub data Verdict { walkers: Text, caveat: Text?, drivers: Text, advice: Text }
-
-pub fn stranded_at(plan: Plan, speed: Speed) -> List<Signal> {
-  Signal.all.filter(signal => outcome(plan.timing(signal), speed) is :stranded(_))
-}
 
 pub fn Verdict.new(before: Traffic, after: Traffic, speed: Speed) -> Verdict {
   stranded = stranded_at(after.plan, speed)
@@ -39,6 +36,29 @@ pub fn Verdict.new(before: Traffic, after: Traffic, speed: Speed) -> Verdict {
     drivers,
     advice: advice(after, stranded.is_empty() and late.is_empty(), jammed.is_empty()),
   }
+}
+
+// What the verdict on one period would hide: a jam in what it's compared with, and the proposal's
+// faults in the other periods.
+pub fn warnings(day: Day, shown: Period, speed: Speed) -> List<Text> {
+  var sentences = List<Text>()
+  jammed_today = jammed_at(today, day.setup(shown).counts)
+  if not jammed_today.is_empty() {
+    sentences.push("On these counts, today’s timing jams at {names(jammed_today)}.")
+  }
+
+  troubles = day.troubles_outside(shown, speed)
+  if not troubles.stranding.is_empty() {
+    sentences.push(
+      "The proposal leaves a slow walker stranded {wording.during(troubles.stranding)}."
+    )
+  }
+
+  if not troubles.jamming.is_empty() {
+    sentences.push("The proposal jams {wording.during(troubles.jamming)}.")
+  }
+
+  sentences
 }
 
 fn when_to_arrive(plan: Plan, speed: Speed) -> Text? {

@@ -1,8 +1,10 @@
 import ./model/counts { morning_counts }
+import ./model/day { Setup }
 import ./model/helpers {
-  cars_stuck_an_hour, crowded_street, morning_east, morning_west, repeating_counts, varied_plan,
+  cars_stuck_an_hour, crowded_street, morning_east, morning_west, repeating_counts, varied_counts,
+  varied_plan,
 }
-import ./model/plan { Setting, today }
+import ./model/plan { Setting }
 import ./model/walkers { SlowSpeed }
 
 fn verdict_on(plan: Plan, speed: Speed, counts: Counts = morning_counts) -> Verdict {
@@ -115,5 +117,33 @@ test "a full block is reported as a jam, and no more green is advised for it" (
   expect verdict.advice.starts_with("The greens are long enough") == not jams.is_empty()
   for signal in Signal.all {
     expect verdict.drivers.contains(signal.short) == jams.has(signal)
+  }
+}
+
+test "each other period is named for just the faults that its own verdict gives" (
+  seeds: [u32; 3],
+  shown: Period,
+  speed: SlowSpeed,
+) {
+  var day = Day(today)
+  for at, seed in seeds {
+    counts = varied_counts(seed)
+    street = if seed % 3 == 0 {
+      crowded_street(seed, :westbound)
+    } else {
+      (varied_plan(seed, counts.stream(:eastbound)), counts)
+    }
+
+    day.setups[at] = Setup { plan: street.0, counts: street.1 }
+  }
+
+  sentences = warnings(day, shown, speed)
+  for period in Period.all {
+    verdict = verdict_on(day.setup(period).plan, speed, counts: day.setup(period).counts)
+    naming = sentences.filter(it => it.contains(period.title))
+    expect naming.any(it => it.contains("stranded"))
+      == (period != shown and verdict.walkers.contains("stranded"))
+    expect naming.any(it => it.contains("jams"))
+      == (period != shown and verdict.drivers.contains("backs up"))
   }
 }

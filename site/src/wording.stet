@@ -20,8 +20,9 @@ pub fn cars(count: Int) -> Text { count.with_noun("car", "cars") }
 
 pub fn feet(count: Int) -> Text { count.with_noun("foot", "feet") }
 
-pub fn during(period: Period) -> Text {
-  if period == :midday { "at {period.title}" } else { "in the {period.title}" }
+pub fn during(periods: [Period]) -> Text {
+  times = periods.map(it => if it == :midday { "at {it.title}" } else { "in the {it.title}" })
+  if times is [a, b, c] { "{a}, {b} and {c}" } else { times.join(" and ") }
 }
 
 pub fn margin(outcome: Outcome) -> Text {

@@ -2,6 +2,8 @@
 import ./counts { Count, Counts, morning_counts }
 import ./plan { Plan }
 import ./street { Direction }
+import ./traffic { has_jam, jammed_at }
+import ./walkers { Speed, stranded_at, strands }
 
 pub table Period | title: Str | hours: Int | is_rush: Bool {
   morning        | "Morning"  | 2          | true
@@ -44,5 +46,24 @@ pub fn Day.set_count(edit self, period: Period, direction: Direction, count: Cou
   match direction {
     :eastbound => @setups[Int(period)].counts.eastbound = count
     :westbound => @setups[Int(period)].counts.westbound = count
+  }
+}
+
+// The periods in which the proposal strands a slow walker, and those in which it jams.
+pub data Troubles { stranding: List<Period>, jamming: List<Period> }
+
+pub fn Day.troubles_outside(self, shown: Period, speed: Speed) -> Troubles {
+  claim every period: Period {
+    result.stranding.has(period) == (period != shown and strands(@setup(period).plan, speed))
+  }
+  claim every period: Period {
+    setup = @setup(period)
+    result.jamming.has(period) == (period != shown and has_jam(setup.plan, setup.counts))
+  }
+
+  others = Period.all.filter(period => period != shown)
+  Troubles {
+    stranding: others.filter(it => not stranded_at(@setup(it).plan, speed).is_empty()),
+    jamming: others.filter(it => not jammed_at(@setup(it).plan, @setup(it).counts).is_empty()),
   }
 }

@@ -50,6 +50,16 @@ pub fn outcome(timing: Timing, speed: Speed) -> Outcome {
   :stranded(signal.width - tenths_walked(signal, speed, timing.until_release()) / 10)
 }
 
+pub spec fn strands(plan: Plan, speed: Speed) -> Bool {
+  Signal.all.any(signal => not is_in_time(plan.timing(signal), speed, 0))
+}
+
+pub fn stranded_at(plan: Plan, speed: Speed) -> List<Signal> {
+  claim result.is_empty() == not strands(plan, speed)
+
+  Signal.all.filter(signal => outcome(plan.timing(signal), speed) is :stranded(_))
+}
+
 // The shortest walk signal that gets someone across before the light changes. It doesn't count on
 // the yellow or the all-red, which stay as a margin.
 pub fn walk_needed(signal: Signal, speed: Speed) -> Int {

@@ -1,13 +1,14 @@
 // The verdict at the top of the page, and the four figures behind it.
 import ../model/plan { today }
 import ../model/street { home_signal }
-import ../model/walkers { longest_wait }
+import ../model/walkers { longest_wait, stranded_at }
 import ../proposal
-import ../verdict { Verdict, stranded_at }
+import ../verdict { Verdict, warnings }
 import ../wording
 
 pub view Summary() {
   live verdict = Verdict(proposal.traffic_today, proposal.traffic, proposal.speed)
+  live warning = warnings(proposal.day, proposal.period, proposal.speed).join(" ")
   time: Str = if proposal.period.is_rush { "rush hour" } else { proposal.period.name }
 
   <section id="summary" aria-label="Summary">
@@ -15,7 +16,7 @@ pub view Summary() {
       <span class="proposal">"Your proposal"</span>
       ", against "
       <span class="today">"today’s timing"</span>
-      ", {wording.during(proposal.period)}"
+      ", {wording.during([proposal.period])}"
     </p>
     <h2 aria-live="polite">
       <span>"{@verdict.walkers} "</span>
@@ -23,6 +24,7 @@ pub view Summary() {
       <span>{@verdict.drivers}</span>
     </h2>
     <p class="advice">{@verdict.advice}</p>
+    <p class="warnings" aria-live="polite">{@warning}</p>
     <dl>
       <Comparison
         label="Crossings where she beats traffic"

@@ -1,5 +1,5 @@
 import test_tabs { css, open_tab }
-import ./helpers { open_today, text_of }
+import ./helpers { choose, enter_count, open_today, retimed, text_of }
 
 with test_tabs
 
@@ -108,5 +108,45 @@ test "in the worst jam, each figure stays on one line and on the page" {
     tab.resize(width, 800)
     expect tab.bounding_boxes(css("#summary dd")).all(figure => figure.height < 40.0)
     expect not tab.overflows_horizontally(css("#summary dl"))
+  }
+}
+
+test "the summary names the other periods in which the proposal jams" {
+  tab = open_tab("/")
+  expect text_of(tab, ".warnings") == "The proposal jams in the Evening."
+  choose(tab, :midday)
+  expect text_of(tab, ".warnings") == "The proposal jams in the Morning and in the Evening."
+}
+
+test "a Morning that gets her across doesn't hide a Midday that strands her" {
+  tab = open_tab(retimed)
+  choose(tab, :midday)
+  tab.click(css(".presets button", text: "Today"))
+  choose(tab, :morning)
+  expect text_of(tab, "#summary h2").starts_with(
+    "A slow walker gets across at all four signals. To beat the traffic, she has to be at the curb"
+  )
+  expect text_of(tab, ".warnings") == "The proposal leaves a slow walker stranded at Midday."
+}
+
+test "the summary says where today's timing jams, on the counts shown" {
+  tab = open_tab(retimed)
+  enter_count(tab, :eastbound, "840")
+  expect text_of(tab, ".warnings") == "" and text_of(tab, ".advice").starts_with("Every signal")
+  enter_count(tab, :eastbound, "841")
+  expect text_of(tab, ".warnings") == "On these counts, today’s timing jams at Mill Street."
+  choose(tab, :midday)
+  expect text_of(tab, ".warnings") == ""
+}
+
+test "a full block jams a street whose greens are all long enough" {
+  tab = open_tab("/?plan=25-120-52-27-42-28-48-78-53-55")
+  expect text_of(tab, ".advice").starts_with("Every signal keeps up")
+  enter_count(tab, :eastbound, "780")
+  expect text_of(tab, "#cars .note").contains("stands still for 178 seconds")
+  expect text_of(tab, "#summary h2").ends_with("Traffic backs up at Quarry Road.")
+  expect text_of(tab, "#queues .note").contains("Quarry Road’s queue reaches back to Market Street")
+  for words in ["keeps up", "keeps growing", "too short"] {
+    expect not text_of(tab, "#summary, #queues").contains(words)
   }
 }
