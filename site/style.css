@@ -30,7 +30,7 @@
 .kicker { margin: 0; font-size: 11px; font-weight: 700; letter-spacing: 0.09em; text-transform: uppercase }
 .note { min-height: 2lh; margin: 0 0 8px; font: 16.5px/1.35 var(--serif) }
 #walkers .note { min-height: 3lh }
-#sheet .note { min-height: 0 }
+#day .note, #sheet .note { min-height: 0 }
 .key { display: flex; flex-wrap: wrap; gap: 4px 12px; align-items: center; margin-bottom: 4px }
 .key p { flex: 1 1 34em; margin: 0; color: var(--today-text); font-size: 12.5px; line-height: 1.35 }
 

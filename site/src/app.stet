@@ -7,6 +7,7 @@ import ./proposal
 import ./views/avenue { Avenue }
 import ./views/car_chart { CarChart }
 import ./views/controls { Controls }
+import ./views/day_table { DayTable }
 import ./views/footnote { Footnote }
 import ./views/queue_chart { QueueChart }
 import ./views/summary { Summary }
@@ -40,6 +41,7 @@ view Page() {
       <WalkerChart/>
       <CarChart/>
       <QueueChart/>
+      <DayTable/>
       <TimingSheet/>
       <Footnote/>
     </article>

@@ -112,5 +112,5 @@ test "at any size, the controls never cover the article's focus" {
     stops += 1
   }
 
-  expect stops == 11
+  expect stops == 12
 }

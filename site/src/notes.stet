@@ -1,6 +1,7 @@
 // The headline and the note over each chart, which rewrite themselves as the proposal changes.
 import ./model/counts { Stream, seconds_an_hour }
 import ./model/day { Period }
+import ./model/driver_hours { Cost, total }
 import ./model/hour { blocked_stops }
 import ./model/stop_line { cars_per_green }
 import ./model/street { Direction, Signal }
@@ -9,7 +10,7 @@ import ./model/traffic {
   Flow, Overload, Traffic, green_band, jams_along, next_to_back_up, overloads,
 }
 import ./model/walkers { Speed, brisk_speed, outcome, seconds_needed }
-import ./wording { cars, feet, ratio, seconds, versus }
+import ./wording { cars, decimal, during, feet, ratio, seconds, versus }
 
 pub data Note { headline: Text, sentences: List<Text> }
 
@@ -151,4 +152,31 @@ fn describe_full_blocks(flow: Flow, jammed_stops: [Int]) -> List<Text> {
   }
 
   sentences
+}
+
+// `costs` has each period's, in order.
+pub fn on_day(costs: [Cost]) -> Note {
+  var sentences: List<Text> = ["Driver-hours add up the time that drivers stand still, both ways."]
+  jammed_today = during(Period.all.filter(period => costs[Int(period)].today.is_jammed))
+  jammed = during(Period.all.filter(period => costs[Int(period)].proposal.is_jammed))
+  headline = match (jammed_today.is_empty(), jammed.is_empty()) {
+    (true, true) => return Note { headline: describe_difference(total(costs)), sentences }
+    (true, false) => "The proposal jams {jammed}"
+    (false, true) => "Today’s timing jams {jammed_today}"
+    (false, false) => "Today’s timing jams {jammed_today}, and the proposal jams {jammed}"
+  }
+
+  sentences.push("A jam can cost more than its figure shows, so the totals can’t be compared.")
+  Note { headline, sentences }
+}
+
+fn describe_difference(cost: Cost) -> Text {
+  extra = cost.proposal.tenths - cost.today.tenths
+  difference = if extra == 0 {
+    "the same driver-hours as today"
+  } else {
+    "{decimal(extra.abs())} {if extra > 0 { "more" } else { "fewer" }} driver-hours than today"
+  }
+
+  "Over the whole day, the proposal costs {difference}"
 }

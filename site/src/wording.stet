@@ -1,8 +1,9 @@
 // How the page writes its numbers.
 import ./model/day { Period }
+import ./model/driver_hours { DriverHours }
 import ./model/walkers { Outcome }
 
-pub fn speed(tenths: Int) -> Text { "{tenths / 10}.{tenths % 10}" }
+pub fn decimal(tenths: Int) -> Text { "{(tenths / 10).with_commas()}.{tenths % 10}" }
 
 pub fn percent(part: Int, whole: Int) -> Text { "{(200 * part + whole) / (2 * whole)}%" }
 
@@ -25,6 +26,10 @@ pub fn during(periods: [Period]) -> Text {
   if times is [a, b, c] { "{a}, {b} and {c}" } else { times.join(" and ") }
 }
 
+pub fn driver_hours(hours: DriverHours) -> Text {
+  "{if hours.is_jammed { "at least " } else { "" }}{decimal(hours.tenths)}"
+}
+
 pub fn margin(outcome: Outcome) -> Text {
   match outcome {
     :across(spare) | :late(spare) => "{spare} s to spare"
@@ -37,7 +42,8 @@ pub fn versus(before: Int, after: Int) -> Text {
   "{if after > before { "up" } else { "down" }} from {before} today"
 }
 
-expect speed(25) == "2.5" and percent(29, 60) == "48%" and percent(28, 60) == "47%"
+expect decimal(25) == "2.5" and decimal(12340) == "1,234.0"
+expect percent(29, 60) == "48%" and percent(28, 60) == "47%"
 expect ratio(60, 5) == "12" and ratio(62, 5) == "12.4" and ratio(63, 8) == "7.9"
 expect clock(65) == "1:05"
 expect versus(7, 9) == "up from 7 today" and versus(7, 0) == "down from 7 today"

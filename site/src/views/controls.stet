@@ -104,7 +104,7 @@ view Presets() {
 }
 
 view Speed() {
-  live shown = "{wording.speed(proposal.speed)} ft/s"
+  live shown = "{wording.decimal(proposal.speed)} ft/s"
 
   <div class="setting">
     <label for="speed">"Slow walker’s speed"</label>

@@ -26,6 +26,13 @@ pub view Footnote() {
       "same cars. The charts, queue lengths and counts of nonstop cars cover the first six minutes."
     </p>
     <p>
+      <b>"Driver-hours "</b>
+      "are that hour’s total wait, both ways, times the period’s hours, to the nearest tenth. The "
+      "day’s totals add up the rows. A jam can get worse after its first hour, so its figure is "
+      "marked “at least”. Traffic jams if a green passes fewer cars than enter, or if a full block "
+      "holds any of the hour’s cars on a green."
+    </p>
+    <p>
       <b>"Walkers "</b>
       "are waiting at the curb, and step off 3 seconds into the walk signal. A brisk one covers 5 "
       "feet a second. The light changes when the hand stops flashing, and traffic is released 5 "

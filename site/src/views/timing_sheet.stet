@@ -49,21 +49,21 @@ fn line_for(signal: Signal, side: Side) -> Line {
   }
 }
 
-fn seconds_column(field: Str, label: Str) -> Column {
+pub fn number_column(field: Str, label: Str) -> Column {
   data_table.column(field, label, sortable: false, numeric: true)
 }
 
 pub view TimingSheet() {
   live columns = [
     data_table.column("signal", "Signal", sortable: false),
-    seconds_column("green", "Green"),
-    seconds_column("clearing", "Yellow, red*"),
-    seconds_column("walk", "Walk"),
-    seconds_column("flashing", "Flashing*"),
-    seconds_column("side_clearing", "Side yellow, red*"),
-    seconds_column("cycle", "Cycle"),
-    seconds_column("offset", "Offset"),
-    seconds_column("wait", "Wait to walk"),
+    number_column("green", "Green"),
+    number_column("clearing", "Yellow, red*"),
+    number_column("walk", "Walk"),
+    number_column("flashing", "Flashing*"),
+    number_column("side_clearing", "Side yellow, red*"),
+    number_column("cycle", "Cycle"),
+    number_column("offset", "Offset"),
+    number_column("wait", "Wait to walk"),
     data_table.column("margin", "Slow walker", sortable: false),
   ]
   live lines = Signal.all.flat_map(signal => Side.all.map(side => line_for(signal, side)))

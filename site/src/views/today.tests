@@ -1,5 +1,7 @@
 // Today's timing stays fixed for comparison, everywhere that the page shows it.
 import test_tabs { BrowserTab, css }
+import ../model/day { Day, Period }
+import ../model/plan { today }
 import ../model/street { Direction, Signal }
 import ./helpers {
   attribute_of, choose, enter_count, number_of, numbers_in, open_plan, open_today, pixels_per_car, queue_heights,
@@ -144,6 +146,15 @@ test "today is the same whichever proposal a link opens with" {
   }
 }
 
+fn restore_counts(tab: BrowserTab) {
+  for period in Period.all {
+    choose(tab, period)
+    for direction in Direction.all {
+      enter_count(tab, direction, "{Day(today).setup(period).counts.stream(direction).count}")
+    }
+  }
+}
+
 test "today stays put through random steps" {
   set_time_limit(120s)
   tab = open_today()
@@ -152,9 +163,8 @@ test "today stays put through random steps" {
 
   for _ in 0..4 {
     tab.run_random_steps(15)
+    restore_counts(tab)
     look_from(tab, viewpoints[0])
-    enter_count(tab, :eastbound, "720")
-    enter_count(tab, :westbound, "450")
     expect_today_to_be(tab, at_first)
   }
 }
