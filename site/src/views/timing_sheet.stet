@@ -1,10 +1,12 @@
 // Every phase of both plans, for the council's papers.
 import fields
 import extra/data_table { Column }
+import ../model/day { Period }
+import ../model/plan { Plan, today }
 import ../model/street { Signal }
 import ../model/walkers { longest_wait, outcome }
 import ../notes { Note }
-import ../proposal { Side, timing_of }
+import ../proposal { Side }
 import ../wording
 import ./chart { Figure }
 
@@ -32,8 +34,8 @@ const note = Note {
   ],
 }
 
-fn line_for(signal: Signal, side: Side) -> Line {
-  timing = timing_of(side, signal)
+fn line_for(signal: Signal, side: Side, proposed: Plan) -> Line {
+  timing = if side == :today { today.timing(signal) } else { proposed.timing(signal) }
   Line {
     signal: signal.short,
     side,
@@ -53,7 +55,19 @@ pub fn number_column(field: Str, label: Str) -> Column {
   data_table.column(field, label, sortable: false, numeric: true)
 }
 
+// The screen has the sheet for the period shown, and paper has all three.
 pub view TimingSheet() {
+  <Figure id="sheet" label="The timing sheet" note={note}>
+    for period in Period.all {
+      <div class="period-sheet" class.paper-only={period != proposal.period}>
+        <h3>{period.title}</h3>
+        <Timings period={period} proposed={proposal.day.setup(period).plan}/>
+      </div>
+    }
+  </Figure>
+}
+
+view Timings(period: Period, proposed: Plan) {
   live columns = [
     data_table.column("signal", "Signal", sortable: false),
     number_column("green", "Green"),
@@ -66,22 +80,20 @@ pub view TimingSheet() {
     number_column("wait", "Wait to walk"),
     data_table.column("margin", "Slow walker", sortable: false),
   ]
-  live lines = Signal.all.flat_map(signal => Side.all.map(side => line_for(signal, side)))
+  live lines = Signal.all.flat_map(signal => Side.all.map(side => line_for(signal, side, proposed)))
   live sheet = data_table.table(@lines, line => "{line.signal}-{line.side.name}", @columns)
 
-  <Figure id="sheet" label="The timing sheet" note={note}>
-    <data_table.Table
-      table={@sheet}
-      label="Timings, in seconds"
-      cards={false}
-      class="sheet pin-first"
-    >
-      view cell(line, field) {
-        <span class={line.side.name}>
-          {@sheet.cell_text(line, field)}
-          if field == "signal" { ", {line.side.name}" }
-        </span>
-      }
-    </data_table.Table>
-  </Figure>
+  <data_table.Table
+    table={@sheet}
+    label="{period.title} timings, in seconds"
+    cards={false}
+    class="sheet pin-first"
+  >
+    view cell(line, field) {
+      <span class={line.side.name}>
+        {@sheet.cell_text(line, field)}
+        if field == "signal" { ", {line.side.name}" }
+      </span>
+    }
+  </data_table.Table>
 }

@@ -1,4 +1,5 @@
 import test_tabs { BrowserTab, css, open_tab }
+import ./helpers { choose, retimed, text_of }
 
 with test_tabs
 
@@ -28,4 +29,27 @@ test "whatever is done to the page, phases add up, and clearances and today stay
       expect "{after[1..6].sum(cell => cell.to_int() else 0)}" == tab.value("Cycle length")
     }
   }
+}
+
+test "the screen has the sheet for the period shown, and paper has the table and all three" {
+  tab = open_tab(retimed)
+  choose(tab, :evening)
+  tab.click("Full retiming")
+  choose(tab, :midday)
+  tab.click("Quick fix")
+  expect text_of(tab, "#sheet h3") == "Midday" and row(tab, 1)[6] == "60"
+
+  tab.set_printing(true)
+  expect text_of(tab, "#sheet h3") == "Morning | Midday | Evening" and tab.is_visible("Whole day")
+  expect [1, 9, 17].map(number => row(tab, number)[6]) == ["80", "60", "85"]
+}
+
+// That's the width of A4, inside a browser's usual margins.
+test "in the worst jam, no table is too wide for paper" {
+  jammed = "120-120-0-120-0-120-0-120-0-1000-1000"
+  tab = open_tab("/?plan=25_{jammed}_{jammed}_{jammed}_morning")
+  tab.resize(717, 1000)
+  tab.set_printing(true)
+  tables = tab.bounding_boxes(css("table"))
+  expect tables.size == 4 and tables.all(table => table.x + table.width <= 717.0)
 }
