@@ -10,7 +10,7 @@ import ./model/traffic {
   Flow, Overload, Traffic, green_band, jams_along, next_to_back_up, overloads,
 }
 import ./model/walkers { Speed, brisk_speed, outcome, seconds_needed }
-import ./wording { cars, decimal, during, feet, ratio, seconds, versus }
+import ./wording { cars, decimal, during, feet, ratio, seconds, versus, versus_seconds }
 
 pub data Note { headline: Text, sentences: List<Text> }
 
@@ -22,26 +22,36 @@ pub fn on_crossing(before: Timing, after: Timing, speed: Speed) -> Note {
     :stranded(short) => "traffic is released with a slow walker {feet(short)} from the curb"
   }
 
-  crossing = "She needs {seconds(seconds_needed(signal, speed))}, where a brisk walker needs "
-    + "{seconds_needed(signal, brisk_speed)}. Traffic moves after {after.until_release()}, "
-    + "{versus(before.until_release(), after.until_release())}."
+  (needed, brisk) = (seconds_needed(signal, speed), seconds_needed(signal, brisk_speed))
+  (release, longest) = (after.until_release(), walkers.longest_wait(after))
+  sentences: List<Text> = [
+    "She needs {seconds(needed)} to cross, and a brisk walker needs {seconds(brisk)}.",
+    "Traffic moves {seconds(release)} after the walk signal comes on, "
+      + "{versus_seconds(before.until_release(), release)}.",
+    "The longest wait for that signal is {seconds(longest)}, "
+      + "{versus_seconds(walkers.longest_wait(before), longest)}.",
+    "The average wait is {seconds(walkers.average_wait(after))}.",
+  ]
 
   Note {
     headline: "At {signal.title}, {verdict}",
-    sentences: [crossing, on_waiting(before, after, speed)],
+    sentences: sentences + on_arriving(after, speed),
   }
 }
 
-fn on_waiting(before: Timing, after: Timing, speed: Speed) -> Text {
-  longest = walkers.longest_wait(after)
-  everyone = "Walkers now wait as long as {seconds(longest)} for the walk signal, "
-    + "{versus(walkers.longest_wait(before), longest)}, and {walkers.average_wait(after)} on average."
+fn on_arriving(timing: Timing, speed: Speed) -> List<Text> {
+  window = walkers.safe_window(timing, speed) else return []
+  if window == timing.walk { return [] }
+  start = if window == 0 {
+    "as the walk signal comes on"
+  } else {
+    "within {seconds(window)} of the walk signal’s start"
+  }
 
-  window = walkers.safe_window(after, speed) else return everyone
-  if window == after.walk { return everyone }
-  start = if window == 0 { "as it comes on" } else { "within {seconds(window)} of its start" }
-  "{everyone} To beat the traffic she has to be at the curb {start}, so her own wait can reach "
-    + "{after.cycle - window}."
+  [
+    "To beat the traffic, she has to be at the curb {start}.",
+    "If she misses that, she can wait as long as {seconds(timing.cycle - window)}.",
+  ]
 }
 
 pub fn on_wave(before: Traffic, after: Traffic, direction: Direction, period: Period) -> Note {

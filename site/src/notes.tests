@@ -259,3 +259,18 @@ test "a block that fills only after the hour isn't a jam" {
   expect queue_note(plan_in("25-110-35-77-29-69-31-4-37-93"), counts, :eastbound).headline
     == "Every signal keeps up with eastbound traffic"
 }
+
+test "every figure in the crossing's note has its unit, and no sentence has more than two" (
+  seed: u32,
+  signal: Signal,
+  speed: Speed,
+) {
+  plan = varied_plan(seed, morning_counts.stream(:eastbound))
+  for sentence in on_crossing(today.timing(signal), plan.timing(signal), speed).sentences {
+    words = sentence.words().list()
+    expect words.count(word => word[0].is_digit()) <= 2
+    for at, word in words {
+      if word[0].is_digit() { expect words[at + 1].starts_with("second") }
+    }
+  }
+}

@@ -37,9 +37,13 @@ pub fn margin(outcome: Outcome) -> Text {
   }
 }
 
-pub fn versus(before: Int, after: Int) -> Text {
+pub fn versus(before: Int, after: Int) -> Text { compare(before, after, "{before}") }
+
+pub fn versus_seconds(before: Int, after: Int) -> Text { compare(before, after, seconds(before)) }
+
+fn compare(before: Int, after: Int, todays_figure: Str) -> Text {
   if after == before { return "the same as today" }
-  "{if after > before { "up" } else { "down" }} from {before} today"
+  "{if after > before { "up" } else { "down" }} from {todays_figure} today"
 }
 
 expect decimal(25) == "2.5" and decimal(12340) == "1,234.0"

@@ -21,10 +21,11 @@ test "the note follows a slow walker from stranded to safely across" {
   expect text_of(tab, "#walkers h2")
     == "At Orchard Lane, a slow walker reaches the far curb before the light changes"
   expect text_of(tab, "#walkers .note")
-    == "She needs 32 seconds, where a brisk walker needs 18. Traffic moves after 37, up from 25 "
-      + "today. Walkers now wait as long as 71 seconds for the walk signal, up from 53 today, and "
-      + "28 on average. To beat the traffic she has to be at the curb within 5 seconds of its "
-      + "start, so her own wait can reach 85."
+    == "She needs 32 seconds to cross, and a brisk walker needs 18 seconds. Traffic moves 37 seconds "
+      + "after the walk signal comes on, up from 25 seconds today. The longest wait for that signal "
+      + "is 71 seconds, up from 53 seconds today. The average wait is 28 seconds. To beat the "
+      + "traffic, she has to be at the curb within 5 seconds of the walk signal’s start. If she "
+      + "misses that, she can wait as long as 85 seconds."
   expect text_of(tab, "#labels-today .callout") == "Slow: 17 ft short | 53 s wait"
   expect text_of(tab, "#labels-proposal .callout") == "Slow: 5 s to spare | 71 s wait"
 }
