@@ -196,6 +196,9 @@ fn Hour.is_blocked_at(self, stream: Stream, stop: Int) -> Bool {
   for car in stream.run_in()..line.crossings.size {
     due = if stop == 0 { stream.due(car) } else { @lines[stop - 1].crossings[car] + drive }
     ready = max(due, line.crossings[car - 1] + headway)
+
+    // Most cars cross at once, and this runs for every period as a slider moves.
+    if ready == line.crossings[car] { continue }
     if line.timing.next_green(ready) < line.crossings[car] { return true }
   }
 
