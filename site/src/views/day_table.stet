@@ -68,6 +68,7 @@ pub view DayTable() {
   live rows = data_table.table(@lines, line => line.period, @columns)
 
   <Figure id="day" label="The whole day" note={notes.on_day(@costs)}>
+    <div class="key"><p>"An arrow goes from today’s figure to the proposal’s."</p></div>
     <data_table.Table
       table={@rows}
       label="The whole day, by period"
