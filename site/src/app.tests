@@ -114,3 +114,15 @@ test "at any size, the controls never cover the article's focus" {
 
   expect stops == 12
 }
+
+test "at 1366 by 900, all the controls are on the screen" {
+  tab = open_tab("/")
+  tab.resize(1366, 900)
+  tab.click("Full retiming")
+  for control in ["Slow walker’s speed", "Line up the greens"] {
+    box = tab.bounding_box(control)
+    expect 0.0 <= box.y <= 900.0 - box.height
+  }
+
+  expect not tab.overflows_horizontally(css("aside"))
+}

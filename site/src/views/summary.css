@@ -10,9 +10,9 @@ h2 span { display: block }
 dl { display: grid; grid-template-columns: repeat(4, 1fr); gap: 10px 8px; margin: 12px 0 0 }
 dl div { display: grid; align-content: space-between; padding-left: 10px; border-left: 1px solid var(--rule) }
 dt { color: var(--ink); font-size: 12.5px; font-weight: 400; line-height: 1.25 }
-dd { margin: 0; font-size: min(28px, 7.5vw); font-weight: 700; line-height: 1.15; font-variant-numeric: tabular-nums; white-space: nowrap }
+dd { margin: 0; font-size: min(28px, 6.2vw); font-weight: 700; line-height: 1.15; font-variant-numeric: tabular-nums; white-space: nowrap }
 small { color: inherit; font-size: 15px }
 
-@media (width < 680px) {
+@media (width < 780px), (1000px <= width < 1130px) {
   dl { grid-template-columns: repeat(2, 1fr) }
 }

@@ -1,4 +1,5 @@
 import test_tabs { css, open_tab }
+import ../model/street { Direction }
 import ./helpers { choose, enter_count, open_today, retimed, text_of }
 
 with test_tabs
@@ -104,6 +105,7 @@ test "the cost to drivers covers a rush hour, while the nonstop cars cover six m
 
 test "in the worst jam, each figure stays on one line and on the page" {
   tab = open_tab("/?plan=25-120-120-0-120-0-120-0-120-0")
+  for direction in Direction.all { enter_count(tab, direction, "1000") }
   for width in [320, 390, 680, 1000, 1400] {
     tab.resize(width, 800)
     expect tab.bounding_boxes(css("#summary dd")).all(figure => figure.height < 40.0)
