@@ -1,6 +1,6 @@
 // What "keeps up" and "can't keep up" mean for the cars. The claims are about a lane with any
 // number of cars, so they hold however long the traffic lasts.
-import ./counts { Stream, margin }
+import ./counts { Stream, cars_are_evenly_spaced, margin }
 import ./lane { Lane }
 import ./stop_line { StopLine, cars_per_green }
 import ./street { drive_between }
@@ -39,6 +39,13 @@ pub proof fn an_overload_keeps_growing(lane: Lane, stop: Size, car: Size) {
   spec first = car % cars_per_green(timing)
   each_greenful_takes_a_cycle(lane.lines[stop], first, greenfuls)
   prove time_lost(lane, stop, first) >= 0
+
+  spec apart = lane.stream.due_time(car) - lane.stream.due_time(first)
+  cars_are_evenly_spaced(lane.stream, first, car)
+  prove time_lost(lane, stop, car) + timing.green >= greenfuls * timing.cycle - (apart - 1)
+  prove (time_lost(lane, stop, car) + timing.green) * lane.stream.count
+    >= (greenfuls * timing.cycle - (apart - 1)) * lane.stream.count
+  prove car - first == greenfuls * cars_per_green(timing)
 }
 
 proof fn each_greenful_takes_a_cycle(line: StopLine, first: Int, greenfuls: Int) {
@@ -64,14 +71,28 @@ proof fn headways_add_up(line: StopLine, first: Int, last: Int) {
   if first < last { headways_add_up(line, first, last - 1) }
 }
 
+spec fn is_never_blocked(line: StopLine) -> Bool {
+  every car, passage in line.passages {
+    every second in passage.due..passage.leaves {
+      not line.timing.shows_green(second)
+        or (car > 0 and second < line.passages[car - 1].leaves + 2)
+    }
+  }
+}
+
+// Up to 720 cars an hour, long enough greens are all that it takes. Above that, no full block may
+// hold a car on a green either.
 spec fn keeps_up(lane: Lane) -> Bool {
-  every stop in 0..4 { shortfall(lane.lines[stop].timing, lane.stream) <= 0 }
+  every stop in 0..4 {
+    shortfall(lane.lines[stop].timing, lane.stream) <= 0
+      and (lane.stream.count <= 720 or is_never_blocked(lane.lines[stop]))
+  }
 }
 
 // If every signal keeps up, the wait doesn't keep growing, whatever the offsets. The bound is
 // loose: it allows a cycle for a platoon to gather, and one for each signal.
 pub proof fn without_an_overload_the_wait_has_a_limit(lane: Lane, car: Size) {
-  require keeps_up(lane) and lane.stream.count <= 720 and car < lane.cars
+  require keeps_up(lane) and car < lane.cars
   claim time_lost(lane, 3, car) < 5 * lane.lines[0].timing.cycle
 
   no_car_misses_its_slot(lane, 3, car)
@@ -79,6 +100,7 @@ pub proof fn without_an_overload_the_wait_has_a_limit(lane: Lane, car: Size) {
   prove first_green(lane, 1) < 3 * cycle_of(lane) - margin + drive_to(lane, 1)
   prove first_green(lane, 2) < 4 * cycle_of(lane) - margin + drive_to(lane, 2)
   prove first_green(lane, 3) < 5 * cycle_of(lane) - margin + drive_to(lane, 3)
+  no_turn_is_later_than_its_car(cycle_of(lane), lane.stream, car)
 }
 
 // The proof draws up a timetable that the cars could keep, in which those that come in one cycle go
@@ -120,7 +142,7 @@ spec fn turn(cycle: Cycle, stream: Stream, car: Int) -> Int {
 }
 
 proof fn no_car_misses_its_slot(lane: Lane, stop: Int, car: Int) {
-  require keeps_up(lane) and lane.stream.count <= 720 and 0 <= stop < 4 and 0 <= car < lane.cars
+  require keeps_up(lane) and 0 <= stop < 4 and 0 <= car < lane.cars
   claim lane.lines[stop].passages[car].leaves <= slot(lane, stop, car)
   decreases 4 * car + stop
 
@@ -133,12 +155,12 @@ proof fn no_car_misses_its_slot(lane: Lane, stop: Int, car: Int) {
   }
 
   spec places = if stop == 1 { 56 } else { 48 }
-  if stop < 3 and car >= places {
+  if lane.stream.count <= 720 and stop < 3 and car >= places {
     no_car_misses_its_slot(lane, stop + 1, car - places)
     a_block_outlasts_a_red(cycle_of(lane), lane.stream, car, places)
   }
 
-  prove passage.room_from <= slot(lane, stop, car)
+  prove if lane.stream.count <= 720 { passage.room_from <= slot(lane, stop, car) }
   each_turn_is_green(lane.lines[stop].timing, lane.stream, first_green(lane, stop), car)
 
   // So at its slot the car has come, the one ahead has gone, there's room, and the light is green.
@@ -150,13 +172,50 @@ proof fn turns_are_a_headway_apart(cycle: Cycle, stream: Stream, car: Int) {
   claim turn(cycle, stream, car) >= turn(cycle, stream, car - 1) + 2
 }
 
-// A block holds two cycles' arrivals, so a platoon that waits a whole cycle in it never fills it.
+proof fn no_turn_is_later_than_its_car(cycle: Cycle, stream: Stream, car: Int) {
+  claim turn(cycle, stream, car) <= stream.due_time(car) + margin
+
+  a_leader_comes_first(cycle, stream, car)
+  cars_are_evenly_spaced(stream, leader(cycle, stream, car), car)
+}
+
+// Up to 720 cars an hour, a block holds two cycles' arrivals, so a platoon that waits a whole cycle
+// in it never fills it.
 proof fn a_block_outlasts_a_red(cycle: Cycle, stream: Stream, car: Int, places: Int) {
   require stream.count <= 720 and 48 <= places <= car
   claim turn(cycle, stream, car) >= turn(cycle, stream, car - places) + 2 * places + cycle
+
+  spec earlier = car - places
+  cars_are_evenly_spaced(stream, earlier, car)
+  prove stream.due_time(car) - stream.due_time(earlier) >= 240
+  spec between = platoon_start(cycle, stream, car) - platoon_start(cycle, stream, earlier)
+  prove between >= 2 * cycle
+
+  spec first = leader(cycle, stream, earlier)
+  spec last = leader(cycle, stream, car) - 1
+  a_leader_comes_first(cycle, stream, earlier)
+  a_leader_comes_first(cycle, stream, car)
+  cars_are_evenly_spaced(stream, first, last)
+  prove (last - first) * 3600 < between * stream.count
+  prove (last - first) * 5 < between
 }
 
 proof fn each_turn_is_green(timing: Timing, stream: Stream, start: Int, car: Int) {
   require shortfall(timing, stream) <= 0 and green_start(timing, start) == start and car >= 0
   claim timing.shows_green(start + turn(timing.cycle, stream, car))
+
+  spec first = leader(timing.cycle, stream, car)
+  a_leader_comes_first(timing.cycle, stream, car)
+  cars_are_evenly_spaced(stream, first, car)
+  prove stream.due_time(car) - stream.due_time(first) + 1 <= timing.cycle
+  prove (car - first) * 3600 < timing.cycle * stream.count
+  prove 0 <= 2 * (car - first) < timing.green
+}
+
+proof fn a_leader_comes_first(cycle: Cycle, stream: Stream, car: Int) {
+  spec first = leader(cycle, stream, car)
+  claim stream.due_time(first - 1)
+    < platoon_start(cycle, stream, car) - margin
+    <= stream.due_time(first)
+  claim first <= car
 }

@@ -42,6 +42,8 @@ pub fn Stream.due(self, car: Int) -> Int {
 
 // For claims about any car at all, where `due` could overflow.
 pub spec fn Stream.due_time(self, car: Int) -> Int {
+  opaque
+
   ((car - @count / 30) * 3600).floor_div(@count)
 }
 
@@ -50,4 +52,10 @@ pub proof fn the_hour_has_its_count(stream: Stream, car: Int) {
   claim (0 <= stream.due_time(car) < 60 * 60) == (0 <= car - stream.run_in() < stream.count)
   claim (stream.due_time(car) >= -2 * 60) == (car >= 0)
   claim stream.due_time(stream.run_in()) == 0
+}
+
+// Rounding changes the time between any two cars by less than a second.
+pub proof fn cars_are_evenly_spaced(stream: Stream, first: Int, last: Int) {
+  spec apart = stream.due_time(last) - stream.due_time(first)
+  claim (apart - 1) * stream.count < (last - first) * 3600 < (apart + 1) * stream.count
 }

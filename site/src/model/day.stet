@@ -41,6 +41,7 @@ pub fn Day.set_count(edit self, period: Period, direction: Direction, count: Cou
     @setup(period).counts.stream(way).count
       == if way == direction { count } else { before.counts.stream(way).count }
   }
+
   claim every other: Period { other == period or @setup(other) == (old self).setup(other) }
 
   match direction {
@@ -56,6 +57,7 @@ pub fn Day.troubles_outside(self, shown: Period, speed: Speed) -> Troubles {
   claim every period: Period {
     result.stranding.has(period) == (period != shown and strands(@setup(period).plan, speed))
   }
+
   claim every period: Period {
     setup = @setup(period)
     result.jamming.has(period) == (period != shown and has_jam(setup.plan, setup.counts))

@@ -3,7 +3,6 @@ import ./counts { Counts, seconds_an_hour }
 import ./day { Period, Setup }
 import ./hour { total_wait }
 import ./plan { Plan, today }
-import ./street { Direction }
 import ./traffic { has_jam, jammed_at, rounded }
 
 // A jam can go on growing after the one hour that's modeled, so its figure is only a lower bound.
@@ -20,7 +19,7 @@ spec fn DriverHours.are_for(self, plan: Plan, counts: Counts, period: Period) ->
 fn DriverHours.new(plan: Plan, counts: Counts, period: Period) -> DriverHours {
   claim result.are_for(plan, counts, period)
 
-  wait = Direction.all.sum(direction => total_wait(plan, counts.stream(direction)))
+  wait = total_wait(plan, counts.stream(:eastbound)) + total_wait(plan, counts.stream(:westbound))
   DriverHours {
     tenths: rounded(wait * period.hours, seconds_an_hour / 10),
     is_jammed: not jammed_at(plan, counts).is_empty(),

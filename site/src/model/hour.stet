@@ -1,6 +1,6 @@
 // What a whole hour does to drivers. The search for offsets asks that thousands of times, which is
 // too often to build so long a Lane, so this only works out when the cars cross.
-import ./counts { Stream, margin }
+import ./counts { Stream, margin, the_hour_has_its_count }
 import ./lane { Lane, block_before }
 import ./plan { Plan }
 import ./stop_line { StopLine, headway }
@@ -124,10 +124,15 @@ inline fn Line.send(edit self, due: Int, beyond: Line, drive: Int) -> Int {
 // `lines` are in the order that a driver meets them.
 data Hour { lines: [Line; 4], total_wait: Int }
 
+spec fn Hour.has_run(self, plan: Plan, stream: Stream) -> Bool {
+  every stop in 0..4 {
+    @lines[stop].has_passed(plan, stream, stop, stream.run_in() + stream.count)
+  }
+}
+
 fn run_hour(plan: Plan, stream: Stream) -> Hour {
-  spec cars = stream.run_in() + stream.count
-  claim result.total_wait == hours_wait(plan, stream, cars)
-  claim every stop in 0..4 { result.lines[stop].has_passed(plan, stream, stop, cars) }
+  claim result.total_wait == hours_wait(plan, stream, stream.run_in() + stream.count)
+  claim result.has_run(plan, stream)
 
   direction = stream.direction
   [a, b, c, d] = direction.route()
@@ -145,6 +150,7 @@ fn run_hour(plan: Plan, stream: Stream) -> Hour {
     invariant total == hours_wait(plan, stream, car)
 
     due = stream.due(car)
+    proof the_hour_has_its_count(stream, car)
     at_second = first.send(due, second, drives[0])
     prove at_second == due_at(plan, stream, 1, car)
     at_third = second.send(at_second, third, drives[1])
@@ -172,7 +178,8 @@ spec fn is_held(plan: Plan, stream: Stream, stop: Int, car: Int) -> Bool {
   require 0 <= stop < 4 and car >= 1
 
   ready = max(due_at(plan, stream, stop, car), crosses_at(plan, stream, stop, car - 1) + 2)
-  green_from(plan.timing(stream.direction.route()[stop]), ready) < crosses_at(plan, stream, stop, car)
+  green_from(plan.timing(stream.direction.route()[stop]), ready)
+    < crosses_at(plan, stream, stop, car)
 }
 
 pub spec fn holds_a_car(plan: Plan, stream: Stream, stop: Int) -> Bool {
@@ -187,15 +194,22 @@ pub fn blocked_stops(plan: Plan, stream: Stream) -> List<Int> {
   claim every stop in 0..3 { result.has(stop) == holds_a_car(plan, stream, stop) }
 
   hour = run_hour(plan, stream)
-  [0, 1, 2].filter(stop => hour.is_blocked_at(stream, stop))
+  [0, 1, 2].filter(stop => hour.is_blocked_at(plan, stream, stop))
 }
 
-fn Hour.is_blocked_at(self, stream: Stream, stop: Int) -> Bool {
+fn Hour.is_blocked_at(self, plan: Plan, stream: Stream, stop: Int) -> Bool {
+  proved require 0 <= stop < 3 and @has_run(plan, stream)
+  claim result == holds_a_car(plan, stream, stop)
+
   line = @lines[stop]
   drive = if stop == 0 { 0 } else { block_before(stream.direction, stop) }
   for car in stream.run_in()..line.crossings.size {
+    invariant every earlier in stream.run_in()..car { not is_held(plan, stream, stop, earlier) }
+
     due = if stop == 0 { stream.due(car) } else { @lines[stop - 1].crossings[car] + drive }
+    prove due == due_at(plan, stream, stop, car)
     ready = max(due, line.crossings[car - 1] + headway)
+    prove is_held(plan, stream, stop, car) == (green_from(line.timing, ready) < line.crossings[car])
 
     // Most cars cross at once, and this runs for every period as a slider moves.
     if ready == line.crossings[car] { continue }

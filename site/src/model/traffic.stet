@@ -86,7 +86,7 @@ pub fn Traffic.average_delay(self) -> Int {
 
 fn highest(peaks: [Peak]) -> Peak { peaks.max_by(peak => peak.cars) else panic("no peaks") }
 
-pub fn rounded(total: Int, count: Int) -> Int { (2 * total + count) / (2 * count) }
+pub fn rounded(total: Int, count: Int) -> Int { (2 * total + count).floor_div(2 * count) }
 
 // A signal is only sent what the ones before it let through. Flows are counted here as cars an hour
 // times the cycle, which is always a whole number.

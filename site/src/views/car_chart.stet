@@ -31,7 +31,8 @@ fn bar_y(side: Side, signal: Signal) -> F64 {
 pub view CarChart() {
   var shows_today = true
   var shows_proposal = true
-  live note = notes.on_wave(proposal.traffic_today, proposal.traffic, viewing.direction, proposal.period)
+  live note =
+    notes.on_wave(proposal.traffic_today, proposal.traffic, viewing.direction, proposal.period)
 
   <Figure id="cars" label="The drive" note={@note}>
     <div class="key">

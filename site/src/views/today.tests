@@ -4,8 +4,8 @@ import ../model/day { Day, Period }
 import ../model/plan { today }
 import ../model/street { Direction, Signal }
 import ./helpers {
-  attribute_of, choose, enter_count, number_of, numbers_in, open_plan, open_today, pixels_per_car, queue_heights,
-  sample_plans, seconds_under, text_of,
+  attribute_of, choose, enter_count, number_of, numbers_in, open_plan, open_today, pixels_per_car,
+  queue_heights, sample_plans, seconds_under, text_of,
 }
 
 with test_tabs
