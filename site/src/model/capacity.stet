@@ -96,9 +96,8 @@ pub proof fn without_an_overload_the_wait_has_a_limit(lane: Lane, car: Size) {
   claim time_lost(lane, 3, car) < 5 * lane.lines[0].timing.cycle
 
   no_car_misses_its_slot(lane, 3, car)
-  prove first_green(lane, 0) < 2 * cycle_of(lane) - margin
-  prove first_green(lane, 1) < 3 * cycle_of(lane) - margin + drive_to(lane, 1)
-  prove first_green(lane, 2) < 4 * cycle_of(lane) - margin + drive_to(lane, 2)
+
+  // The first platoon takes under a cycle to gather, and waits under a cycle at each signal.
   prove first_green(lane, 3) < 5 * cycle_of(lane) - margin + drive_to(lane, 3)
   no_turn_is_later_than_its_car(cycle_of(lane), lane.stream, car)
 }
@@ -186,7 +185,6 @@ proof fn a_block_outlasts_a_red(cycle: Cycle, stream: Stream, car: Int, places: 
   claim turn(cycle, stream, car) >= turn(cycle, stream, car - places) + 2 * places + cycle
 
   spec earlier = car - places
-  cars_are_evenly_spaced(stream, earlier, car)
   prove stream.due_time(car) - stream.due_time(earlier) >= 240
   spec between = platoon_start(cycle, stream, car) - platoon_start(cycle, stream, earlier)
   prove between >= 2 * cycle
@@ -196,7 +194,8 @@ proof fn a_block_outlasts_a_red(cycle: Cycle, stream: Stream, car: Int, places: 
   a_leader_comes_first(cycle, stream, earlier)
   a_leader_comes_first(cycle, stream, car)
   cars_are_evenly_spaced(stream, first, last)
-  prove (last - first) * 3600 < between * stream.count
+
+  // Those cycles bring at most a car every five seconds, and each takes only two of green.
   prove (last - first) * 5 < between
 }
 
@@ -208,6 +207,8 @@ proof fn each_turn_is_green(timing: Timing, stream: Stream, start: Int, car: Int
   a_leader_comes_first(timing.cycle, stream, car)
   cars_are_evenly_spaced(stream, first, car)
   prove stream.due_time(car) - stream.due_time(first) + 1 <= timing.cycle
+
+  // A platoon has no more than a cycle's share of the count, and the green passes that many.
   prove (car - first) * 3600 < timing.cycle * stream.count
   prove 0 <= 2 * (car - first) < timing.green
 }

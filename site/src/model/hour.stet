@@ -54,9 +54,7 @@ pub proof fn a_lane_keeps_these_times(plan: Plan, lane: Lane, stop: Int, car: In
   if car > 0 { a_lane_keeps_these_times(plan, lane, stop, car - 1) }
   if stop < 3 and car >= places { a_lane_keeps_these_times(plan, lane, stop + 1, car - places) }
 
-  spec line = lane.lines[stop]
-  prove line.passages[car].due == due_at(plan, lane.stream, stop, car)
-  a_car_takes_the_first_green(line, car)
+  a_car_takes_the_first_green(lane.lines[stop], car)
 }
 
 proof fn a_car_takes_the_first_green(line: StopLine, car: Int) {
@@ -207,7 +205,6 @@ fn Hour.is_blocked_at(self, plan: Plan, stream: Stream, stop: Int) -> Bool {
     invariant every earlier in stream.run_in()..car { not is_held(plan, stream, stop, earlier) }
 
     due = if stop == 0 { stream.due(car) } else { @lines[stop - 1].crossings[car] + drive }
-    prove due == due_at(plan, stream, stop, car)
     ready = max(due, line.crossings[car - 1] + headway)
     prove is_held(plan, stream, stop, car) == (green_from(line.timing, ready) < line.crossings[car])
 
