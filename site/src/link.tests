@@ -32,3 +32,36 @@ test "a link with one bad count, or an unknown period, is refused whole" {
 test "a whole day's link is refused wherever it's cut short" {
   for size in 0..whole_day.size { expect parse(whole_day[..size]) is none }
 }
+
+const with_hands = "25_80-7-0-7-8-7-39-7-48-16-27-22-14-720-450"
+  + "_60-15-0-19-24-17-52-15-16-6-13-10-5-400-400_85-15-0-12-8-17-39-9-48-6-20-10-11-500-780_midday"
+
+fn hands_in(text: Str) -> List<List<Int>> {
+  link = parse(text) else panic("it was refused")
+  link.day.setups.map(setup => Signal.all.map(signal => setup.plan.timing(signal).hand))
+}
+
+test "a link has each period's hands, beside the walks that they leave" {
+  expect hands_in(with_hands) == [[16, 27, 22, 14], [6, 13, 10, 5], [6, 20, 10, 11]]
+  link = parse(with_hands) else panic("it was refused")
+  expect Signal.all.map(signal => link.day.setup(:evening).plan.timing(signal).walk)
+    == [15, 12, 17, 9]
+  expect write(link) == with_hands
+}
+
+test "both older kinds of link open with today's hands" {
+  for older in [whole_day, "25-80-15-0-19-8-17-39-15-48"] {
+    expect hands_in(older).all(hands => hands == [6, 13, 10, 5])
+  }
+}
+
+test "a link is refused whole if a hand is shorter than today's, unreadable or missing" {
+  for bad in ["12", "0", "127", "9223372036854775807", "20.5", "long", ""] {
+    expect parse(with_hands.replace("-20-", "-{bad}-")) is none
+  }
+
+  expect parse(with_hands.replace("-12-8-", "-6-8-")) is none
+  expect parse(with_hands.replace("-6-13-10-5-", "-")) is none
+  expect parse(with_hands.replace("-16-27-22-14-", "-")) is none
+  for size in 0..with_hands.size { expect parse(with_hands[..size]) is none }
+}

@@ -54,7 +54,7 @@ fn last_safe_arrival(plan: Plan, speed: Speed) -> Text? {
   for arrival in 0..=plan.cycle {
     for signal in [Signal.orchard, :mill, :market, :quarry] {
       walk = plan.timing(signal).walk
-      walking = walk + signal.flashing + 5 - (arrival + 3)
+      walking = walk + plan.timing(signal).hand + 5 - (arrival + 3)
       if arrival > walk or walking * speed >= signal.width * 10 { continue }
 
       name = "{signal.short}’s {walk}-second walk"

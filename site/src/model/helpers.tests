@@ -4,7 +4,7 @@ import ./counts { Counts, Stream, morning_counts }
 import ./lane { Lane }
 import ./plan { Plan, today }
 import ./street { Direction, Signal, drive_between }
-import ./timing { max_cycle, max_green, min_cycle, min_green }
+import ./timing { max_cycle, min_cycle, min_green }
 
 pub const morning_east = morning_counts.stream(:eastbound)
 pub const morning_west = morning_counts.stream(:westbound)
@@ -18,7 +18,7 @@ pub fn varied_counts(seed: u32) -> Counts {
 
 // A generated Plan often asks for more walk than there's room for, which leaves its greens at their
 // shortest. These have any cycle and offsets. In half of them the greens can be anything too, and
-// in the rest each is within a few seconds of what this stream needs.
+// in the rest each is within a few seconds of what this stream needs. Half of the hands are today's.
 pub fn varied_plan(seed: u32, stream: Stream) -> Plan {
   var rng = random.new(seed)
   var plan = Plan { ..today, cycle: min_cycle + rng.below(max_cycle - min_cycle + 1) }
@@ -27,11 +27,16 @@ pub fn varied_plan(seed: u32, stream: Stream) -> Plan {
     green = if is_tight {
       2 * plan.cycle * stream.count / 3600 - 2 + rng.below(8)
     } else {
-      min_green + rng.below(max_green(signal, plan.cycle) - min_green + 1)
+      min_green + rng.below(plan.timing(signal).max_green() - min_green + 1)
     }
 
     plan.set_green(signal, green)
     plan.set_offset(signal, rng.below(plan.cycle))
+  }
+
+  for signal in Signal.all {
+    if rng.below(2) == 0 { continue }
+    plan.set_hand(signal, signal.todays_hand + rng.below(plan.timing(signal).walk))
   }
 
   plan

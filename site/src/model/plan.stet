@@ -1,13 +1,17 @@
 // A plan times all four signals, on one shared cycle.
 import ./street { Signal }
-import ./timing { Cycle, Timing, clearance, max_cycle, max_green, min_green, min_walk }
+import ./timing { Cycle, Timing, clearance, max_cycle, min_green, min_walk }
 
 pub type Walk = Int where min_walk <= it <= max_cycle
+pub type ExtraHand = Int where 0 <= it <= max_cycle - min_walk
 pub type Offset = Int where 0 <= it < max_cycle
 
 // What the engineer has asked of one signal. A short cycle may not have room for it, but the
 // request is kept, so that dragging the cycle down and back up again loses nothing.
-pub data Setting { walk: Walk, offset: Offset }
+// `walk` is the walk signal with today's hand, and `extra_hand` is how much of that goes to the
+// hand instead. So the avenue's green never depends on the hand.
+pub data Setting { walk: Walk, offset: Offset, extra_hand: ExtraHand = 0 }
+  where walk - extra_hand >= min_walk
 
 pub data Plan { cycle: Cycle, settings: [Setting; 4] }
 
@@ -27,23 +31,44 @@ pub fn Plan.timing(self, signal: Signal) -> Timing {
 
   setting = @settings[Int(signal)]
   Timing(signal, @cycle, setting.walk, setting.offset)
+    .with_hand(signal.todays_hand + setting.extra_hand)
 }
 
 // Trades seconds between the avenue's green and the walk signal.
 pub fn Plan.set_green(edit self, signal: Signal, green: Int) {
-  claim if min_green <= green <= max_green(signal, @cycle) { @timing(signal).green == green }
-  claim @timing(signal).offset == old @timing(signal).offset
+  spec before = (old self).timing(signal)
+  claim if min_green <= green <= before.max_green() { @timing(signal).green == green }
+  claim @timing(signal).offset == before.offset and @timing(signal).hand == before.hand
   claim every other: Signal {
     other == signal or @timing(other) == (old self).timing(other)
   }
 
-  granted = green.clamp(min_green, max_green(signal, @cycle))
-  @settings[Int(signal)].walk = @cycle - clearance(signal) - granted
+  timing = @timing(signal)
+  granted = green.clamp(min_green, timing.max_green())
+  @settings[Int(signal)] = Setting {
+    walk: @cycle - clearance(signal) - granted,
+    offset: @settings[Int(signal)].offset,
+    extra_hand: timing.hand - signal.todays_hand,
+  }
+}
+
+// Trades seconds between the walk signal and the flashing hand.
+pub fn Plan.set_hand(edit self, signal: Signal, hand: Int) {
+  spec before = (old self).timing(signal)
+  claim @timing(signal).hand == hand.clamp(signal.todays_hand, before.hand + before.walk - 7)
+  claim @timing(signal).hand - before.hand == before.walk - @timing(signal).walk
+  claim every other: Signal {
+    other == signal or @timing(other) == (old self).timing(other)
+  }
+
+  granted = @timing(signal).with_hand(hand).hand
+  @settings[Int(signal)].extra_hand = granted - signal.todays_hand
 }
 
 pub fn Plan.set_offset(edit self, signal: Signal, offset: Int) {
   claim if 0 <= offset < @cycle { @timing(signal).offset == offset }
   claim @timing(signal).walk == old @timing(signal).walk
+  claim @timing(signal).hand == old @timing(signal).hand
   claim every other: Signal {
     other == signal or @timing(other) == (old self).timing(other)
   }
@@ -57,4 +82,15 @@ pub proof fn crossing_time_is_paid_for(plan: Plan, signal: Signal) {
   spec after = plan.timing(signal)
   spec gained = after.until_release() - before.until_release()
   claim gained == (before.green - after.green) + (plan.cycle - today.cycle)
+}
+
+// A cycle that loses a second takes it from the green, or else the walk, or else the hand. The
+// settings are the same for both, so a cycle that gains a second gives it back.
+pub proof fn a_shrinking_cycle_takes_in_order(longer: Plan, shorter: Plan, signal: Signal) {
+  require shorter.settings == longer.settings and shorter.cycle == longer.cycle - 1
+
+  spec before = longer.timing(signal)
+  spec after = shorter.timing(signal)
+  claim (before.green - after.green, before.walk - after.walk, before.hand - after.hand)
+    == if before.green > 10 { (1, 0, 0) } else if before.walk > 7 { (0, 1, 0) } else { (0, 0, 1) }
 }

@@ -15,8 +15,15 @@ spec fn shortens_no_walk(plan: Plan) -> Bool {
   every signal: Signal { plan.timing(signal).walk >= today.timing(signal).walk }
 }
 
+spec fn has_todays_hands(plan: Plan) -> Bool {
+  every signal: Signal { plan.timing(signal).hand == today.timing(signal).hand }
+}
+
 spec fn differs_only_in_offsets(a: Plan, b: Plan) -> Bool {
-  a.cycle == b.cycle and every signal: Signal { a.timing(signal).walk == b.timing(signal).walk }
+  a.cycle == b.cycle and every signal: Signal {
+    a.timing(signal).walk == b.timing(signal).walk
+      and a.timing(signal).hand == b.timing(signal).hand
+  }
 }
 
 // Takes the time that a slow walker needs out of the avenue's green. The cycle only grows if it
@@ -24,6 +31,7 @@ spec fn differs_only_in_offsets(a: Plan, b: Plan) -> Bool {
 pub fn quick_fix(speed: SlowSpeed) -> Plan {
   claim gets_across_everywhere(result, speed)
   claim shortens_no_walk(result)
+  claim has_todays_hands(result)
 
   var plan = copy today
   for signal in Signal.all {
@@ -39,6 +47,7 @@ pub fn quick_fix(speed: SlowSpeed) -> Plan {
 pub fn full_retiming(speed: SlowSpeed, counts: Counts) -> Plan {
   claim gets_across_everywhere(result, speed)
   claim shortens_no_walk(result)
+  claim has_todays_hands(result)
 
   var plan = quick_fix(speed)
   while plan.cycle < max_cycle and not has_spare_capacity(plan, counts) {

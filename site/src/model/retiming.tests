@@ -65,3 +65,15 @@ test "the full retiming's spare tenth is for the busier direction" {
   expect full_retiming(25, Counts { eastbound: busier, westbound: 100 }).cycle == cycle
   expect full_retiming(25, Counts { eastbound: 100, westbound: busier }).cycle == cycle
 }
+
+test "lining up keeps the hands, even one that the cycle has no room for" {
+  var plan = Plan { ..today, cycle: 80 }
+  plan.set_green(:orchard, 35)
+  plan.set_hand(:orchard, 27)
+  plan.set_hand(:quarry, 9)
+  plan.cycle = 50
+  lined_up = line_up(plan, morning_counts)
+  expect lined_up != plan
+  expect Signal.all.map(signal => Plan { ..lined_up, cycle: 80 }.timing(signal).hand)
+    == [6, 27, 10, 9]
+}

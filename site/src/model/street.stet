@@ -5,8 +5,8 @@ pub const feet_per_second = 44
 
 // `drive` is how many seconds a car takes to get here from Mill Street, if nothing stops it.
 // `width` is the length of the crosswalk over the avenue, in feet.
-// `flashing` is how many seconds the flashing hand lasts there.
-pub table Signal | title: Str      | short: Str | drive: Int | width: Int | flashing: Int {
+// `todays_hand` is how many seconds the flashing hand lasts there now. No plan may shorten it.
+pub table Signal | title: Str      | short: Str | drive: Int | width: Int | todays_hand: Int {
   mill           | "Mill Street"   | "Mill"     | 0          | 44         | 6
   orchard        | "Orchard Lane"  | "Orchard"  | 24         | 72         | 13
   market         | "Market Street" | "Market"   | 52         | 60         | 10

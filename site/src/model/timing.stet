@@ -10,6 +10,9 @@ const avenue_yellow = 4
 const side_yellow = 3
 const all_red = 2
 
+// The yellows and all-reds of one cycle, which no plan changes.
+const fixed_clearance = avenue_yellow + all_red + side_yellow + all_red
+
 pub type Cycle = Int where min_cycle <= it <= max_cycle
 
 // The phases, in the order that they run. The side street's green runs with the walk signal and
@@ -30,29 +33,38 @@ pub type Timing {
   pub readonly cycle: Cycle,
   pub readonly green: Int,
   pub readonly walk: Int,
+  pub readonly hand: Int,
   pub readonly offset: Int,
 }
-  claim @green + @walk + clearance(@signal) == @cycle
-  claim @green >= min_green and @walk >= min_walk
+  claim @green + @walk + @hand + fixed_clearance == @cycle
+  claim @green >= min_green and @walk >= min_walk and @hand >= @signal.todays_hand
   claim 0 <= @offset < @cycle
 
-// The seconds of each cycle that go to emptying the junction.
-pub fn clearance(signal: Signal) -> Int {
-  avenue_yellow + all_red + signal.flashing + side_yellow + all_red
-}
+// The seconds of each cycle that go to emptying the junction, with today's hand.
+pub fn clearance(signal: Signal) -> Int { fixed_clearance + signal.todays_hand }
 
 pub fn max_walk(signal: Signal, cycle: Cycle) -> Int { cycle - clearance(signal) - min_green }
 
-pub fn max_green(signal: Signal, cycle: Cycle) -> Int { cycle - clearance(signal) - min_walk }
-
 // Gives walkers as much of `walk` as the cycle has room for, and the avenue the rest.
 pub fn Timing.new(signal: Signal, cycle: Cycle, walk: Int, offset: Int) -> Timing {
-  claim result.signal == signal and result.cycle == cycle
+  claim result.signal == signal and result.cycle == cycle and result.hand == signal.todays_hand
   claim if min_walk <= walk <= max_walk(signal, cycle) { result.walk == walk }
 
   granted = walk.clamp(min_walk, max_walk(signal, cycle))
   green = cycle - clearance(signal) - granted
-  Timing { signal, cycle, green, walk: granted, offset: offset.floor_mod(cycle) }
+  hand = signal.todays_hand
+  Timing { signal, cycle, green, walk: granted, hand, offset: offset.floor_mod(cycle) }
+}
+
+// The green and the hand can each grow until the walk signal is at its shortest.
+pub fn Timing.max_green(self) -> Int { @green + @walk - min_walk }
+
+pub fn Timing.max_hand(self) -> Int { @hand + @walk - min_walk }
+
+// Trades seconds between the walk signal and the flashing hand, as far as they allow.
+pub fn Timing.with_hand(self, hand: Int) -> Timing {
+  granted = hand.clamp(@signal.todays_hand, @max_hand())
+  Timing { ..self, walk: @walk + @hand - granted, hand: granted }
 }
 
 pub fn Timing.length(self, phase: Phase) -> Int {
@@ -60,7 +72,7 @@ pub fn Timing.length(self, phase: Phase) -> Int {
     :green => @green
     :yellow => avenue_yellow
     :walk => @walk
-    :flashing => @signal.flashing
+    :flashing => @hand
     :side_yellow => side_yellow
     :all_red | :side_all_red => all_red
   }
@@ -81,7 +93,7 @@ pub fn Timing.start(self, phase: Phase) -> Int {
 }
 
 // The time from the start of the walk signal until the hand stops flashing.
-pub fn Timing.until_light_changes(self) -> Int { @walk + @signal.flashing }
+pub fn Timing.until_light_changes(self) -> Int { @walk + @hand }
 
 // The time from the start of the walk signal until the avenue's traffic gets its green.
 pub fn Timing.until_release(self) -> Int {
@@ -139,17 +151,18 @@ pub proof fn no_phase_is_cut_short(timing: Timing, phase: Phase, second: i32) {
     == (start <= timing.elapsed(second) < start + timing.length(phase))
 }
 
-// A plan can only change the avenue's green and the walk signal. Every other phase is a clearance.
-pub proof fn clearances_never_change(a: Timing, b: Timing, phase: Phase) {
+// Every phase but the avenue's green and the walk signal is a clearance, and the hand is the only
+// clearance that a plan can change.
+pub proof fn only_the_hand_can_change(a: Timing, b: Timing, phase: Phase) {
   claim phase.is_clearance == (phase != :green and phase != :walk)
-  claim if a.signal == b.signal and phase.is_clearance { a.length(phase) == b.length(phase) }
+  claim if phase.is_clearance and phase != :flashing { a.length(phase) == b.length(phase) }
 }
 
 // The seconds are written out, so that a clearance can't be shortened for both plans at once.
-pub proof fn clearances_keep_their_lengths(timing: Timing) {
+pub proof fn no_clearance_is_shortened(timing: Timing) {
   claim timing.length(:yellow) == 4 and timing.length(:all_red) == 2
   claim timing.length(:side_yellow) == 3 and timing.length(:side_all_red) == 2
-  claim timing.length(:flashing) == match timing.signal {
+  claim timing.length(:flashing) >= match timing.signal {
     :mill => 6
     :orchard => 13
     :market => 10

@@ -19,8 +19,20 @@ test "the signal was already running before the clock's zero" {
   expect timing.starts_between(:green, 21, 80).is_empty()
 }
 
-test "each phase shows for its length" (signal: Signal, cycle: Cycle, walk: u8, offset: u8) {
-  timing = Timing(signal, cycle, walk, offset)
+test "a longer hand starts sooner, and every other phase starts when it did" {
+  timing = Timing(:orchard, 80, 19, 8)
+  expect Phase.all.map(phase => timing.start(phase)) == [0, 37, 41, 43, 62, 75, 78]
+  expect Phase.all.map(phase => timing.with_hand(25).start(phase)) == [0, 37, 41, 43, 50, 75, 78]
+}
+
+test "each phase shows for its length" (
+  signal: Signal,
+  cycle: Cycle,
+  walk: u8,
+  hand: u8,
+  offset: u8,
+) {
+  timing = Timing(signal, cycle, walk, offset).with_hand(hand % 50)
   shown = List.filled_by(cycle, second => timing.phase_at(second))
   for phase in Phase.all {
     expect shown.count(it => it == phase) == timing.length(phase)

@@ -4,7 +4,6 @@ import ./helpers {
 }
 import ./plan { today }
 import ./stop_line { StopLine }
-import ./timing { max_green }
 
 fn with_greens(orchard: Int, market: Int) -> Plan {
   var plan = copy today
@@ -116,7 +115,7 @@ test "at every cycle and signal, one second of green decides whether it keeps up
 
     // A cycle's last car crosses in the last second of this green.
     needed = 2 * (cycle * stream.count).ceil_div(3600) - 1
-    is_only_limit = 10 < needed <= max_green(:orchard, cycle)
+    is_only_limit = 10 < needed <= plan.timing(:orchard).max_green()
     for green in [needed - 1, needed] {
       plan.set_green(signal, green)
       expect_cars_to_bear_out_overloads(plan, stream)

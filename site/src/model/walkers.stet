@@ -60,14 +60,16 @@ pub fn stranded_at(plan: Plan, speed: Speed) -> List<Signal> {
   Signal.all.filter(signal => outcome(plan.timing(signal), speed) is :stranded(_))
 }
 
-// The shortest walk signal that gets someone across before the light changes. It doesn't count on
-// the yellow or the all-red, which stay as a margin.
+// The shortest walk signal that gets someone across before the light changes, with today's hand. It
+// doesn't count on the yellow or the all-red, which stay as a margin.
 pub fn walk_needed(signal: Signal, speed: Speed) -> Int {
-  max(min_walk, seconds_needed(signal, speed) - signal.flashing)
+  max(min_walk, seconds_needed(signal, speed) - signal.todays_hand)
 }
 
 pub proof fn walk_needed_is_just_enough(timing: Timing, speed: Speed) {
-  claim (outcome(timing, speed) is :across(_)) == (timing.walk >= walk_needed(timing.signal, speed))
+  spec extra_hand = timing.hand - timing.signal.todays_hand
+  claim (outcome(timing, speed) is :across(_))
+    == (timing.walk + extra_hand >= walk_needed(timing.signal, speed))
 }
 
 // How long ago the latest walk signal began.

@@ -34,8 +34,14 @@ test "a slow walker can only use the start of the walk signal" {
 }
 
 // Someone arrives in the middle of each second of a cycle, and waits for the walk signal.
-test "the waits match a count at the curb" (signal: Signal, cycle: Cycle, walk: u8, offset: u8) {
-  timing = Timing(signal, cycle, walk % 100, offset)
+test "the waits match a count at the curb" (
+  signal: Signal,
+  cycle: Cycle,
+  walk: u8,
+  hand: u8,
+  offset: u8,
+) {
+  timing = Timing(signal, cycle, walk % 100, offset).with_hand(hand % 50)
   var waits = List<F64>()
   for arrival in 0..cycle {
     var start = arrival

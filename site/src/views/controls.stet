@@ -5,7 +5,7 @@ import widgets/toasts
 import ../model/day { Period }
 import ../model/plan { today }
 import ../model/street { Signal }
-import ../model/timing { Phase, Timing, max_cycle, max_green, min_cycle, min_green }
+import ../model/timing { Phase, Timing, max_cycle, min_cycle, min_green }
 import ../model/walkers { max_slow_speed, min_speed }
 import ../proposal { Preset }
 import ../wording
@@ -169,7 +169,7 @@ view SignalControls(timing: Timing) {
 
 // The bar is one whole cycle. The slider lies over it, with its thumb at the end of the green.
 view GreenShare(timing: Timing) {
-  longest = max_green(timing.signal, timing.cycle)
+  longest = timing.max_green()
 
   <div class="cycle proposal">
     for phase in Phase.all {

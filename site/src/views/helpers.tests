@@ -35,7 +35,7 @@ pub const retimed = "/?plan=25-80-15-0-19-8-17-39-15-48"
 
 // The opening page's address, once the speed and the Morning's cycle have been set to these.
 pub fn address_with(speed: Int, cycle: Int) -> Text {
-  settings = "15-0-19-24-17-52-15-16"
+  settings = "15-0-19-24-17-52-15-16-6-13-10-5"
   "/?plan={speed}_{cycle}-{settings}-720-450_60-{settings}-400-400_60-{settings}-500-780_morning"
 }
 
