@@ -1,5 +1,6 @@
 import test_tabs { BoundingBox, css, open_tab, wait }
-import ./views/helpers { address_with, text_of }
+import ./model/street { Signal }
+import ./views/helpers { address_with, hand_at, text_of }
 
 with test_tabs
 
@@ -116,13 +117,18 @@ test "at any size, the controls never cover the article's focus" {
 }
 
 test "at 1366 by 900, all the controls are on the screen" {
+  set_time_limit(120s)
   tab = open_tab("/")
   tab.resize(1366, 900)
   tab.click("Full retiming")
+  for signal in Signal.all { tab.press_in(hand_at(signal), "end") }
   for control in ["Slow walker’s speed", "Line up the greens"] {
     box = tab.bounding_box(control)
     expect 0.0 <= box.y <= 900.0 - box.height
   }
 
+  expect tab.bounding_box(css("header")).y >= 0.0
+  panel = tab.bounding_box(css("aside"))
+  expect panel.y + panel.height <= 900.0
   expect not tab.overflows_horizontally(css("aside"))
 }

@@ -147,6 +147,8 @@ pub fn set_cycle(cycle: Cycle) { retime(it => it.cycle = cycle) }
 
 pub fn set_green(signal: Signal, green: Int) { retime(it => it.set_green(signal, green)) }
 
+pub fn set_hand(signal: Signal, hand: Int) { retime(it => it.set_hand(signal, hand)) }
+
 pub fn set_offset(signal: Signal, offset: Int) { retime(it => it.set_offset(signal, offset)) }
 
 pub fn set_count(direction: Direction, count: Count) {

@@ -11,6 +11,7 @@ fn sliders() -> List<Text> {
   var labels: List<Text> = ["Slow walker’s speed", "Cycle length"]
   for signal in Signal.all {
     labels.push("Green share at {signal.title}")
+    labels.push("Flashing hand at {signal.title}")
     labels.push("Offset at {signal.title}")
   }
 

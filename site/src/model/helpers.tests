@@ -18,7 +18,8 @@ pub fn varied_counts(seed: u32) -> Counts {
 
 // A generated Plan often asks for more walk than there's room for, which leaves its greens at their
 // shortest. These have any cycle and offsets. In half of them the greens can be anything too, and
-// in the rest each is within a few seconds of what this stream needs. Half of the hands are today's.
+// in the rest each is within a few seconds of what this stream needs. Half of the hands are
+// today's.
 pub fn varied_plan(seed: u32, stream: Stream) -> Plan {
   var rng = random.new(seed)
   var plan = Plan { ..today, cycle: min_cycle + rng.below(max_cycle - min_cycle + 1) }

@@ -45,6 +45,8 @@ aside {
 .setting > :nth-child(n + 3) { grid-column: 1 / -1 }
 .signal { padding-top: 8px; border-top: 1px solid var(--rule) }
 .line { display: grid; grid-template-columns: 38px 1fr 34px; gap: 4px; align-items: center }
+.hand { grid-template-columns: 38px 1fr 66px }
+.hand div { text-align: right; white-space: nowrap }
 label, strong, #speed-value { font-size: 13px; font-weight: 700 }
 small, .line > span, .before, .walk { color: var(--today-text); font-size: 12px }
 b { color: var(--proposal); font-size: 13px; text-align: right; white-space: nowrap }
@@ -68,6 +70,7 @@ i {
 
 i.phase-green { background: var(--plan); color: white }
 i.phase-walk { background: color-mix(in srgb, var(--plan) 24%, white); color: var(--plan) }
+i.phase-flashing { background: color-mix(in srgb, var(--plan) 48%, white); color: var(--ink) }
 
 /* The thumb's left edge follows the end of the green, so the slider overhangs by its width. */
 .travel { position: absolute; inset-block: -4px }
@@ -108,8 +111,8 @@ i.phase-walk { background: color-mix(in srgb, var(--plan) 24%, white); color: va
   clip-path: none;
 }
 
-.legend { grid-column: 1 / -1; display: flex; gap: 10px; margin: 0; font-size: 11.5px }
-.legend i { display: inline-block; width: 11px; height: 11px; margin: 0 4px -1px 0 }
+.legend { grid-column: 1 / -1; display: flex; flex-wrap: wrap; gap: 0 6px; margin: 0; font-size: 11px }
+.legend i { display: inline-block; width: 11px; height: 11px; margin: 0 3px -1px 0 }
 
 @media (pointer: coarse) {
   .setting { row-gap: 12px }

@@ -43,6 +43,7 @@ pub view Controls() {
     <p class="legend proposal">
       <span><i class="phase-green"></i>"Avenue green"</span>
       <span><i class="phase-walk"></i>"Walk"</span>
+      <span><i class="phase-flashing"></i>"Hand"</span>
       <span><i></i>"Fixed clearance"</span>
     </p>
     <Buttons/>
@@ -151,6 +152,20 @@ view SignalControls(timing: Timing) {
       <GreenShare timing={timing}/>
       <b class="share">{wording.percent(timing.green, timing.cycle)}</b>
     </div>
+    <div class="line hand">
+      <span>"Hand"</span>
+      <input
+        type="range"
+        aria-label="Flashing hand at {signal.title}"
+        aria-valuetext="{timing.hand} seconds of flashing hand, {timing.walk} of walk"
+        min={before.hand}
+        max={timing.max_hand()}
+        value={timing.hand}
+        on.input={proposal.set_hand(signal, value)}
+        on.change={proposal.settle()}
+      />
+      <div><Change before={before.hand} after={timing.hand}/></div>
+    </div>
     <div class="line">
       <span>"Offset"</span>
       <input
@@ -174,7 +189,7 @@ view GreenShare(timing: Timing) {
   <div class="cycle proposal">
     for phase in Phase.all {
       <i class="phase-{phase.name}" style.width="{share_of(timing, timing.length(phase))}%">
-        if not phase.is_clearance { "{timing.length(phase)}" }
+        if phase is :green | :walk | :flashing { "{timing.length(phase)}" }
       </i>
     }
     <div

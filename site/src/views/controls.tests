@@ -75,13 +75,13 @@ test "at a 120-second cycle, a 10-second green's number is clear of its handle" 
 }
 
 // Two greens are at their shortest, and the other two walks are the shortest of one digit and two.
-test "at any cycle and width, every green's and walk's number is clear of the handle" {
+test "at any cycle and width, every green's, walk's and hand's number is clear of the handle" {
   set_time_limit(120s)
   tab = open_tab("/?plan=25-{each(45, 90, 120)}-7-0-120-0-10-0-120-0")
   for width in [320, 620, 1280] {
     tab.resize(width, 800)
     for signal in Signal.all {
-      for phase in [Phase.green, :walk] { expect_number_to_show(tab, signal, phase) }
+      for phase in [Phase.green, :walk, :flashing] { expect_number_to_show(tab, signal, phase) }
     }
   }
 }

@@ -96,6 +96,7 @@ test "no change to one period's timing or counts reaches another" {
   tab.click("Full retiming")
   tab.type("Cycle length", "97")
   tab.type("Green share at Mill Street", "40")
+  tab.type("Flashing hand at Mill Street", "30")
   tab.type("Offset at Market Street", "70")
   tab.click("Line up the greens")
   expect other_periods(tab, changed) == at_first

@@ -46,6 +46,10 @@ pub fn enter_count(tab: BrowserTab, direction: Direction, count: Str) {
   tab.press("enter")
 }
 
+pub fn hand_at(signal: Signal) -> Text { "Flashing hand at {signal.title}" }
+
+pub fn hands(tab: BrowserTab) -> List<Text> { Signal.all.map(signal => tab.value(hand_at(signal))) }
+
 pub fn period_shown(tab: BrowserTab) -> Text { text_of(tab, ".periods [aria-selected=true]") }
 
 pub fn drivers_wait(tab: BrowserTab) -> Text { tab.texts(css("#summary dd"))[2] }

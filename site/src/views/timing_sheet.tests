@@ -1,5 +1,5 @@
 import test_tabs { BrowserTab, css, open_tab }
-import ./helpers { choose, retimed, text_of }
+import ./helpers { choose, hands, numbers_in, retimed, text_of }
 
 with test_tabs
 
@@ -16,7 +16,7 @@ test "the sheet gives each phase under both plans" {
     == ["Orchard, proposal", "37", "6", "19", "13", "5", "80", "24", "61", "5 s to spare"]
 }
 
-test "whatever is done to the page, phases add up, and clearances and today stay as they were" {
+test "whatever is done to the page, phases add up, no clearance shrinks, and today stays put" {
   set_time_limit(120s)
   tab = open_tab("/")
   at_first = List.filled_by(4, signal => row(tab, 2 * signal))
@@ -25,7 +25,8 @@ test "whatever is done to the page, phases add up, and clearances and today stay
     for signal, before in at_first {
       expect row(tab, 2 * signal)[..9] == before[..9]
       after = row(tab, 2 * signal + 1)
-      expect [2, 4, 5].all(clearance => after[clearance] == before[clearance])
+      expect [2, 5].all(clearance => after[clearance] == before[clearance])
+      expect numbers_in(after[4])[0] >= numbers_in(before[4])[0] and after[4] == hands(tab)[signal]
       expect "{after[1..6].sum(cell => cell.to_int() else 0)}" == tab.value("Cycle length")
     }
   }

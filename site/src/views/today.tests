@@ -82,7 +82,8 @@ fn gray_shapes(tab: BrowserTab) -> List<Text> {
 fn gray_readings(tab: BrowserTab) -> List<Text> {
   in_notes = tab.texts(css(".note")).flat_map(note => todays_figures(note))
   expect in_notes.size == 6
-  beside_sliders = tab.texts(css("#cycle-value, aside .walk")).map(text => numbers_in(text)[0])
+  beside_sliders =
+    tab.texts(css("#cycle-value, aside :is(.walk, .hand)")).map(text => numbers_in(text)[0])
   (in_notes + beside_sliders).map(figure => "{figure}")
     + tab.texts(css(".today"))
     + gray_queues(tab)
@@ -111,6 +112,7 @@ test "today stays put through each way of changing the proposal" {
   for (slider, value) in [
     ("Cycle length", "97"),
     ("Green share at Mill Street", "12"),
+    ("Flashing hand at Mill Street", "30"),
     ("Offset at Market Street", "70"),
   ] {
     tab.type(slider, value)
