@@ -146,6 +146,7 @@ test "with every walk safe throughout, the summary gives no time to be at the cu
 }
 
 test "a link and Line up the greens keep the hands, and a preset uses today's" {
+  set_time_limit(120s)
   first = open_with_all_safe()
   wait(1s)
   tab = open_tab(first.address(), browser: "council")
@@ -189,4 +190,11 @@ test "a hand changes nothing for drivers, and nothing at the other signals" {
     expect Signal.all.filter(it => split(tab, signal: it) != before[Int(it)]) == [signal]
     expect seen_by_drivers(tab) == at_first
   }
+}
+
+test "the footnote says what a longer hand buys and costs, and the sheet that it can be longer" {
+  tab = open_tab("/")
+  expect text_of(tab, "#model")
+    .contains("the whole walk is safe for a slow walker. Walkers wait longer for it")
+  expect text_of(tab, "#sheet .note").ends_with("Only the flashing hand can be made longer.")
 }

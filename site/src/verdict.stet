@@ -34,7 +34,7 @@ pub fn Verdict.new(before: Traffic, after: Traffic, speed: Speed) -> Verdict {
     walkers,
     caveat: if stranded.is_empty() { when_to_arrive(after.plan, speed) } else { none },
     drivers,
-    advice: advice(after, stranded.is_empty() and late.is_empty(), jammed.is_empty()),
+    advice: advice(after, stranded.is_empty() and late.is_empty(), jammed),
   }
 }
 
@@ -79,20 +79,27 @@ fn cost(extra_delay: Int) -> Text {
   "The average drive is {wording.seconds(extra_delay.abs())} {change}."
 }
 
-fn advice(traffic: Traffic, gets_across: Bool, keeps_up: Bool) -> Str {
+fn advice(traffic: Traffic, gets_across: Bool, jammed: [Signal]) -> Text {
   if not gets_across {
     "To lengthen a walk signal, drag its green to the left. A longer cycle makes more room."
-  } else if keeps_up {
+  } else if jammed.is_empty() {
     "Every signal keeps up. The longer the cycle, the more cars fit, and the longer walkers wait."
   } else if Direction.all.all(it => overloads(traffic.plan, traffic.counts.stream(it)).is_empty()) {
     "The greens are long enough, but a block fills up. Try lining them up, or a shorter cycle."
   } else if fits_a_longer_cycle(traffic.plan, traffic.counts) {
     "A longer cycle would win back green for the avenue, but walkers would wait longer."
   } else if traffic.plan.cycle < max_cycle {
-    "Lengthening the cycle won’t clear it, so give the avenue any walk time that she can spare."
+    "Lengthening the cycle won’t clear it, so {how_to_free_green(traffic.plan, jammed)}."
   } else {
-    "The cycle is as long as it can be, so give the avenue any walk time that she can spare."
+    "The cycle is as long as it can be, so {how_to_free_green(traffic.plan, jammed)}."
   }
+}
+
+// The green can only take time from the walk, so a longer hand has to give its time back first.
+fn how_to_free_green(plan: Plan, jammed: [Signal]) -> Text {
+  has_longer_hand = jammed.any(signal => plan.timing(signal).hand > signal.todays_hand)
+  first = if has_longer_hand { "shorten the hand, and then " } else { "" }
+  "{first}give the avenue any walk time that she can spare"
 }
 
 fn fits_a_longer_cycle(plan: Plan, counts: Counts) -> Bool {

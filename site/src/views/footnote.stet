@@ -37,8 +37,16 @@ pub view Footnote() {
       "are waiting at the curb, and step off 3 seconds into the walk signal. A brisk one covers 5 "
       "feet a second. The light changes when the hand stops flashing, and traffic is released 5 "
       "seconds later, after the side street’s yellow and an all-red. Time to spare is counted to "
-      "that release. Extra crossing time lengthens the walk signal, so a slow walker who sets off "
-      "late in it can still be caught. The average wait is for people who arrive at random."
+      "that release. A slow walker who sets off late in the walk signal can be caught, even where "
+      "one who was waiting gets across. The average wait is for people who arrive at random."
+    </p>
+    <p>
+      <b>"A longer flashing hand "</b>
+      "ends the walk signal sooner, so that someone who steps off at its last moment has more time "
+      "to cross. With a long enough hand, the whole walk is safe for a slow walker. Walkers wait "
+      "longer for it: each second moved from the walk adds one to the longest wait. Traffic is "
+      "released when it was, so drivers lose nothing, and someone who was already waiting gains "
+      "nothing. A hand is never shorter than today’s, and a walk is at least 7 seconds."
     </p>
     <p>
       <b>"Real traffic "</b>

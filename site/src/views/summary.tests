@@ -44,6 +44,20 @@ test "it doesn't advise a longer cycle when there is none" {
   expect text_of(tab, ".advice").starts_with("The cycle is as long as it can be")
 }
 
+test "where a longer hand holds the time that a jammed green needs, it advises shortening that" {
+  (cycle, opening) = each(
+    ("120", "The cycle is as long as it can be"),
+    ("80", "Lengthening the cycle won’t clear it"),
+  )
+  tab = open_tab("/?plan=25-{cycle}-93-0-19-24-17-52-15-16")
+  tab.press_in("Flashing hand at Quarry Road", "end")
+  expect text_of(tab, ".advice")
+    == "{opening}, so give the avenue any walk time that she can spare."
+  tab.press_in("Flashing hand at Mill Street", "end")
+  expect text_of(tab, ".advice")
+    == "{opening}, so shorten the hand, and then give the avenue any walk time that she can spare."
+}
+
 // The walk has been squeezed, so it takes back every second that the cycle gains.
 test "it doesn't advise a longer cycle that would win no green" {
   tab = open_today()

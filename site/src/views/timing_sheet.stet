@@ -30,7 +30,8 @@ const note = Note {
   headline: "Where every second goes",
   sentences: [
     "Each signal’s phases add up to the shared cycle. The three marked * are clearance intervals,",
-    "which empty the junction and never change.",
+    "which empty the junction and are never shorter than today’s. Only the flashing hand can be",
+    "made longer.",
   ],
 }
 
