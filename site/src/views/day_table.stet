@@ -1,6 +1,6 @@
 // The three periods side by side, and what they add up to.
 import fields
-import extra/data_table
+import extra/data_table { Column }
 import ../model/day { Period, Setup }
 import ../model/driver_hours { Cost, total }
 import ../model/plan { today }
@@ -8,9 +8,13 @@ import ../model/street { home_signal }
 import ../model/walkers { longest_wait, stranded_at }
 import ../notes
 import ../proposal
+import ../viewing
 import ../wording
 import ./chart { Figure }
 import ./timing_sheet { number_column }
+
+// In pixels, with the figures of the worst jam.
+const widest_table = 710.0
 
 // `crossings` and `wait` are the proposal's. The line of totals leaves out what doesn't add up.
 pub data Line {
@@ -50,18 +54,26 @@ fn line_of_totals(cost: Cost) -> Line {
   }
 }
 
-pub view DayTable() {
-  live columns = [
-    data_table.column("period", "Period", sortable: false),
+// The driver-hours come last, unless that could put them off the side of the screen.
+fn columns_for(is_cramped: Bool) -> List<Column> {
+  period = data_table.column("period", "Period", sortable: false)
+  details: List<Column> = [
     number_column("hours", "Hours"),
     number_column("eastbound", "Eastbound cars an hour"),
     number_column("westbound", "Westbound cars an hour"),
     number_column("cycle", "Proposed cycle"),
     number_column("crossings", "Crossings where she beats traffic"),
     number_column("wait", "Longest wait to walk at {home_signal.short}"),
+  ]
+  costs: List<Column> = [
     number_column("cost_today", "Driver-hours today"),
     number_column("cost", "Driver-hours proposed"),
   ]
+  if is_cramped { [period] + costs + details } else { [period] + details + costs }
+}
+
+pub view DayTable() {
+  live columns = columns_for(viewing.axis.width < widest_table)
   live costs = Period.all.map(period => Cost(proposal.day.setup(period), period))
   live lines = Period.all.map(it => line_for(it, proposal.day.setup(it), @costs[Int(it)]))
     + [line_of_totals(total(@costs))]

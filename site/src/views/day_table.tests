@@ -1,5 +1,5 @@
 import test_tabs { BrowserTab, css, open_tab }
-import ./helpers { choose, enter_count, numbers_in, retimed, text_of }
+import ./helpers { choose, enter_count, hands, numbers_in, period_shown, retimed, text_of }
 
 with test_tabs
 
@@ -100,4 +100,44 @@ test "no change to one period's timing or counts reaches another" {
   tab.type("Offset at Market Street", "70")
   tab.click("Line up the greens")
   expect other_periods(tab, changed) == at_first
+}
+
+// The figures under a heading, which all have to show without scrolling sideways.
+fn read_unscrolled(tab: BrowserTab, heading: Str) -> Text {
+  at = tab.texts(css("#day th")).find(heading) else panic("no column is headed {heading}")
+  section = tab.bounding_box(css("#day"))
+  for cell in tab.bounding_boxes(css("#day :is(th, td):nth-child({at + 1})")) {
+    expect section.x <= cell.x and cell.x + cell.width <= section.x + section.width + 0.5
+  }
+
+  text_of(tab, "#day td:nth-child({at + 1})")
+}
+
+test "a link with no hands opens with today's, and a phone shows its driver-hours" {
+  set_time_limit(120s)
+  tab = open_tab(
+    "/?plan=25_80-15-0-19-8-17-39-15-48-720-450_60-15-0-19-35-17-5-15-29-400-400"
+      + "_85-15-0-19-78-17-41-15-34-500-780_evening"
+  )
+  expect period_shown(tab) == "Evening"
+  for period in Period.all {
+    choose(tab, period)
+    expect hands(tab) == ["6", "13", "10", "5"]
+  }
+
+  tab.resize(390, 800)
+  expect read_unscrolled(tab, "Driver-hours today") == "14.1 | 30.8 | 21.7 | 66.6"
+  expect read_unscrolled(tab, "Driver-hours proposed").ends_with(" | 64.1")
+}
+
+test "in the worst jam, the driver-hours show without scrolling, from a phone's width up" {
+  set_time_limit(120s)
+  jammed = "120-120-0-120-0-120-0-120-0-1000-1000"
+  tab = open_tab("/?plan=25_{jammed}_{jammed}_{jammed}_morning")
+  for width in [360, 390, 741, 742, 1000, 1090, 1366] {
+    tab.resize(width, 800)
+    expect read_unscrolled(tab, "Period") == "Morning | Midday | Evening | Whole day"
+    expect read_unscrolled(tab, "Driver-hours today").ends_with(" | at least 2,147.0")
+    expect read_unscrolled(tab, "Driver-hours proposed").ends_with(" | at least 61,945.5")
+  }
 }
