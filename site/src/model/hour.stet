@@ -186,6 +186,56 @@ pub spec fn holds_a_car(plan: Plan, stream: Stream, stop: Int) -> Bool {
   any car in stream.run_in()..stream.run_in() + stream.count { is_held(plan, stream, stop, car) }
 }
 
+// Each car crosses each line at the same second under two plans with the same greens, whatever
+// their walks and hands.
+pub proof fn cars_follow_only_the_greens(a: Plan, b: Plan, stream: Stream, stop: Int, car: Int) {
+  require a.has_greens_of(b) and 0 <= stop < 4 and car >= 0
+  claim due_at(a, stream, stop, car) == due_at(b, stream, stop, car)
+  claim crosses_at(a, stream, stop, car) == crosses_at(b, stream, stop, car)
+  decreases 4 * car + stop
+
+  spec places = if stop == 1 { 56 } else { 48 }
+  if stop > 0 { cars_follow_only_the_greens(a, b, stream, stop - 1, car) }
+  if car > 0 { cars_follow_only_the_greens(a, b, stream, stop, car - 1) }
+  if stop < 3 and car >= places {
+    cars_follow_only_the_greens(a, b, stream, stop + 1, car - places)
+  }
+}
+
+proof fn waits_follow_only_the_greens(a: Plan, b: Plan, stream: Stream, cars: Int) {
+  require a.has_greens_of(b)
+  claim hours_wait(a, stream, cars) == hours_wait(b, stream, cars)
+  decreases cars
+
+  if cars > 0 {
+    waits_follow_only_the_greens(a, b, stream, cars - 1)
+    cars_follow_only_the_greens(a, b, stream, 3, cars - 1)
+  }
+}
+
+proof fn holds_follow_only_the_greens(a: Plan, b: Plan, stream: Stream, stop: Int, car: Int) {
+  require a.has_greens_of(b) and 0 <= stop < 4 and car >= 1
+  claim is_held(a, stream, stop, car) == is_held(b, stream, stop, car)
+
+  cars_follow_only_the_greens(a, b, stream, stop, car)
+  cars_follow_only_the_greens(a, b, stream, stop, car - 1)
+}
+
+pub proof fn the_hour_follows_only_the_greens(a: Plan, b: Plan, stream: Stream) {
+  require a.has_greens_of(b)
+  claim total_wait(a, stream) == total_wait(b, stream)
+  claim every stop in 0..3 { holds_a_car(a, stream, stop) == holds_a_car(b, stream, stop) }
+
+  waits_follow_only_the_greens(a, b, stream, stream.run_in() + stream.count)
+  prove every stop in 0..3 {
+    every car in stream.run_in()..stream.run_in() + stream.count {
+      is_held(a, stream, stop, car) == is_held(b, stream, stop, car)
+    }
+  } by {
+    holds_follow_only_the_greens(a, b, stream, stop, car)
+  }
+}
+
 // The stops on the route where a full block holds any of the hour's cars on a green.
 pub fn blocked_stops(plan: Plan, stream: Stream) -> List<Int> {
   claim every stop in result { 0 <= stop < 3 }

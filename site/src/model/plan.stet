@@ -1,6 +1,6 @@
 // A plan times all four signals, on one shared cycle.
 import ./street { Signal }
-import ./timing { Cycle, Timing, clearance, max_cycle, min_green, min_walk }
+import ./timing { Cycle, Phase, Timing, clearance, max_cycle, min_green, min_walk }
 
 pub type Walk = Int where min_walk <= it <= max_cycle
 pub type ExtraHand = Int where 0 <= it <= max_cycle - min_walk
@@ -34,6 +34,14 @@ pub fn Plan.timing(self, signal: Signal) -> Timing {
     .with_hand(signal.todays_hand + setting.extra_hand)
 }
 
+// Whether drivers meet the same greens under both plans.
+pub spec fn Plan.has_greens_of(self, other: Plan) -> Bool {
+  @cycle == other.cycle and every signal: Signal {
+    (a, b) = (@timing(signal), other.timing(signal))
+    a.green == b.green and a.offset == b.offset
+  }
+}
+
 // Trades seconds between the avenue's green and the walk signal.
 pub fn Plan.set_green(edit self, signal: Signal, green: Int) {
   spec before = (old self).timing(signal)
@@ -57,8 +65,21 @@ pub fn Plan.set_hand(edit self, signal: Signal, hand: Int) {
   spec before = (old self).timing(signal)
   claim @timing(signal).hand == hand.clamp(signal.todays_hand, before.hand + before.walk - 7)
   claim @timing(signal).hand - before.hand == before.walk - @timing(signal).walk
+  claim @has_greens_of(old self)
+
+  // The walk begins, the light changes and traffic is released when they did before.
+  claim every phase: Phase {
+    phase == :flashing or @timing(signal).start(phase) == before.start(phase)
+  }
+
+  claim @timing(signal).until_release() == before.until_release()
   claim every other: Signal {
     other == signal or @timing(other) == (old self).timing(other)
+  }
+
+  // That goes for what a short cycle has squeezed out of them, too.
+  claim every at in 0..4 {
+    at == Int(signal) or @settings[at] == (old self).settings[at]
   }
 
   granted = @timing(signal).with_hand(hand).hand

@@ -1,7 +1,7 @@
 // What a plan does to drivers: the figures that the charts and their notes are drawn from.
 import ./capacity { shortfall }
 import ./counts { Counts, Stream, seconds_an_hour }
-import ./hour { blocked_stops, holds_a_car, total_wait }
+import ./hour { blocked_stops, holds_a_car, the_hour_follows_only_the_greens, total_wait }
 import ./lane { Lane, horizon }
 import ./plan { Plan }
 import ./stop_line { cars_per_green }
@@ -131,6 +131,15 @@ spec fn backs_up(plan: Plan, stream: Stream) -> Bool {
 
 pub spec fn has_jam(plan: Plan, counts: Counts) -> Bool {
   backs_up(plan, counts.stream(:eastbound)) or backs_up(plan, counts.stream(:westbound))
+}
+
+// Setting a hand keeps the greens, so it neither makes a jam nor clears one.
+pub proof fn jams_follow_only_the_greens(a: Plan, b: Plan, counts: Counts) {
+  require a.has_greens_of(b)
+  claim has_jam(a, counts) == has_jam(b, counts)
+
+  the_hour_follows_only_the_greens(a, b, counts.stream(:eastbound))
+  the_hour_follows_only_the_greens(a, b, counts.stream(:westbound))
 }
 
 // Where one direction's traffic backs up, in the order that a driver gets there. If no green is too

@@ -107,6 +107,18 @@ pub fn safe_window(timing: Timing, speed: Speed) -> Int? {
   }
 }
 
+// What a longer hand buys: nobody who obeys the walk signal is worse off, and a hand that's long
+// enough makes all of it safe. What it costs is a second of waiting for each second that it gains.
+pub proof fn a_longer_hand_catches_nobody(before: Timing, hand: Int, speed: Speed) {
+  require before.hand <= hand <= before.max_hand()
+
+  spec after = before.with_hand(hand)
+  claim outcome(after, speed) == outcome(before, speed)
+  claim if is_in_time(before, speed, before.walk) { is_in_time(after, speed, after.walk) }
+  claim is_in_time(after, speed, after.walk) == (hand + 5 >= seconds_needed(after.signal, speed))
+  claim longest_wait(after) - longest_wait(before) == hand - before.hand
+}
+
 // A walker has to be at the curb in the first so many `seconds` of this signal's walk.
 pub data Window { signal: Signal, seconds: Int }
 
