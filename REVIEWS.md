@@ -29,3 +29,30 @@ All of it was on the released site, in Chromium. Touch was emulated, and no real
 4. **"The longer the cycle, the more cars fit" isn't true of every second.** On the opening page, enter 540 eastbound, and the summary says that. Go from 60 seconds to 61, and Orchard jams, since a green passes one more car only for every two seconds. It is also untrue while a short cycle holds a green at 10 seconds.
 
 The limits of the rule on full blocks did little harm. A block that first fills after the hour turned up in 20 of 2.8 million crowded plans, and in those that were followed for six hours, the average wait rose by 4 seconds at most. One car that's held in the hour does make a jam, and stops the day's totals from being compared, as at `?plan=25-112-15-0-19-14-30-97-15-14` with 995 eastbound.
+
+## 2027-01-08, a second review, at f765226
+
+One more small bug on touch screens, which should be rare. No wrong figure was found. The code is the same as in the review above, so its bug and questions are still open.
+
+### What was tried
+
+This review took the charts, gestures and presets. It used the released site in Chromium, with touch and high contrast emulated, and no real phone.
+
+- 410 random plans, in both directions, against a separate model. The nonstop cars, green band, wait and longest queue in the notes all agreed. So did the three charts' readouts, at 0:00, 6:00 and two other seconds.
+- About 900 random touch steps on the sliders and the red bars: taps, drags, scrolls, pinches, long presses, cancels and undo. The controls and the address agreed after each.
+- Dragging a red bar off the window, or with an undo or a right click partway. Typing a count, and going straight to a period, a preset, a red bar or Copy link. Leaving the page and going Back.
+- Pointing at each chart at five widths from 320 to 1920 pixels, Play while retiming, the Tab key on a narrow screen, dark mode, and printing from a phone.
+- In the separate model, the search for offsets against every choice that leaves Mill alone. For Full retiming at 2.5 feet a second, it found the best in all three periods. Lining up 95 busy plans that had no jam gave none of them one.
+
+### Bugs
+
+**1. A scroll that starts on a slider, at exactly 45 degrees, changes the proposal.**
+
+- **Input.** Open the page at 390 by 800 with touch. Put a finger on the Slow walker's speed slider, at (300, 614). Move it to (312, 602), then up through (314, 574) and (315, 544) to (315, 514), and lift it.
+- **Right answer.** The controls scroll, and the speed stays at 2.5 feet a second. README.md says that a drag changes nothing if it turns into a scroll. That's what happens if the first move is to (312, 601).
+- **What it did.** The controls scroll 89 pixels, which takes the slider out of sight, and the speed becomes 3.7. The summary now says that today's timing gets her across 4 of 4 crossings, where it said 2, and Quick fix is unmarked. Undo brings the speed back, if the engineer notices. The cycle, green, hand and offset sliders do the same. It was only seen when the first move was just as far sideways as up or down.
+
+### For the owner to decide
+
+1. **Full retiming can be worse than Quick fix for drivers and walkers alike.** On the opening page, set the speed to 3.2. Quick fix has no jam, a drivers' wait of 25 s, and a longest wait to walk of 47 s. Full retiming gives 31 s and 57 s. It lengthens the cycle until each green has a tenth to spare, which neither the page nor README.md says. So the council could be told that the fix adds 6.3 driver-hours each Morning, where Quick fix with its greens lined up adds 0.5. In the review's model, it costs drivers more than Quick fix at every speed from 3.2 to 3.7. Should it keep the shorter cycle, or say what the longer one buys?
+2. **In a dark high-contrast theme, parts of the charts can't be read.** With forced colors on, the signals' names and the marked second's line are nearly black on black. The phase bars in the controls and their key lose their fills. The sentences and readouts can still be read, and ordinary dark mode is fine. Does the page need to work in that theme?
