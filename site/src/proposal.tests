@@ -1,22 +1,11 @@
 // A gesture that comes to nothing loses nothing, whichever control it's made on.
 import test_tabs { BrowserTab, css, open_blank_tab, wait }
-import ./views/helpers { address_with, text_of, thumb_x }
+import ./views/helpers { address_with, open_on_phone, sliders, text_of, thumb_x }
 
 with test_tabs
 
 // A preset, and a plan whose short cycle has squeezed every walk and wrapped every offset.
 const openings: List<Text> = ["/", "/?plan=25-50-60-70-60-80-60-90-60-110"]
-
-fn sliders() -> List<Text> {
-  var labels: List<Text> = ["Slow walker’s speed", "Cycle length"]
-  for signal in Signal.all {
-    labels.push("Green share at {signal.title}")
-    labels.push("Flashing hand at {signal.title}")
-    labels.push("Offset at {signal.title}")
-  }
-
-  labels
-}
 
 // The proposal as the controls and the address give it.
 fn proposal_in(tab: BrowserTab) -> Text {
@@ -63,14 +52,6 @@ test "a drag that ends where it began leaves the proposal and its history as the
   }
 
   expect_work_to_redo(tab)
-}
-
-fn open_on_phone() -> BrowserTab {
-  tab = open_blank_tab()
-  tab.add_touch_screen()
-  tab.resize(390, 800)
-  tab.visit("/")
-  tab
 }
 
 test "after an interrupted touch, the copied link has the cycle that the page shows" {

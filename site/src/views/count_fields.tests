@@ -1,5 +1,7 @@
-import test_tabs { css, open_tab }
-import ./helpers { choose, drivers_wait, enter_count, period_shown, retimed, text_of }
+import test_tabs { BrowserTab, css, open_tab, wait }
+import ./helpers {
+  choose, drivers_wait, enter_count, open_on_phone, period_shown, retimed, text_of, thumb_x,
+}
 
 with test_tabs
 
@@ -72,4 +74,41 @@ test "the full retiming is no longer claimed for new counts, until it's chosen a
   expect tab.count(css(".presets [aria-pressed=true]")) == 0 and tab.value("Cycle length") == "80"
   tab.click("Full retiming")
   expect tab.value("Cycle length") == "85"
+}
+
+fn type_on_phone(count: Str) -> BrowserTab {
+  tab = open_on_phone()
+  tab.tap("Eastbound count")
+  tab.type("Eastbound count", count)
+  tab
+}
+
+fn drag_cycle_to_80(tab: BrowserTab) {
+  tab.finger_down("Cycle length", thumb_x(tab, "Cycle length"), 7.0)
+  tab.finger_move("Cycle length", 160.0, 7.0)
+  tab.finger_up()
+}
+
+test "a count that a finger leaves for a slider is entered first, as its own step to undo" {
+  tab = type_on_phone("1000")
+  drag_cycle_to_80(tab)
+  expect tab.value("Cycle length") == "80" and drivers_wait(tab) == "269 → 272 s"
+  expect text_of(tab, "#summary h2").ends_with("Traffic backs up at Orchard Lane.")
+  expect text_of(tab, ".warnings")
+    .starts_with("On these counts, today’s timing jams at Mill Street.")
+  wait(1s)
+  expect tab.address().contains("-1000-450_")
+
+  tab.tap("Undo")
+  expect tab.value("Cycle length") == "60" and tab.value("Eastbound count") == "1000"
+  tab.tap("Undo")
+  expect tab.value("Eastbound count") == "720" and tab.is_disabled("Undo")
+}
+
+test "a bad count that a finger leaves for a slider is refused first" {
+  tab = type_on_phone("5")
+  drag_cycle_to_80(tab)
+  expect text_of(tab, ".toast").contains("a whole number from 100 to 1,000")
+  expect tab.value("Eastbound count") == "720"
+  expect tab.value("Cycle length") == "80" and drivers_wait(tab) == "22 → 48 s"
 }

@@ -1,5 +1,5 @@
 // What the page tests share.
-import test_tabs { BrowserTab, css, open_tab, role }
+import test_tabs { BrowserTab, css, open_blank_tab, open_tab, role }
 import ../link { Link }
 import ../model/day { Day, Period }
 import ../model/helpers as plans { morning_east, varied_plan }
@@ -13,6 +13,14 @@ pub fn open_today() -> BrowserTab {
   tab = open_tab("/")
   tab.resize(1180, 900)
   tab.click(css(".presets button", text: "Today"))
+  tab
+}
+
+pub fn open_on_phone() -> BrowserTab {
+  tab = open_blank_tab()
+  tab.add_touch_screen()
+  tab.resize(390, 800)
+  tab.visit("/")
   tab
 }
 
@@ -44,6 +52,17 @@ pub fn choose(tab: BrowserTab, period: Period) { tab.click(role(:tab, period.tit
 pub fn enter_count(tab: BrowserTab, direction: Direction, count: Str) {
   tab.type("{direction.title} count", count)
   tab.press("enter")
+}
+
+pub fn sliders() -> List<Text> {
+  var labels: List<Text> = ["Slow walker’s speed", "Cycle length"]
+  for signal in Signal.all {
+    labels.push("Green share at {signal.title}")
+    labels.push(hand_at(signal))
+    labels.push("Offset at {signal.title}")
+  }
+
+  labels
 }
 
 pub fn hand_at(signal: Signal) -> Text { "Flashing hand at {signal.title}" }
