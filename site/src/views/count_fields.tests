@@ -1,6 +1,8 @@
 import test_tabs { BrowserTab, css, open_tab, wait }
+import ../model/street { Signal }
 import ./helpers {
-  choose, drivers_wait, enter_count, open_on_phone, period_shown, retimed, text_of, thumb_x,
+  choose, drivers_wait, enter_count, open_on_phone, period_shown, retimed, sliders, text_of,
+  thumb_x,
 }
 
 with test_tabs
@@ -111,4 +113,58 @@ test "a bad count that a finger leaves for a slider is refused first" {
   expect text_of(tab, ".toast").contains("a whole number from 100 to 1,000")
   expect tab.value("Eastbound count") == "720"
   expect tab.value("Cycle length") == "80" and drivers_wait(tab) == "22 → 48 s"
+}
+
+// The day's table has the count that the Morning's figures are for.
+fn count_in_use(tab: BrowserTab) -> Text {
+  text_of(tab, "#day tbody tr:first-child td:nth-child(5)")
+}
+
+// A finger moves the focus by a tap at most, so anything that it can drag is tried.
+test "whatever a finger lands on to drag, the figures are for the count shown, however it ends" {
+  set_time_limit(120s)
+  (across, up) = each((0.0, 0.0), (30.0, 0.0), (0.0, 40.0))
+  tab = open_on_phone()
+  controls = sliders()
+    + ["Marked second"]
+    + ["walkers", "cars", "queues"].map(chart => css("#{chart}-chart"))
+    + Signal.all.map(signal => css("#handle-{signal.name}"))
+  expect tab.count(css("[type=range], .chart, .handle")) == controls.size
+
+  for at, control in controls {
+    count = "{500 + at}"
+    tab.type("Eastbound count", count)
+    tab.finger_down(control, 20.0, 7.0)
+    expect count_in_use(tab) == count
+    tab.finger_move(control, 20.0 + across, 7.0 - up)
+    tab.finger_up()
+    expect tab.value("Eastbound count") == count and count_in_use(tab) == count
+  }
+}
+
+test "a count that a finger leaves for a button or the other field is entered too" {
+  tab = type_on_phone("650")
+  tab.tap(each("Westbound count", "Midday", "Quick fix", "Line up the greens", "Copy link", "Play"))
+  expect count_in_use(tab) == "650"
+}
+
+test "a scroll that starts on a slider adds no step to undo, besides the typed count's" {
+  tab = type_on_phone("1000")
+  tab.finger_down("Cycle length", 250.0, 7.0)
+  tab.finger_move("Cycle length", 250.0, -60.0)
+  tab.finger_up()
+  expect tab.value("Cycle length") == "60" and count_in_use(tab) == "1,000"
+  tab.tap("Undo")
+  expect count_in_use(tab) == "720" and tab.is_disabled("Undo")
+}
+
+test "a half-typed count outlasts a touch in its field, and a scroll that starts on no control" {
+  tab = type_on_phone("10")
+  for place in ["Eastbound count", css("#count-hint"), css("#summary h2")] {
+    tab.finger_down(place, 20.0, 7.0)
+    tab.finger_move(place, 20.0, -20.0)
+    tab.finger_up()
+    expect tab.value("Eastbound count") == "10" and tab.is_focused("Eastbound count")
+    expect text_of(tab, ".toast") == "" and tab.is_disabled("Undo")
+  }
 }
