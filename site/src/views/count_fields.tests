@@ -123,7 +123,7 @@ fn count_in_use(tab: BrowserTab) -> Text {
 // A finger moves the focus by a tap at most, so anything that it can drag is tried.
 test "whatever a finger lands on to drag, the figures are for the count shown, however it ends" {
   set_time_limit(120s)
-  (across, up) = each((0.0, 0.0), (30.0, 0.0), (0.0, 40.0))
+  (across, along) = each((0.0, 0.0), (30.0, 0.0), (0.0, 40.0))
   tab = open_on_phone()
   controls = sliders()
     + ["Marked second"]
@@ -136,7 +136,8 @@ test "whatever a finger lands on to drag, the figures are for the count shown, h
     tab.type("Eastbound count", count)
     tab.finger_down(control, 20.0, 7.0)
     expect count_in_use(tab) == count
-    tab.finger_move(control, 20.0 + across, 7.0 - up)
+    toward_middle = if tab.bounding_box(control).y < 400.0 { along } else { -along }
+    tab.finger_move(control, 20.0 + across, 7.0 + toward_middle)
     tab.finger_up()
     expect tab.value("Eastbound count") == count and count_in_use(tab) == count
   }
