@@ -112,3 +112,33 @@ test "a finger's drag still counts after one that was interrupted" {
   wait(1s)
   expect tab.address() == address_with(25, 89)
 }
+
+// Puts a finger on a control, and moves it through these points without lifting it. They're pixels
+// on the screen from where it landed, though the control may scroll away.
+fn stroke(tab: BrowserTab, control: Str, x: F64, points: [(F64, F64)]) {
+  tab.finger_down(control, x, 7.0)
+  top = tab.bounding_box(control).y
+  for (across, down) in points {
+    tab.finger_move(control, x + across, 7.0 + down + top - tab.bounding_box(control).y)
+  }
+}
+
+const speed_slider = "Slow walker’s speed"
+
+test "a scroll that sets off from the walking speed at 45 degrees leaves it alone" {
+  (across, up) = each((12.0, 12.0), (-12.0, 12.0), (20.0, 20.0))
+  tab = open_on_phone()
+  box = tab.bounding_box(speed_slider)
+  stroke(tab, speed_slider, 300.0 - box.x, [(across, -up), (across, -up - 90.0)])
+  tab.finger_up()
+  expect tab.bounding_box(speed_slider).y < box.y - 50.0
+  expect text_of(tab, "#speed-value") == "2.5 ft/s" and tab.value(speed_slider) == "25"
+  expect text_of(tab, ".presets [aria-pressed=true]") == "Quick fix" and tab.is_disabled("Undo")
+}
+
+test "a finger that only moves sideways sets the walking speed" {
+  tab = open_on_phone()
+  stroke(tab, speed_slider, 300.0 - tab.bounding_box(speed_slider).x, [(20.0, 0.0)])
+  tab.finger_up()
+  expect text_of(tab, "#speed-value") == "3.7 ft/s" and not tab.is_disabled("Undo")
+}
