@@ -142,3 +142,55 @@ test "a finger that only moves sideways sets the walking speed" {
   tab.finger_up()
   expect text_of(tab, "#speed-value") == "3.7 ft/s" and not tab.is_disabled("Undo")
 }
+
+// The browser decides which strokes scroll. Each goes on sideways, to tempt the slider.
+test "at any angle, on any control, a touch that scrolls changes nothing, then or as it lifts" {
+  set_time_limit(120s)
+  (across, down) =
+    each((-16.0, -16.0), (16.0, -16.0), (-16.0, 16.0), (16.0, 16.0), (15.0, -16.0), (-6.0, 16.0))
+  tab = open_on_phone()
+  leave_work_to_redo(tab)
+  at_first = proposal_in(tab)
+
+  for control in sliders() + Signal.all.map(signal => css("#handle-{signal.name}")) {
+    stroke(tab, control, 25.0, [(across, down), (across + 30.0, 2.0 * down)])
+    expect proposal_in(tab) == at_first
+    tab.finger_up()
+    expect proposal_in(tab) == at_first
+  }
+
+  expect_work_to_redo(tab)
+}
+
+test "a second finger that joins a scroll changes nothing, and nor does the first afterward" {
+  (first, second) = each(
+    (speed_slider, css("#count-hint")),
+    (css("#count-hint"), speed_slider),
+    (css("#summary h2"), speed_slider),
+  )
+  tab = open_on_phone()
+  at_first = proposal_in(tab)
+  stroke(tab, first, 250.0, [(-16.0, -16.0)])
+  tab.finger_down(second, 20.0, 7.0, finger: 2)
+  tab.finger_up(finger: 2)
+  tab.finger_move(first, 200.0, 0.0)
+  tab.finger_up()
+  expect proposal_in(tab) == at_first
+}
+
+test "once a scroll is over, the keys and a finger set the slider again, each in one step" {
+  tab = open_on_phone()
+  stroke(tab, speed_slider, 276.0, [(16.0, -16.0), (20.0, -30.0)])
+  if each(true, false) { tab.cancel_touch() } else { tab.finger_up() }
+  if each(true, false) {
+    tab.press_in(speed_slider, "end")
+  } else {
+    stroke(tab, speed_slider, 276.0, [(60.0, 0.0)])
+    tab.finger_up()
+  }
+
+  wait(1s)
+  expect tab.address() == address_with(40, 60)
+  tab.tap("Undo")
+  expect tab.value(speed_slider) == "25" and tab.is_disabled("Undo")
+}
