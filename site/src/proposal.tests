@@ -143,7 +143,8 @@ test "a finger that only moves sideways sets the walking speed" {
   expect text_of(tab, "#speed-value") == "3.7 ft/s" and not tab.is_disabled("Undo")
 }
 
-// The browser decides which strokes scroll. Each goes on sideways, to tempt the slider.
+// The browser takes over any stroke that sets off at 45 degrees or steeper. Each then goes on
+// sideways, to tempt the control.
 test "at any angle, on any control, a touch that scrolls changes nothing, then or as it lifts" {
   set_time_limit(120s)
   (across, down) =
@@ -152,8 +153,14 @@ test "at any angle, on any control, a touch that scrolls changes nothing, then o
   leave_work_to_redo(tab)
   at_first = proposal_in(tab)
 
-  for control in sliders() + Signal.all.map(signal => css("#handle-{signal.name}")) {
-    stroke(tab, control, 25.0, [(across, down), (across + 30.0, 2.0 * down)])
+  // A stroke is aimed from its control, and a red bar can shift by part of a pixel as the notes
+  // above it change. That would tip exactly 45 degrees into a drag, so theirs are a little steeper.
+  strokes = sliders().map(slider => (slider, across))
+    + Signal.all.map(signal => (css("#handle-{signal.name}"), 0.9 * across))
+
+  for (control, sideways) in strokes {
+    tab.scroll_by(css("aside"), 0.0, tab.bounding_box(control).y - 680.0)  // Clear of the edges.
+    stroke(tab, control, 25.0, [(sideways, down), (sideways + 30.0, 2.0 * down)])
     expect proposal_in(tab) == at_first
     tab.finger_up()
     expect proposal_in(tab) == at_first

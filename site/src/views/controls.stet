@@ -1,4 +1,5 @@
 // The panel of sliders.
+import browser
 import icons { Icon }
 import widgets/tabs
 import widgets/toasts
@@ -18,9 +19,27 @@ table describe_speed(tenths: Int) -> Str {
   else    => "The pace that signals are often timed for"
 }
 
+// From when the browser takes over a touch, to scroll or zoom, until the last finger lifts.
+var is_scrolling = false
+
+fn follow_scrolls() {
+  document.on_pointercancel(event => @is_scrolling = event.pointer_type != "mouse")
+  document.on_touchend(event => if event.touches.is_empty() { @is_scrolling = false })
+  document.on_touchcancel(event => if event.touches.is_empty() { @is_scrolling = false })
+
+  // A finger isn't heard to lift if what it landed on has gone, as a notice does.
+  document.on_pointerdown(event => if event.is_primary { @is_scrolling = false })
+}
+
 // A slider jumps to a finger as it lands, before the browser knows whether it's there to scroll.
+// It can also go on following that finger, or another, once the scroll has begun.
 pub view Controls() {
-  <aside aria-label="Your proposal" on.pointercancel={proposal.abandon()}>
+  <aside
+    aria-label="Your proposal"
+    on.mount={follow_scrolls()}
+    on.pointercancel={proposal.abandon()}
+    on.input={if @is_scrolling { proposal.abandon() }}
+  >
     <Speed/>
     <tabs.Tabs
       id="periods"
