@@ -22,13 +22,30 @@ table describe_speed(tenths: Int) -> Str {
 // From when the browser takes over a touch, to scroll or zoom, until the last finger lifts.
 var is_scrolling = false
 
+// Whether that scroll is still moving the panel, as it does for a while after a flick.
+var is_coasting = false
+
 fn follow_scrolls() {
   document.on_pointercancel(event => @is_scrolling = event.pointer_type != "mouse")
   document.on_touchend(event => if event.touches.is_empty() { @is_scrolling = false })
   document.on_touchcancel(event => if event.touches.is_empty() { @is_scrolling = false })
 
-  // A finger isn't heard to lift if what it landed on has gone, as a notice does.
-  document.on_pointerdown(event => if event.is_primary { @is_scrolling = false })
+  // A finger that lands to stop the panel is part of its scroll. Any other press starts afresh,
+  // since a finger isn't heard to lift if what it landed on has gone, as a notice does.
+  document.on_pointerdown(event => {
+    if not event.is_primary { return }
+    @is_scrolling = @is_coasting and event.pointer_type != "mouse"
+    @is_coasting = false
+  })
+}
+
+task follow_coasting {
+  run while @is_scrolling or @is_coasting
+
+  panel = document.query_selector("aside") else panic("the page always has its controls")
+  panel.on_scroll(_ => @is_coasting = true)
+  panel.on_scrollend(_ => @is_coasting = false)
+  await until not (@is_scrolling or @is_coasting)
 }
 
 // A slider jumps to a finger as it lands, before the browser knows whether it's there to scroll.
