@@ -1,4 +1,4 @@
-import test_tabs { css, open_tab }
+import test_tabs { BrowserTab, css, open_tab }
 import ../model/street { Direction }
 import ./helpers { choose, enter_count, open_today, retimed, text_of }
 
@@ -165,4 +165,41 @@ test "a full block jams a street whose greens are all long enough" {
   for words in ["keeps up", "keeps growing", "too short"] {
     expect not text_of(tab, "#summary, #queues").contains(words)
   }
+}
+
+const safe_timing = "80-7-0-7-8-7-39-7-48-16-27-22-14"
+const quick_timing = "60-15-0-19-24-17-52-15-16-6-13-10-5"
+
+// Every one of the Morning's walks is safe throughout, at 2.5 feet a second.
+fn open_safe_morning(later_timing: Str) -> BrowserTab {
+  open_tab("/?plan=25_{safe_timing}-720-450_{later_timing}-400-400_{later_timing}-500-780_morning")
+}
+
+test "a safe Morning doesn't hide that she can be caught later in the day, on screen or on paper" {
+  tab = open_safe_morning(quick_timing)
+  if each(false, true) { tab.set_printing(true) }
+  expect text_of(tab, "#summary .caveat") == ""
+  expect text_of(tab, ".warnings")
+    == "Under the proposal, she can be caught late in the walk at Midday and in the Evening. "
+      + "The proposal jams in the Evening."
+}
+
+test "a period that strands her isn't also named as catching her late in the walk" {
+  tab = open_safe_morning(quick_timing)
+  choose(tab, :midday)
+  tab.click(css(".presets button", text: "Today"))
+  choose(tab, :morning)
+  expect text_of(tab, ".warnings")
+    == "The proposal leaves a slow walker stranded at Midday. "
+      + "Under the proposal, she can be caught late in the walk in the Evening. "
+      + "The proposal jams in the Evening."
+}
+
+test "a day that's safe throughout names no other period, until she's a little slower" {
+  tab = open_safe_morning(safe_timing)
+  expect text_of(tab, ".warnings") == ""
+  tab.type("Slow walker’s speed", "24")
+  expect text_of(tab, "#summary .caveat").ends_with("first 6 seconds of Orchard’s 7-second walk.")
+  expect text_of(tab, ".warnings")
+    == "Under the proposal, she can be caught late in the walk at Midday and in the Evening."
 }
