@@ -147,3 +147,61 @@ test "each other period is named for just the faults that its own verdict gives"
       == (period != shown and verdict.drivers.contains("backs up"))
   }
 }
+
+// Each walk lasts 7 seconds. Where it can be, one signal's hand is so many seconds too short for
+// all of the walk to be safe, and the others are just long enough.
+fn plan_short_by(seconds: Int, at: Signal, speed: Speed) -> Plan {
+  var plan = Plan { ..today, cycle: 120 }
+  for signal in Signal.all {
+    hand = 3 + (signal.width * 10).ceil_div(speed) - 5 - (if signal == at { seconds } else { 0 })
+    extra_hand = max(0, hand - signal.todays_hand)
+    plan.settings[Int(signal)] = Setting { walk: 7 + extra_hand, offset: 0, extra_hand }
+  }
+
+  plan
+}
+
+// Whether traffic is released on her anywhere, if she reaches the curb by this second of the walk.
+fn is_caught_by(second: Int, plan: Plan, speed: Speed) -> Bool {
+  for signal in Signal.all {
+    timing = plan.timing(signal)
+    for arrival in 0..=min(second, timing.walk) {
+      walking = timing.walk + timing.hand + 5 - (arrival + 3)
+      if walking * speed < signal.width * 10 { return true }
+    }
+  }
+
+  false
+}
+
+test "whichever period is shown, the summary hides none in which she can be caught" (
+  faults: [(u8, Signal); 3],
+  shown: Period,
+  speed: SlowSpeed,
+) {
+  var day = Day(today)
+  for period in Period.all {
+    (size, signal) = faults[Int(period)]
+    day.set_plan(period, plan_short_by([0, 1, 7, 8][size % 4], signal, speed))
+  }
+
+  var stranding = List<Period>(), catching = List<Period>()
+  for period in Period.all {
+    plan = day.setup(period).plan
+    (is_stranded, is_caught) = (is_caught_by(0, plan, speed), is_caught_by(120, plan, speed))
+    if period == shown {
+      verdict = verdict_on(plan, speed)
+      expect (verdict.walkers.contains("stranded") or verdict.caveat is not none) == is_caught
+    } else if is_stranded {
+      stranding.push(period)
+    } else if is_caught {
+      catching.push(period)
+    }
+  }
+
+  for (words, periods) in [("stranded", stranding), ("caught late in the walk", catching)] {
+    sentences = warnings(day, shown, speed).filter(it => it.contains(words))
+    expect sentences.size == min(1, periods.size)
+    expect sentences.all(it => it.ends_with("{words} {wording.during(periods)}."))
+  }
+}
