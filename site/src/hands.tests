@@ -141,7 +141,9 @@ test "with every walk safe throughout, the summary gives no time to be at the cu
   expect text_of(tab, "#summary h2")
     == "A slow walker gets across at all four signals. The average drive is 13 seconds longer."
   expect text_of(tab, ".advice").starts_with("Every signal keeps up")
-  expect text_of(tab, ".warnings") == "" and drivers_wait(tab) == "22 → 35 s"
+  expect text_of(tab, ".warnings")
+    == "Under the proposal, she can be caught late in the walk at Midday and in the Evening."
+  expect drivers_wait(tab) == "22 → 35 s"
   expect tab.texts(css("#day td:nth-child(9)"))[0] == "22.9"
 }
 

@@ -54,6 +54,11 @@ pub fn warnings(day: Day, shown: Period, speed: Speed) -> List<Text> {
     )
   }
 
+  if not troubles.catching.is_empty() {
+    times = wording.during(troubles.catching)
+    sentences.push("Under the proposal, she can be caught late in the walk {times}.")
+  }
+
   if not troubles.jamming.is_empty() {
     sentences.push("The proposal jams {wording.during(troubles.jamming)}.")
   }

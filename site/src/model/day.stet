@@ -3,7 +3,7 @@ import ./counts { Count, Counts, morning_counts }
 import ./plan { Plan }
 import ./street { Direction }
 import ./traffic { has_jam, jammed_at }
-import ./walkers { Speed, stranded_at, strands }
+import ./walkers { Speed, can_catch, catches_only_latecomers, stranded_at, strands }
 
 pub table Period | title: Str | hours: Int | is_rush: Bool {
   morning        | "Morning"  | 2          | true
@@ -50,12 +50,23 @@ pub fn Day.set_count(edit self, period: Period, direction: Direction, count: Cou
   }
 }
 
-// The periods in which the proposal strands a slow walker, and those in which it jams.
-pub data Troubles { stranding: List<Period>, jamming: List<Period> }
+// The periods in which the proposal strands a slow walker, those in which it only catches her if
+// she sets off late in a walk signal, and those in which it jams.
+pub data Troubles { stranding: List<Period>, catching: List<Period>, jamming: List<Period> }
 
 pub fn Day.troubles_outside(self, shown: Period, speed: Speed) -> Troubles {
   claim every period: Period {
     result.stranding.has(period) == (period != shown and strands(@setup(period).plan, speed))
+  }
+
+  // No period in which she can be caught is left out, and none is listed as both.
+  claim every period: Period {
+    (result.stranding.has(period) or result.catching.has(period))
+      == (period != shown and can_catch(@setup(period).plan, speed))
+  }
+
+  claim every period: Period {
+    not (result.stranding.has(period) and result.catching.has(period))
   }
 
   claim every period: Period {
@@ -66,6 +77,7 @@ pub fn Day.troubles_outside(self, shown: Period, speed: Speed) -> Troubles {
   others = Period.all.filter(period => period != shown)
   Troubles {
     stranding: others.filter(it => not stranded_at(@setup(it).plan, speed).is_empty()),
+    catching: others.filter(it => catches_only_latecomers(@setup(it).plan, speed)),
     jamming: others.filter(it => not jammed_at(@setup(it).plan, @setup(it).counts).is_empty()),
   }
 }

@@ -54,6 +54,14 @@ pub spec fn strands(plan: Plan, speed: Speed) -> Bool {
   Signal.all.any(signal => not is_in_time(plan.timing(signal), speed, 0))
 }
 
+// Whether traffic can be released on someone who obeys a walk signal, however late in it she comes.
+pub spec fn can_catch(plan: Plan, speed: Speed) -> Bool {
+  any signal: Signal {
+    timing = plan.timing(signal)
+    any arrival in 0..=timing.walk { not is_in_time(timing, speed, arrival) }
+  }
+}
+
 pub fn stranded_at(plan: Plan, speed: Speed) -> List<Signal> {
   claim result.is_empty() == not strands(plan, speed)
 
@@ -151,4 +159,12 @@ pub fn tightest_window(plan: Plan, speed: Speed) -> Window? {
   }
 
   windows.min_by(window => (window.seconds, window.signal != home_signal, window.signal.drive))
+}
+
+// Whether she's stranded nowhere, but can be caught by setting off late in some walk signal.
+pub fn catches_only_latecomers(plan: Plan, speed: Speed) -> Bool {
+  claim if strands(plan, speed) { not result and can_catch(plan, speed) }
+  claim if not strands(plan, speed) { result == can_catch(plan, speed) }
+
+  stranded_at(plan, speed).is_empty() and tightest_window(plan, speed) is not none
 }

@@ -127,11 +127,16 @@ test "in the worst jam, each figure stays on one line and on the page" {
   }
 }
 
+const caught_late = "Under the proposal, she can be caught late in the walk"
+const caught_after_morning = "{caught_late} at Midday and in the Evening."
+const caught_at_rush_hours = "{caught_late} in the Morning and in the Evening."
+
 test "the summary names the other periods in which the proposal jams" {
   tab = open_tab("/")
-  expect text_of(tab, ".warnings") == "The proposal jams in the Evening."
+  expect text_of(tab, ".warnings") == "{caught_after_morning} The proposal jams in the Evening."
   choose(tab, :midday)
-  expect text_of(tab, ".warnings") == "The proposal jams in the Morning and in the Evening."
+  expect text_of(tab, ".warnings")
+    == "{caught_at_rush_hours} The proposal jams in the Morning and in the Evening."
 }
 
 test "a Morning that gets her across doesn't hide a Midday that strands her" {
@@ -142,17 +147,20 @@ test "a Morning that gets her across doesn't hide a Midday that strands her" {
   expect text_of(tab, "#summary h2").starts_with(
     "A slow walker gets across at all four signals. To beat the traffic, she has to be at the curb"
   )
-  expect text_of(tab, ".warnings") == "The proposal leaves a slow walker stranded at Midday."
+  expect text_of(tab, ".warnings")
+    == "The proposal leaves a slow walker stranded at Midday. {caught_late} in the Evening."
 }
 
 test "the summary says where today's timing jams, on the counts shown" {
   tab = open_tab(retimed)
   enter_count(tab, :eastbound, "840")
-  expect text_of(tab, ".warnings") == "" and text_of(tab, ".advice").starts_with("Every signal")
+  expect text_of(tab, ".warnings") == caught_after_morning
+    and text_of(tab, ".advice").starts_with("Every signal")
   enter_count(tab, :eastbound, "841")
-  expect text_of(tab, ".warnings") == "On these counts, today’s timing jams at Mill Street."
+  expect text_of(tab, ".warnings")
+    == "On these counts, today’s timing jams at Mill Street. {caught_after_morning}"
   choose(tab, :midday)
-  expect text_of(tab, ".warnings") == ""
+  expect text_of(tab, ".warnings") == caught_at_rush_hours
 }
 
 test "a full block jams a street whose greens are all long enough" {
@@ -179,9 +187,7 @@ test "a safe Morning doesn't hide that she can be caught later in the day, on sc
   tab = open_safe_morning(quick_timing)
   if each(false, true) { tab.set_printing(true) }
   expect text_of(tab, "#summary .caveat") == ""
-  expect text_of(tab, ".warnings")
-    == "Under the proposal, she can be caught late in the walk at Midday and in the Evening. "
-      + "The proposal jams in the Evening."
+  expect text_of(tab, ".warnings") == "{caught_after_morning} The proposal jams in the Evening."
 }
 
 test "a period that strands her isn't also named as catching her late in the walk" {
@@ -191,8 +197,7 @@ test "a period that strands her isn't also named as catching her late in the wal
   choose(tab, :morning)
   expect text_of(tab, ".warnings")
     == "The proposal leaves a slow walker stranded at Midday. "
-      + "Under the proposal, she can be caught late in the walk in the Evening. "
-      + "The proposal jams in the Evening."
+      + "{caught_late} in the Evening. The proposal jams in the Evening."
 }
 
 test "a day that's safe throughout names no other period, until she's a little slower" {
@@ -200,6 +205,5 @@ test "a day that's safe throughout names no other period, until she's a little s
   expect text_of(tab, ".warnings") == ""
   tab.type("Slow walker’s speed", "24")
   expect text_of(tab, "#summary .caveat").ends_with("first 6 seconds of Orchard’s 7-second walk.")
-  expect text_of(tab, ".warnings")
-    == "Under the proposal, she can be caught late in the walk at Midday and in the Evening."
+  expect text_of(tab, ".warnings") == caught_after_morning
 }
