@@ -207,3 +207,15 @@ test "a day that's safe throughout names no other period, until she's a little s
   expect text_of(tab, "#summary .caveat").ends_with("first 6 seconds of Orchard’s 7-second walk.")
   expect text_of(tab, ".warnings") == caught_after_morning
 }
+
+test "the printed summary gives the slow walker's speed, which the screen has in its controls" {
+  tab = open_tab("/")
+  expect not text_of(tab, "#summary").contains("feet a second")
+  tab.set_printing(true)
+  expect text_of(tab, "#summary").contains("The slow walker’s speed is 2.5 feet a second.")
+
+  tab.set_printing(false)
+  tab.type("Slow walker’s speed", "40")
+  tab.set_printing(true)
+  expect text_of(tab, "#summary").contains("The slow walker’s speed is 4.0 feet a second.")
+}
