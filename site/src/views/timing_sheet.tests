@@ -1,4 +1,7 @@
 import test_tabs { BrowserTab, css, open_tab }
+import ../link { Link }
+import ../model/day { Day, Period, Setup }
+import ../model/helpers as plans { varied_counts, varied_plan }
 import ./helpers { choose, hands, numbers_in, retimed, text_of }
 
 with test_tabs
@@ -53,4 +56,33 @@ test "in the worst jam, no table is too wide for paper" {
   tab.set_printing(true)
   tables = tab.bounding_boxes(css("table"))
   expect tables.size == 4 and tables.all(table => table.x + table.width <= 717.0)
+}
+
+// A link holds all that the figures depend on, so each of its parts is looked for on the paper.
+test "the printed page has all that it takes to work out its figures again" {
+  set_time_limit(120s)
+  (speed, seed) = each((15, 1), (31, 2), (40, 3))
+  var day = Day(today)
+  for period in Period.all {
+    counts = varied_counts(u32(10 * seed + Int(period)))
+    plan = varied_plan(u32(10 * seed + Int(period)), counts.stream(:eastbound))
+    day.setups[Int(period)] = Setup { plan, counts }
+  }
+
+  tab = open_tab("/?plan={link.write(Link { day, speed, period: :morning })}")
+  tab.set_printing(true)
+  words = text_of(tab, "#summary").cut_text(" feet a second")
+  expect words.1 is not none and words.0.ends_with(" {speed / 10}.{speed % 10}")
+
+  for period in Period.all {
+    Setup { plan, counts } = day.setup(period)
+    cells = tab.texts(css("#day tbody tr:nth-child({Int(period) + 1}) td"))
+    expect cells[2..4] == [counts.eastbound.with_commas(), counts.westbound.with_commas()]
+    for signal in Signal.all {
+      timing = plan.timing(signal)
+      printed = row(tab, 8 * Int(period) + 2 * Int(signal) + 1)
+      expect [1, 3, 4, 6, 7].map(column => printed[column])
+        == [timing.green, timing.walk, timing.hand, timing.cycle, timing.offset].map(it => "{it}")
+    }
+  }
 }
