@@ -6,6 +6,12 @@ h2 span { display: block }
 .kicker { margin-bottom: 8px }
 .advice { margin: 0; color: var(--today-text); font: italic 16.5px/1.35 var(--serif) }
 .warnings { min-height: 1lh; margin: 4px 0 0; font: 700 16.5px/1.35 var(--serif) }
+.speed { margin: 4px 0 0; font: 16.5px/1.35 var(--serif) }
+
+/* The screen has the speed in its controls, which don't print. */
+@media screen {
+  .speed { display: none }
+}
 
 dl { display: grid; grid-template-columns: repeat(4, 1fr); gap: 10px 8px; margin: 12px 0 0 }
 dl div { display: grid; align-content: space-between; padding-left: 10px; border-left: 1px solid var(--rule) }

@@ -25,6 +25,9 @@ pub view Summary() {
     </h2>
     <p class="advice">{@verdict.advice}</p>
     <p class="warnings" aria-live="polite">{@warning}</p>
+    <p class="speed">
+      "The slow walker’s speed is {wording.decimal(proposal.speed)} feet a second."
+    </p>
     <dl>
       <Comparison
         label="Crossings where she beats traffic"
