@@ -1,6 +1,6 @@
 import test_tabs { BrowserTab, css, open_tab }
 import ../model/street { Direction }
-import ./helpers { choose, enter_count, open_today, retimed, text_of }
+import ./helpers { choose, drivers_wait, enter_count, open_today, retimed, sliders, text_of }
 
 with test_tabs
 
@@ -218,4 +218,49 @@ test "the printed summary gives the slow walker's speed, which the screen has in
   tab.type("Slow walker’s speed", "40")
   tab.set_printing(true)
   expect text_of(tab, "#summary").contains("The slow walker’s speed is 4.0 feet a second.")
+}
+
+fn open_with_full_retiming(speed: Str) -> BrowserTab {
+  tab = open_tab("/")
+  tab.type("Slow walker’s speed", speed)
+  tab.click("Full retiming")
+  tab
+}
+
+fn why_longer_than(cycle: Str) -> Text {
+  "Full retiming’s longer cycle leaves every green a tenth to spare, for traffic that comes in "
+    + "bunches. Quick fix’s {cycle} seconds also keeps up, and may cost less."
+}
+
+test "the summary says why Full retiming is longer than a Quick fix that keeps up" {
+  tab = open_with_full_retiming("32")
+  expect tab.value("Cycle length") == "70" and drivers_wait(tab) == "22 → 31 s"
+  expect text_of(tab, "#summary .spare") == why_longer_than("60")
+  for slider in sliders() {
+    tab.press_in(
+      slider,
+      if tab.value(slider) == tab.attribute(slider, "max") { "left" } else { "right" },
+    )
+    expect text_of(tab, "#summary .spare") == ""
+    tab.click("Undo")
+    expect text_of(tab, "#summary .spare") == why_longer_than("60")
+  }
+
+  choose(tab, :evening)
+  expect text_of(tab, "#summary .spare") == ""
+
+  faster = open_with_full_retiming("35")
+  expect faster.value("Cycle length") == "65"
+  expect text_of(faster, "#summary .spare") == why_longer_than("60")
+}
+
+test "it doesn't speak of a Quick fix that jams, or whose cycle is no shorter" {
+  (speed, cycle) = each(("31", "70"), ("38", "60"))
+  tab = open_with_full_retiming(speed)
+  expect tab.value("Cycle length") == cycle and not text_of(tab, "#summary").contains("Quick fix")
+}
+
+test "the footnote says how Full retiming chooses its cycle" {
+  expect text_of(open_tab("/"), "#model")
+    .contains("until each green could pass a tenth more cars than the busier direction sends")
 }
