@@ -1,4 +1,5 @@
 import test_tabs { BrowserTab, css, open_tab }
+import ../model/day { Period }
 import ../model/street { Direction }
 import ./helpers { choose, drivers_wait, enter_count, open_today, retimed, sliders, text_of }
 
@@ -263,4 +264,35 @@ test "it doesn't speak of a Quick fix that jams, or whose cycle is no shorter" {
 test "the footnote says how Full retiming chooses its cycle" {
   expect text_of(open_tab("/"), "#model")
     .contains("until each green could pass a tenth more cars than the busier direction sends")
+}
+
+// The cycle that a preset gives the period shown, and whether it jams.
+fn try_preset(tab: BrowserTab, preset: Str) -> (Text, Bool) {
+  tab.click(css(".presets button", text: preset))
+  (tab.value("Cycle length"), text_of(tab, "#summary h2").contains("Traffic backs up"))
+}
+
+test "Full retiming speaks of Quick fix's cycle just when choosing that shows it would do" {
+  set_time_limit(120s)
+  (period, count) = each((Period.morning, "780"), (Period.midday, "240"), (Period.evening, "540"))
+  tab = open_tab("/")
+  choose(tab, period)
+  for direction in Direction.all { enter_count(tab, direction, count) }
+
+  var times_said = 0
+  for speed in 15..=40 by 5 {
+    tab.type("Slow walker’s speed", "{speed}")
+    (quick_cycle, quick_jams) = try_preset(tab, "Quick fix")
+    expect not text_of(tab, "#summary").contains("Quick fix")
+
+    (full_cycle, full_jams) = try_preset(tab, "Full retiming")
+    if full_cycle != quick_cycle and not quick_jams and not full_jams {
+      expect text_of(tab, "#summary .spare") == why_longer_than(quick_cycle)
+      times_said += 1
+    } else {
+      expect not text_of(tab, "#summary").contains("Quick fix")
+    }
+  }
+
+  expect 0 < times_said < 6
 }
