@@ -2,10 +2,11 @@
 import ./model/counts { Counts }
 import ./model/day { Day, Period }
 import ./model/plan { Plan, today }
+import ./model/retiming { quick_fix }
 import ./model/street { Direction, Signal }
 import ./model/timing { max_cycle }
-import ./model/traffic { Traffic, jammed_at, overloads }
-import ./model/walkers { Speed, outcome, stranded_at, tightest_window }
+import ./model/traffic { Traffic, has_jam, jammed_at, overloads }
+import ./model/walkers { SlowSpeed, Speed, outcome, stranded_at, tightest_window }
 import ./wording
 
 // `caveat` says when a slow walker has to be at the curb, for `walkers` to be true.
@@ -64,6 +65,19 @@ pub fn warnings(day: Day, shown: Period, speed: Speed) -> List<Text> {
   }
 
   sentences
+}
+
+// What Full retiming's cycle buys, where Quick fix's shorter one would do.
+pub fn why_longer(retimed: Plan, speed: SlowSpeed, counts: Counts) -> Text? {
+  spec shorter = quick_fix(speed)
+  claim (result is not none)
+    == (shorter.cycle < retimed.cycle and not has_jam(shorter, counts) and not has_jam(retimed, counts))
+
+  quick = quick_fix(speed)
+  if retimed.cycle <= quick.cycle { return none }
+  if not jammed_at(quick, counts).is_empty() or not jammed_at(retimed, counts).is_empty() { return none }
+  "Full retiming’s longer cycle leaves every green a tenth to spare, for traffic that comes in "
+    + "bunches. Quick fix’s {quick.cycle} seconds also keeps up, and may cost less."
 }
 
 fn when_to_arrive(plan: Plan, speed: Speed) -> Text? {

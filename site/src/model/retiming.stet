@@ -26,6 +26,13 @@ spec fn differs_only_in_offsets(a: Plan, b: Plan) -> Bool {
   }
 }
 
+spec fn leaves_a_tenth(plan: Plan, counts: Counts) -> Bool {
+  every signal: Signal {
+    passed = cars_per_green(plan.timing(signal)) * 3600
+    every way: Direction { 10 * passed >= 11 * counts.stream(way).count * plan.cycle }
+  }
+}
+
 // Takes the time that a slow walker needs out of the avenue's green. The cycle only grows if it
 // has no room for that.
 pub fn quick_fix(speed: SlowSpeed) -> Plan {
@@ -48,6 +55,7 @@ pub fn full_retiming(speed: SlowSpeed, counts: Counts) -> Plan {
   claim gets_across_everywhere(result, speed)
   claim shortens_no_walk(result)
   claim has_todays_hands(result)
+  claim result.cycle == max_cycle or leaves_a_tenth(result, counts)
 
   var plan = quick_fix(speed)
   while plan.cycle < max_cycle and not has_spare_capacity(plan, counts) {

@@ -77,3 +77,16 @@ test "lining up keeps the hands, even one that the cycle has no room for" {
   expect Signal.all.map(signal => Plan { ..lined_up, cycle: 80 }.timing(signal).hand)
     == [6, 27, 10, 9]
 }
+
+// The summary says that the longer cycle has a tenth to spare, which is proved of any but the longest.
+test "where Quick fix has no green that's too short, Full retiming stops short of the longest cycle" {
+  for speed in 15..=40 {
+    plan = quick_fix(speed)
+    for count in 100..=1000 {
+      counts = Counts { eastbound: count, westbound: count }
+      if overloads(plan, counts.stream(:eastbound)).is_empty() {
+        expect has_spare_capacity(Plan { ..plan, cycle: max_cycle - 5 }, counts)
+      }
+    }
+  }
+}

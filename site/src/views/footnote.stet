@@ -49,6 +49,13 @@ pub view Footnote() {
       "nothing. A hand is never shorter than today’s, and a walk is at least 7 seconds."
     </p>
     <p>
+      <b>"Full retiming "</b>
+      "starts from Quick fix, and lengthens the cycle until each green could pass a tenth more "
+      "cars than the busier direction sends, or the cycle reaches 120 seconds. That leaves room "
+      "for traffic that comes in bunches. The model’s cars never do, so where Quick fix also keeps "
+      "up, its shorter cycle may cost drivers and walkers less."
+    </p>
+    <p>
       <b>"Real traffic "</b>
       "comes in bunches, so a signal that only just keeps up here would sometimes fall behind. Use "
       "this to compare plans, and not to time a real street."

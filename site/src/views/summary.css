@@ -4,7 +4,7 @@ h2 span { display: block }
 .today, .proposal { color: var(--plan-text) }
 .kicker span { border-bottom: 3px solid var(--plan) }
 .kicker { margin-bottom: 8px }
-.advice { margin: 0; color: var(--today-text); font: italic 16.5px/1.35 var(--serif) }
+.advice, .spare { margin: 0; color: var(--today-text); font: italic 16.5px/1.35 var(--serif) }
 .warnings { min-height: 1lh; margin: 4px 0 0; font: 700 16.5px/1.35 var(--serif) }
 .speed { margin: 4px 0 0; font: 16.5px/1.35 var(--serif) }
 

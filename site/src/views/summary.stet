@@ -3,7 +3,7 @@ import ../model/plan { today }
 import ../model/street { home_signal }
 import ../model/walkers { longest_wait, stranded_at }
 import ../proposal
-import ../verdict { Verdict, warnings }
+import ../verdict { Verdict, warnings, why_longer }
 import ../wording
 
 pub view Summary() {
@@ -24,6 +24,10 @@ pub view Summary() {
       <span>{@verdict.drivers}</span>
     </h2>
     <p class="advice">{@verdict.advice}</p>
+    if proposal.preset == :full_retiming
+        and why_longer(proposal.plan, proposal.speed, proposal.counts) is some(reason) {
+      <p class="spare">{reason}</p>
+    }
     <p class="warnings" aria-live="polite">{@warning}</p>
     <p class="speed">
       "The slow walker’s speed is {wording.decimal(proposal.speed)} feet a second."
