@@ -70,12 +70,13 @@ pub fn warnings(day: Day, shown: Period, speed: Speed) -> List<Text> {
 // What Full retiming's cycle buys, where Quick fix's shorter one would do.
 pub fn why_longer(retimed: Plan, speed: SlowSpeed, counts: Counts) -> Text? {
   spec shorter = quick_fix(speed)
-  claim (result is not none)
-    == (shorter.cycle < retimed.cycle and not has_jam(shorter, counts) and not has_jam(retimed, counts))
+  spec either_jams = has_jam(shorter, counts) or has_jam(retimed, counts)
+  claim (result is not none) == (shorter.cycle < retimed.cycle and not either_jams)
 
   quick = quick_fix(speed)
   if retimed.cycle <= quick.cycle { return none }
-  if not jammed_at(quick, counts).is_empty() or not jammed_at(retimed, counts).is_empty() { return none }
+  if not jammed_at(quick, counts).is_empty() { return none }
+  if not jammed_at(retimed, counts).is_empty() { return none }
   "Full retiming’s longer cycle leaves every green a tenth to spare, for traffic that comes in "
     + "bunches. Quick fix’s {quick.cycle} seconds also keeps up, and may cost less."
 }

@@ -78,8 +78,8 @@ test "lining up keeps the hands, even one that the cycle has no room for" {
     == [6, 27, 10, 9]
 }
 
-// The summary says that the longer cycle has a tenth to spare, which is proved of any but the longest.
-test "where Quick fix has no green that's too short, Full retiming stops short of the longest cycle" {
+// The summary then says that it has a tenth to spare, which is only proved below the longest cycle.
+test "where Quick fix's greens keep up, Full retiming stops short of the longest cycle" {
   for speed in 15..=40 {
     plan = quick_fix(speed)
     for count in 100..=1000 {

@@ -39,6 +39,7 @@ fn follow_scrolls() {
   })
 }
 
+// It only listens during a scroll, since a listener for scrolls sends any page test to Chromium.
 task follow_coasting {
   run while @is_scrolling or @is_coasting
 
