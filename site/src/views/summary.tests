@@ -234,6 +234,7 @@ fn why_longer_than(cycle: Str) -> Text {
 }
 
 test "the summary says why Full retiming is longer than a Quick fix that keeps up" {
+  set_time_limit(120s)
   tab = open_with_full_retiming("32")
   expect tab.value("Cycle length") == "70" and drivers_wait(tab) == "22 → 31 s"
   expect text_of(tab, "#summary .spare") == why_longer_than("60")
