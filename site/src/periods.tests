@@ -33,6 +33,16 @@ test "at Midday the quick fix keeps up, and nothing is called a rush" {
     .contains("4 of 40 cars go the rest of the way nonstop, down from 40 today.")
 }
 
+test "the summary, the street and the cars' note each call Midday by its name" {
+  tab = open_tab("/")
+  choose(tab, :midday)
+  expect tab.texts(css("#summary dt"))[2] == "Average driver’s midday wait, both ways"
+  expect text_of(tab, ".player p").contains("six minutes of midday traffic")
+  expect text_of(tab, "#cars .note").contains(
+    "Over a midday hour, the average driver stands still for 19 seconds, up from 10 today."
+  )
+}
+
 test "in the Evening the quick fix jams westbound" {
   tab = open_tab("/")
   choose(tab, :evening)

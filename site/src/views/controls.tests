@@ -1,5 +1,5 @@
 import test_tabs { BrowserTab, css, open_tab }
-import ./helpers { open_today, text_of, thumb_x }
+import ./helpers { choose, drivers_wait, open_today, text_of, thumb_x }
 
 with test_tabs
 
@@ -84,4 +84,29 @@ test "at any cycle and width, every green's, walk's and hand's number is clear o
       for phase in [Phase.green, :walk, :flashing] { expect_number_to_show(tab, signal, phase) }
     }
   }
+}
+
+test "the words under the walking speed say whose pace it is" {
+  tab = open_tab("/")
+  for (speed, words) in [
+    ("21", "About the pace of someone with a walker"),
+    ("22", "About the pace of someone with a cane"),
+    ("27", "About the pace of someone with a cane"),
+    ("28", "An older person, walking unaided"),
+    ("34", "An older person, walking unaided"),
+    ("35", "The pace that signals are often timed for"),
+  ] {
+    tab.type("Slow walker’s speed", speed)
+    expect text_of(tab, "#speed + small") == words
+  }
+}
+
+test "lining up today's greens for the Evening shortens its drive" {
+  tab = open_tab("/")
+  choose(tab, :evening)
+  tab.click(css(".presets button", text: "Today"))
+  tab.click("Line up the greens")
+  expect text_of(tab, ".offset") == "0 s | 35 s | 8 s | 41 s"
+  expect text_of(tab, "#summary h2").ends_with("The average drive is 8 seconds shorter.")
+  expect drivers_wait(tab) == "31 → 23 s"
 }

@@ -55,6 +55,22 @@ test "a period on today's timing has the same figures for both" {
   expect row(tab, :midday) == "Midday | 6 | 400 | 400 | 60 s | 2 → 2 of 4 | 53 → 53 s | 30.8 | 30.8"
 }
 
+test "both halves of the crossings follow the walking speed" {
+  tab = open_tab("/")
+  for (speed, crossings) in [("21", "2 → 3 of 4"), ("28", "3 → 4 of 4"), ("35", "4 → 4 of 4")] {
+    tab.type("Slow walker’s speed", speed)
+    expect text_of(tab, "#day tbody tr:first-child td:nth-child(6)") == crossings
+  }
+}
+
+test "a proposal that jams all day has all three periods named, and no totals compared" {
+  tab = open_tab("/?plan=25-60-33-0-7-24-10-52-15-16")
+  expect text_of(tab, "#day h2") == "The proposal jams in the Morning, at Midday and in the Evening"
+  expect text_of(tab, "#day .note")
+    .ends_with("A jam can cost more than its figure shows, so the totals can’t be compared.")
+  expect text_of(tab, "#day tbody tr:last-child span") == "Whole day | 10 | 66.6 | at least 3,907.2"
+}
+
 test "today's jam marks its figure and its total, and the headline says whose timing jams" {
   tab = open_tab(retimed)
   enter_count(tab, :eastbound, "840")

@@ -1,4 +1,4 @@
-import test_tabs { BrowserTab, css, open_tab }
+import test_tabs { BrowserTab, css, open_tab, wait }
 import ../model/day { Period }
 import ../model/street { Direction }
 import ./helpers { choose, drivers_wait, enter_count, open_today, retimed, sliders, text_of }
@@ -26,6 +26,16 @@ test "the quick fix jams the avenue, and the full retiming makes walkers wait in
   tab.click("Full retiming")
   expect text_of(tab, "#summary h2").ends_with("The average drive is 5 seconds longer.")
   expect text_of(tab, "#summary dd").starts_with("2 → 4 of 4 | 53 → 61 s | 22 → 27 s")
+}
+
+test "it names three signals that strand her, or all four, and says how to lengthen a walk" {
+  tab = open_tab("/?plan=19-60-15-0-7-24-10-52-15-16")
+  expect text_of(tab, "#summary h2")
+    .starts_with("A slow walker is stranded at Mill, Orchard and Market.")
+  expect text_of(tab, ".advice")
+    == "To lengthen a walk signal, drag its green to the left. A longer cycle makes more room."
+  tab.type("Slow walker’s speed", "18")
+  expect text_of(tab, "#summary h2").starts_with("A slow walker is stranded at all four signals.")
 }
 
 test "finishing during the yellow isn't passed off as a fix" {
@@ -254,6 +264,16 @@ test "the summary says why Full retiming is longer than a Quick fix that keeps u
   faster = open_with_full_retiming("35")
   expect faster.value("Cycle length") == "65"
   expect text_of(faster, "#summary .spare") == why_longer_than("60")
+}
+
+test "after a reload, Full retiming's timing is her own, and Quick fix isn't spoken of" {
+  tab = open_with_full_retiming("32")
+  wait(1s)
+  tab.reload()
+  expect tab.value("Cycle length") == "70" and drivers_wait(tab) == "22 → 31 s"
+  expect text_of(tab, ".presets [aria-pressed=true]") == ""
+  expect text_of(tab, ".presets small") == "Your own timing"
+  expect not text_of(tab, "#summary").contains("Quick fix")
 }
 
 test "it doesn't speak of a Quick fix that jams, or whose cycle is no shorter" {

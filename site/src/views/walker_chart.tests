@@ -1,4 +1,4 @@
-import test_tabs { BrowserTab, css }
+import test_tabs { BrowserTab, css, open_tab }
 import ../model/plan { today }
 import ../model/street { Signal }
 import ./helpers {
@@ -58,6 +58,26 @@ test "the marked second says where the slow walker is" {
     "The light has changed, and the next walk signal is in 27 seconds",
   ]
   expect number_of(tab, "#walkers .marked", "cy") == 79.0 - 60.0 * 45.0 / 72.0
+}
+
+test "with no time to spare, the note has her at the curb as the walk signal comes on" {
+  tab = open_tab("/?plan=25-80-15-0-14-8-17-39-15-48")
+  expect text_of(tab, "#walkers .note").ends_with(
+    "To beat the traffic, she has to be at the curb as the walk signal comes on. If she misses "
+      + "that, she can wait as long as 80 seconds."
+  )
+}
+
+test "the readout counts down to a long walk signal, and sees her across before it ends" {
+  tab = open_tab("/?plan=25-80-15-0-40-8-17-39-15-48")
+  for (second, words) in [
+    (24, "Traffic is stopping, and the next walk signal is in 6 seconds"),
+    (61, "The walk signal is on, and the slow walker has 2 feet to go"),
+    (62, "The walk signal is on, and the slow walker is across"),
+  ] {
+    tab.type("Marked second", "{second}")
+    expect text_of(tab, "#walkers .readout .proposal dd") == words
+  }
 }
 
 // Each line leaves the near curb three seconds into a walk signal. It ends at the far curb, or
