@@ -1,8 +1,9 @@
 // The engineer moves time between each signal's walk and its flashing hand.
 import test_tabs { BrowserTab, css, open_tab, wait }
+import ./model/known_plans { all_squeezed, retimed }
 import ./model/street { Direction, Signal }
 import ./views/helpers {
-  attribute_of, choose, drivers_wait, hand_at, hands, period_shown, retimed, text_of,
+  attribute_of, choose, drivers_wait, hand_at, hands, link_to, period_shown, text_of,
 }
 
 with test_tabs
@@ -20,7 +21,7 @@ fn sheet_row(tab: BrowserTab, number: Int) -> Text {
 }
 
 fn open_with_longer_hand() -> BrowserTab {
-  tab = open_tab(retimed)
+  tab = open_tab(link_to(retimed))
   tab.type(orchard_hand, "25")
   tab
 }
@@ -73,7 +74,7 @@ test "the readout has the hand flashing as soon as the shorter walk ends" {
 }
 
 test "a hand is never shorter than today's" {
-  tab = open_tab(retimed)
+  tab = open_tab(link_to(retimed))
   for signal in Signal.all { tab.press_in(hand_at(signal), "left") }
   expect hands(tab) == ["6", "13", "10", "5"] and tab.is_disabled("Undo")
 }
@@ -184,7 +185,7 @@ fn seen_by_drivers(tab: BrowserTab) -> List<Text> {
 // The second plan jams, and the third has a cycle too short for its walks.
 test "a hand changes nothing for drivers, and nothing at the other signals" {
   set_time_limit(120s)
-  tab = open_tab(each(retimed, "/", "/?plan=25-50-60-70-60-80-60-90-60-110"))
+  tab = open_tab(each(link_to(retimed), "/", link_to(all_squeezed)))
   at_first = seen_by_drivers(tab)
   for signal in Signal.all {
     before = Signal.all.map(it => split(tab, signal: it))

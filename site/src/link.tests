@@ -1,3 +1,5 @@
+import ./model/known_plans { all_squeezed, jam_at_orchard, quick_timing, retimed, worst_day }
+
 test "a link reads back as it was written" (link: Link) { expect parse(write(link)) == link }
 
 test "a link that's cut short or out of range is refused" {
@@ -53,6 +55,23 @@ test "both older kinds of link open with today's hands" {
   for older in [whole_day, "25-80-15-0-19-8-17-39-15-48"] {
     expect hands_in(older).all(hands => hands == [6, 13, 10, 5])
   }
+}
+
+test "the oldest kind of link has its timing all day, on the opening counts" {
+  for (oldest, plan, speed) in [
+    ("25-60-15-0-19-24-17-52-15-16", quick_timing, 25),
+    ("40-80-15-0-19-8-17-39-15-48", retimed, 40),
+    ("15-120-7-0-120-0-7-0-7-0", jam_at_orchard, 15),
+    ("25-50-60-70-60-80-60-90-60-110", all_squeezed, 25),
+  ] {
+    expect parse(oldest) == Link { day: Day(plan), speed, period: :morning }
+  }
+}
+
+test "a link with no hands can have the longest walks and the largest counts" {
+  jammed = "120-120-0-120-0-120-0-120-0-1000-1000"
+  expect parse("25_{jammed}_{jammed}_{jammed}_morning")
+    == Link { day: worst_day, speed: 25, period: :morning }
 }
 
 test "a link is refused whole if a hand is shorter than today's, unreadable or missing" {

@@ -1,8 +1,8 @@
-import ./link
 import ./model/counts { Counts, morning_counts }
 import ./model/helpers {
   cars_stuck_an_hour, crowded_street, repeating_counts, varied_counts, varied_plan,
 }
+import ./model/known_plans { full_block_at_quarry, plan_of, quick_timing }
 import ./model/plan { Plan, today }
 
 test "the queues' headline says “keeps up” just when the cars do" (
@@ -25,23 +25,18 @@ fn queue_note(plan: Plan, counts: Counts, direction: Direction) -> Note {
   on_queues(Traffic(today, counts), Traffic(plan, counts), direction)
 }
 
-fn plan_in(from_link: Str) -> Plan {
-  linked = link.parse(from_link) else panic("{from_link} isn't a plan")
-  linked.day.setup(:morning).plan
-}
-
 fn queue_sentences(
-  from_link: Str,
+  plan: Plan,
   direction: Direction,
   counts: Counts = morning_counts,
 ) -> List<Text> {
-  queue_note(plan_in(from_link), counts, direction).sentences
+  queue_note(plan, counts, direction).sentences
 }
 
 // Today's longest westbound queue is 8 cars, though Orchard Lane's own is only 4.
 test "a longest queue that has shrunk isn't said to be up" {
-  expect queue_sentences("25-76-12-48-11-31-10-15-23-23", :westbound)[0]
-    .contains("down from 8 today")
+  plan = plan_of(76, walks: [12, 11, 10, 23], offsets: [48, 31, 15, 23])
+  expect queue_sentences(plan, :westbound)[0].contains("down from 8 today")
 }
 
 test "the longest queue is compared with today's longest" (seed: u32, direction: Direction) {
@@ -54,10 +49,13 @@ test "the longest queue is compared with today's longest" (seed: u32, direction:
 
 // In both, the last signal on the route hasn't left a car behind when the chart ends.
 test "a note says so if its overload doesn't show in the chart yet" {
-  expect queue_sentences("25-114-47-5-41-79-43-46-55-42", :eastbound)[0]
+  east = plan_of(114, walks: [47, 41, 43, 55], offsets: [5, 79, 46, 42])
+  expect queue_sentences(east, :eastbound)[0]
     == "Quarry Road’s green passes 22 cars, so each lane falls behind by 25 cars an hour, though "
       + "it doesn’t show here yet."
-  expect queue_sentences("25-115-85-2-59-0-60-16-81-30", :westbound)[..2] == [
+
+  west = plan_of(115, walks: [85, 59, 60, 81], offsets: [2, 0, 16, 30])
+  expect queue_sentences(west, :westbound)[..2] == [
     "Quarry Road’s green passes 9 cars, so each lane falls behind by 168 cars an hour.",
     "Mill Street’s green passes 7 cars, so each lane falls behind by 63 cars an hour, though it "
       + "doesn’t show here yet.",
@@ -152,7 +150,8 @@ test "the queues' note names each green that's too short, once, and no other" (
 
 // An 81-second cycle brings 10⅛ westbound cars.
 test "a green that's short by a fraction of a car isn't said to pass all that enter" {
-  expect queue_sentences("25-81-44-0-7-0-7-0-55-0", :westbound)[1]
+  plan = plan_of(81, walks: [44, 7, 7, 55])
+  expect queue_sentences(plan, :westbound)[1]
     == "Mill Street’s green is too short as well: it passes 10 cars where 10.1 enter each cycle, "
       + "so it would back up next."
 }
@@ -199,20 +198,22 @@ test "the note says whose queue has reached back, just where a car is held on a 
 
 // Mill Street's first car to be held would have crossed at 6:00 exactly.
 test "behind a short green, a block that fills only after the six minutes isn't mentioned" {
-  sentences = queue_sentences("25-119-7-32-64-68-7-93-66-37", :eastbound)
+  plan = plan_of(119, walks: [7, 64, 7, 66], offsets: [32, 68, 93, 37])
+  sentences = queue_sentences(plan, :eastbound)
   expect not sentences.any(sentence => sentence.contains("reached back"))
 }
 
 test "a green that's short by less than a twentieth of a car isn't said to pass all that enter" {
   counts = Counts { eastbound: 661, westbound: 450 }
-  expect queue_sentences("25-60-15-0-19-24-17-52-15-16", :eastbound, counts: counts)[1]
+  expect queue_sentences(quick_timing, :eastbound, counts: counts)[1]
     .contains("it passes 11 cars where just over 11 enter each cycle")
 }
 
 // Fourteen cars in 62 seconds are 812.9 an hour.
 test "a signal that barely falls behind isn't said to do so by 0 cars" {
   counts = Counts { eastbound: 813, westbound: 450 }
-  expect queue_sentences("25-62-17-0-7-24-10-52-15-14", :eastbound, counts: counts)[0]
+  plan = plan_of(62, walks: [17, 7, 10, 15], offsets: [0, 24, 52, 14])
+  expect queue_sentences(plan, :eastbound, counts: counts)[0]
     == "Mill Street’s green passes 14 cars, so each lane falls behind by less than 1 car an hour, "
       + "too slowly to show much here."
 }
@@ -220,13 +221,14 @@ test "a signal that barely falls behind isn't said to do so by 0 cars" {
 // Two cars come in each cycle, 36 seconds apart, and both meet every green.
 test "a queue that never forms isn't said to form anywhere" {
   counts = Counts { eastbound: 100, westbound: 450 }
-  expect queue_sentences("25-72-15-0-7-24-10-52-15-4", :eastbound, counts: counts)
+  plan = plan_of(72, walks: [15, 7, 10, 15], offsets: [0, 24, 52, 4])
+  expect queue_sentences(plan, :eastbound, counts: counts)
     == ["The longest eastbound queue in these six minutes is 0 cars, down from 1 today."]
 }
 
 test "a full block is a jam, though it first holds a car after the six minutes" {
   counts = Counts { eastbound: 780, westbound: 450 }
-  note = queue_note(plan_in("25-120-52-27-42-28-48-78-53-55"), counts, :eastbound)
+  note = queue_note(full_block_at_quarry, counts, :eastbound)
   expect note.headline == "Quarry Road’s queue fills its block, and jams eastbound traffic"
   expect note.sentences[..2] == [
     "Every green is long enough.",
@@ -256,7 +258,8 @@ test "a full block's jam is placed, and isn't said to grow, to keep up or to hav
 // Market Street would first hold a car at 65:04. The README gives this as a limit of the rule.
 test "a block that fills only after the hour isn't a jam" {
   counts = Counts { eastbound: 917, westbound: 450 }
-  expect queue_note(plan_in("25-110-35-77-29-69-31-4-37-93"), counts, :eastbound).headline
+  plan = plan_of(110, walks: [35, 29, 31, 37], offsets: [77, 69, 4, 93])
+  expect queue_note(plan, counts, :eastbound).headline
     == "Every signal keeps up with eastbound traffic"
 }
 

@@ -2,8 +2,9 @@
 import test_tabs { BrowserTab, css, open_tab, wait }
 import ./model/counts { Counts, morning_counts }
 import ./model/day { Period }
+import ./model/known_plans { quick_timing, retimed }
 import ./model/retiming { full_retiming, line_up }
-import ./views/helpers { address_with, choose, drivers_wait, period_shown, retimed, text_of }
+import ./views/helpers { address_with, choose, drivers_wait, link_to, period_shown, text_of }
 
 with test_tabs
 
@@ -59,14 +60,14 @@ test "in the Evening the quick fix jams westbound" {
 }
 
 test "an old link's timing runs in all three periods" {
-  tab = open_tab(retimed)
+  tab = open_tab("/?plan=25-80-15-0-19-8-17-39-15-48")
   expect period_shown(tab) == "Morning"
   expect in_each_period(tab, () => tab.value("Cycle length")) == ["80", "80", "80"]
   expect in_each_period(tab, () => drivers_wait(tab)) == ["22 → 27 s", "23 → 29 s", "31 → 50 s"]
 }
 
 test "a preset changes only the period shown, and undo and redo go back to it" {
-  tab = open_tab(retimed)
+  tab = open_tab(link_to(retimed))
   choose(tab, :midday)
   tab.click("Quick fix")
   choose(tab, :evening)
@@ -95,7 +96,7 @@ test "choosing a period isn't a step to undo, and the walking speed belongs to a
 }
 
 test "undoing a preset that changed no timing still shows its period" {
-  tab = open_tab("/?plan=25-60-15-0-19-24-17-52-15-16")
+  tab = open_tab(link_to(quick_timing))
   choose(tab, :midday)
   tab.click("Quick fix")
   choose(tab, :evening)
@@ -104,7 +105,7 @@ test "undoing a preset that changed no timing still shows its period" {
 }
 
 test "lining up the greens goes by the counts shown" {
-  tab = open_tab(retimed)
+  tab = open_tab(link_to(retimed))
   tab.click("Line up the greens")
   expect tab.is_disabled("Undo")
   choose(tab, :evening)
@@ -115,7 +116,7 @@ test "lining up the greens goes by the counts shown" {
 }
 
 test "a link opens the same in a new tab, on the period that was shown" {
-  tab = open_tab(retimed)
+  tab = open_tab(link_to(retimed))
   choose(tab, :midday)
   tab.click("Quick fix")
   choose(tab, :evening)

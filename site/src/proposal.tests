@@ -1,11 +1,9 @@
 // A gesture that comes to nothing loses nothing, whichever control it's made on.
 import test_tabs { BrowserTab, css, open_blank_tab, wait }
-import ./views/helpers { address_with, open_on_phone, sliders, text_of, thumb_x }
+import ./model/known_plans { all_squeezed }
+import ./views/helpers { address_with, link_to, open_on_phone, sliders, text_of, thumb_x }
 
 with test_tabs
-
-// A preset, and a plan whose short cycle has squeezed every walk and wrapped every offset.
-const openings: List<Text> = ["/", "/?plan=25-50-60-70-60-80-60-90-60-110"]
 
 // The proposal as the controls and the address give it.
 fn proposal_in(tab: BrowserTab) -> Text {
@@ -36,7 +34,7 @@ fn drag_away_and_back(tab: BrowserTab, control: Str, x: F64) {
 test "a drag that ends where it began leaves the proposal and its history as they were" {
   set_time_limit(120s)
   tab = open_blank_tab()
-  tab.visit(each(openings))
+  tab.visit(each("/", link_to(all_squeezed)))
   leave_work_to_redo(tab)
   at_first = proposal_in(tab)
 

@@ -1,5 +1,6 @@
 import test_tabs { css, open_tab, wait }
-import ./helpers { number_of, text_of }
+import ../model/known_plans { plan_of, todays_timing }
+import ./helpers { link_to, number_of, text_of }
 
 with test_tabs
 
@@ -55,7 +56,7 @@ test "walkers and cars are drawn where they are" {
 }
 
 test "on a phone, the labels of two stranded walkers don't overlap" {
-  tab = open_tab("/?plan=15-60-15-0-7-24-10-52-15-16")
+  tab = open_tab(link_to(todays_timing, speed: 15))
   tab.resize(390, 800)
   tab.type("Marked second", "182")
   labels = tab.bounding_boxes(css("#avenue-today .stranded"))
@@ -64,7 +65,8 @@ test "on a phone, the labels of two stranded walkers don't overlap" {
 
 // All four greens start together, each with a walker in the road.
 test "at any width, every stranded walker's label is clear of the others, and on the page" {
-  tab = open_tab("/?plan=15-60-7-24-7-24-7-24-7-24")
+  plan = plan_of(60, walks: [7; 4], offsets: [24; 4])
+  tab = open_tab(link_to(plan, speed: 15))
   for width in [320, 390, 640, 1000, 1400] {
     tab.resize(width, 800)
     expect tab.count(css("#avenue-proposal .stranded")) == 4

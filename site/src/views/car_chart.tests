@@ -1,8 +1,9 @@
 import test_tabs { BrowserTab, css, open_tab }
 import ../model/counts { morning_counts }
+import ../model/known_plans { jam_at_mill }
 import ../model/traffic { Traffic }
 import ./helpers {
-  attribute_of, number_of, numbers_in, open_plan, open_today, sample_plans, second_at,
+  attribute_of, link_to, number_of, numbers_in, open_plan, open_today, sample_plans, second_at,
   seconds_under, seconds_when, text_of,
 }
 
@@ -117,16 +118,14 @@ test "at any cycle, each plan's cars, red lights and bands are drawn where they 
   }
 }
 
-const jam_at_mill = "/?plan=25-60-33-0-7-24-10-52-15-16"
-
 test "the wave isn't said to hold while Mill Street is jammed" {
-  expect text_of(open_tab(jam_at_mill), "#cars h2")
+  expect text_of(open_tab(link_to(jam_at_mill)), "#cars h2")
     == "Eastbound drivers are stuck in a jam at Mill Street"
 }
 
 // The car is due at 3:25. Five go on each green, so it crosses at 11:06.
 test "the readout says when the bold car is too far back to show" {
-  tab = open_tab(jam_at_mill)
+  tab = open_tab(link_to(jam_at_mill))
   expect text_of(tab, "#cars dt") == "Today at 3:24 | Proposal at 3:24"
   expect tab.texts(css("#cars dd")) == [
     "The next car due at Mill, in bold, never stops",

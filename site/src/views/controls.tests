@@ -1,5 +1,6 @@
 import test_tabs { BrowserTab, css, open_tab }
-import ./helpers { choose, drivers_wait, open_today, text_of, thumb_x }
+import ../model/known_plans { jam_at_orchard, plan_of }
+import ./helpers { choose, drivers_wait, link_to, open_today, text_of, thumb_x }
 
 with test_tabs
 
@@ -69,7 +70,7 @@ fn expect_number_to_show(tab: BrowserTab, signal: Signal, phase: Phase) {
 }
 
 test "at a 120-second cycle, a 10-second green's number is clear of its handle" {
-  tab = open_tab("/?plan=15-120-7-0-120-0-7-0-7-0")
+  tab = open_tab(link_to(jam_at_orchard, speed: 15))
   expect text_of(tab, "#controls-orchard .phase-green") == "10"
   expect_number_to_show(tab, :orchard, :green)
 }
@@ -77,7 +78,8 @@ test "at a 120-second cycle, a 10-second green's number is clear of its handle" 
 // Two greens are at their shortest, and the other two walks are the shortest of one digit and two.
 test "at any cycle and width, every green's, walk's and hand's number is clear of the handle" {
   set_time_limit(120s)
-  tab = open_tab("/?plan=25-{each(45, 90, 120)}-7-0-120-0-10-0-120-0")
+  plan = plan_of(each(45, 90, 120), walks: [7, 120, 10, 120])
+  tab = open_tab(link_to(plan))
   for width in [320, 620, 1280] {
     tab.resize(width, 800)
     for signal in Signal.all {

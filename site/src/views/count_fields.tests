@@ -1,14 +1,15 @@
 import test_tabs { BrowserTab, css, open_tab, wait }
+import ../model/known_plans { retimed }
 import ../model/street { Signal }
 import ./helpers {
-  choose, drivers_wait, enter_count, open_on_phone, period_shown, retimed, sliders, text_of,
+  choose, drivers_wait, enter_count, link_to, open_on_phone, period_shown, sliders, text_of,
   thumb_x,
 }
 
 with test_tabs
 
 test "a count applies to both timings, and retimes neither" {
-  tab = open_tab(retimed)
+  tab = open_tab(link_to(retimed))
   timings = text_of(tab, "#sheet td")
   for (count, wait) in [("840", "22 → 34 s"), ("841", "24 → 34 s"), ("900", "113 → 103 s")] {
     enter_count(tab, :eastbound, count)

@@ -1,9 +1,10 @@
 import test_tabs { BrowserTab, css, open_tab }
-import ./helpers { choose, enter_count, hands, numbers_in, period_shown, retimed, text_of }
+import ../model/known_plans { full_block_at_quarry, jam_at_mill, retimed, todays_timing, worst_day }
+import ./helpers {
+  choose, enter_count, hands, link_to, link_to_day, numbers_in, period_shown, text_of,
+}
 
 with test_tabs
-
-const todays_timing = "/?plan=25-60-15-0-7-24-10-52-15-16"
 
 fn row(tab: BrowserTab, period: Period) -> Text {
   text_of(tab, "#day tbody tr:nth-child({Int(period) + 1}) td")
@@ -25,7 +26,7 @@ test "on the opening page, the jams' figures are lower bounds, and no difference
 }
 
 test "with no jam, the headline gives the difference between the totals" {
-  tab = open_tab(retimed)
+  tab = open_tab(link_to(retimed))
   expect hours_proposed(tab) == "17.5 | 38.4 | 35.7 | 91.6"
   expect text_of(tab, "#day h2")
     == "Over the whole day, the proposal costs 25.0 more driver-hours than today"
@@ -38,7 +39,7 @@ test "with no jam, the headline gives the difference between the totals" {
 }
 
 test "the headline can say that the proposal costs the same, or less" {
-  tab = open_tab(todays_timing)
+  tab = open_tab(link_to(todays_timing))
   expect text_of(tab, "#day h2").ends_with("costs the same driver-hours as today")
   choose(tab, :evening)
   tab.click("Line up the greens")
@@ -48,7 +49,7 @@ test "the headline can say that the proposal costs the same, or less" {
 }
 
 test "a period on today's timing has the same figures for both" {
-  tab = open_tab(retimed)
+  tab = open_tab(link_to(retimed))
   choose(tab, :midday)
   tab.click(css(".presets button", text: "Today"))
   choose(tab, :morning)
@@ -64,7 +65,7 @@ test "both halves of the crossings follow the walking speed" {
 }
 
 test "a proposal that jams all day has all three periods named, and no totals compared" {
-  tab = open_tab("/?plan=25-60-33-0-7-24-10-52-15-16")
+  tab = open_tab(link_to(jam_at_mill))
   expect text_of(tab, "#day h2") == "The proposal jams in the Morning, at Midday and in the Evening"
   expect text_of(tab, "#day .note")
     .ends_with("A jam can cost more than its figure shows, so the totals can’t be compared.")
@@ -72,7 +73,7 @@ test "a proposal that jams all day has all three periods named, and no totals co
 }
 
 test "today's jam marks its figure and its total, and the headline says whose timing jams" {
-  tab = open_tab(retimed)
+  tab = open_tab(link_to(retimed))
   enter_count(tab, :eastbound, "840")
   expect not text_of(tab, "#day td").contains("at least")
   enter_count(tab, :eastbound, "841")
@@ -85,7 +86,7 @@ test "today's jam marks its figure and its total, and the headline says whose ti
 }
 
 test "a full block's figure is a lower bound too" {
-  tab = open_tab("/?plan=25-120-52-27-42-28-48-78-53-55")
+  tab = open_tab(link_to(full_block_at_quarry))
   expect not hours_proposed(tab).starts_with("at least")
   enter_count(tab, :eastbound, "780")
   expect hours_proposed(tab).starts_with("at least")
@@ -148,8 +149,7 @@ test "a link with no hands opens with today's, and a phone shows its driver-hour
 
 test "in the worst jam, the driver-hours show without scrolling, from a phone's width up" {
   set_time_limit(120s)
-  jammed = "120-120-0-120-0-120-0-120-0-1000-1000"
-  tab = open_tab("/?plan=25_{jammed}_{jammed}_{jammed}_morning")
+  tab = open_tab(link_to_day(worst_day))
   for width in [360, 390, 741, 742, 1000, 1090, 1366] {
     tab.resize(width, 800)
     expect read_unscrolled(tab, "Period") == "Morning | Midday | Evening | Whole day"

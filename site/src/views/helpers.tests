@@ -32,14 +32,18 @@ pub fn sample_plans() -> List<Plan> {
   })
 }
 
+pub fn link_to_day(day: Day, speed: SlowSpeed = 25) -> Text {
+  "/?plan={link.write(Link { day, speed, period: :morning })}"
+}
+
+// The address of one timing that runs all day, on the opening counts.
+pub fn link_to(plan: Plan, speed: SlowSpeed = 25) -> Text { link_to_day(Day(plan), speed: speed) }
+
 pub fn open_plan(plan: Plan, speed: SlowSpeed = 25) -> BrowserTab {
-  tab = open_tab("/?plan={link.write(Link { day: Day(plan), speed, period: :morning })}")
+  tab = open_tab(link_to(plan, speed: speed))
   tab.resize(1180, 900)
   tab
 }
-
-// An old link to the morning's full retiming, which has an 80-second cycle.
-pub const retimed = "/?plan=25-80-15-0-19-8-17-39-15-48"
 
 // The opening page's address, once the speed and the Morning's cycle have been set to these.
 pub fn address_with(speed: Int, cycle: Int) -> Text {

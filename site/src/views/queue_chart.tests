@@ -1,11 +1,12 @@
 import test_tabs { css, open_tab }
 import ../model/counts { morning_counts }
+import ../model/known_plans { jam_at_orchard, quick_timing }
 import ../model/plan { today }
 import ../model/street { Direction }
 import ../model/traffic { Traffic }
 import ./helpers {
-  attribute_of, number_of, numbers_in, open_plan, open_today, pixels_per_car, queue_heights,
-  sample_plans, second_at, seconds_under, seconds_when, text_of,
+  attribute_of, link_to, number_of, numbers_in, open_plan, open_today, pixels_per_car,
+  queue_heights, sample_plans, second_at, seconds_under, seconds_when, text_of,
 }
 
 with test_tabs
@@ -102,7 +103,7 @@ test "at any cycle, both plans' queues are drawn to one scale" {
 }
 
 test "the quick fix's note names Market Street's green as too short as well" {
-  tab = open_tab("/?plan=25-60-15-0-19-24-17-52-15-16")
+  tab = open_tab(link_to(quick_timing))
   expect text_of(tab, "#queues .note")
     == "Orchard Lane’s green passes 9 cars, so each lane falls behind by 180 cars an hour. Market "
       + "Street’s green is too short as well: it passes 11 cars where 12 enter each cycle, so it "
@@ -116,7 +117,7 @@ test "the quick fix's note names Market Street's green as too short as well" {
 }
 
 test "the note explains a full block, and doesn't blame the green behind it" {
-  tab = open_tab("/?plan=15-120-7-0-120-0-7-0-7-0")
+  tab = open_tab(link_to(jam_at_orchard, speed: 15))
   expect text_of(tab, "#queues .note")
     == "Orchard Lane’s green passes 5 cars, so each lane falls behind by 570 cars an hour. Orchard "
       + "Lane’s queue has reached back to Mill Street, and holds cars there on a green. The longest "

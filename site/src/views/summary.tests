@@ -1,7 +1,13 @@
 import test_tabs { BrowserTab, css, open_tab, wait }
-import ../model/day { Period }
-import ../model/street { Direction }
-import ./helpers { choose, drivers_wait, enter_count, open_today, retimed, sliders, text_of }
+import ../model/day { Day, Period }
+import ../model/known_plans {
+  full_block_at_quarry, jam_at_mill, plan_of, quick_timing, retimed, todays_timing, worst_jam,
+}
+import ../model/plan { Plan }
+import ../model/street { Direction, Signal }
+import ./helpers {
+  choose, drivers_wait, enter_count, link_to, link_to_day, open_today, sliders, text_of,
+}
 
 with test_tabs
 
@@ -29,7 +35,7 @@ test "the quick fix jams the avenue, and the full retiming makes walkers wait in
 }
 
 test "it names three signals that strand her, or all four, and says how to lengthen a walk" {
-  tab = open_tab("/?plan=19-60-15-0-7-24-10-52-15-16")
+  tab = open_tab(link_to(todays_timing, speed: 19))
   expect text_of(tab, "#summary h2")
     .starts_with("A slow walker is stranded at Mill, Orchard and Market.")
   expect text_of(tab, ".advice")
@@ -56,11 +62,10 @@ test "it doesn't advise a longer cycle when there is none" {
 }
 
 test "where a longer hand holds the time that a jammed green needs, it advises shortening that" {
-  (cycle, opening) = each(
-    ("120", "The cycle is as long as it can be"),
-    ("80", "Lengthening the cycle won’t clear it"),
-  )
-  tab = open_tab("/?plan=25-{cycle}-93-0-19-24-17-52-15-16")
+  (cycle, opening) =
+    each((120, "The cycle is as long as it can be"), (80, "Lengthening the cycle won’t clear it"))
+  plan = plan_of(cycle, walks: [93, 19, 17, 15], offsets: [0, 24, 52, 16])
+  tab = open_tab(link_to(plan))
   tab.press_in("Flashing hand at Quarry Road", "end")
   expect text_of(tab, ".advice")
     == "{opening}, so give the avenue any walk time that she can spare."
@@ -93,7 +98,8 @@ test "the summary gives the walk signal that allows her the least, down to no ti
     (13, "in the first second of Market’s 13-second walk"),
     (12, "as Market’s 12-second walk comes on"),
   ] {
-    tab = open_tab("/?plan=25-80-15-0-25-8-{walk}-39-15-48")
+    plan = plan_of(80, walks: [15, 25, walk, 15], offsets: [0, 8, 39, 48])
+    tab = open_tab(link_to(plan))
     expect text_of(tab, "#summary h2").starts_with(
       "A slow walker only just gets across at Market Street. "
         + "To beat the traffic, she has to be at the curb {time}."
@@ -102,17 +108,17 @@ test "the summary gives the walk signal that allows her the least, down to no ti
 }
 
 test "it gives no time to be at the curb if she's stranded" {
-  expect text_of(open_tab("/?plan=25-60-33-0-7-24-10-52-15-16"), "#summary h2")
+  expect text_of(open_tab(link_to(jam_at_mill)), "#summary h2")
     == "A slow walker is stranded at Orchard and Market. Traffic backs up at Mill Street."
 }
 
 test "the drivers' waits cover a rush hour" {
   for (plan, both_ways, eastbound, westbound) in [
-    ("25-60-15-0-19-24-17-52-15-16", "416", "654", "35 seconds, the same as today"),
-    ("25-80-15-0-19-8-17-39-15-48", "27", "22", "36 seconds, up from 35 today"),
-    ("25-60-33-0-7-24-10-52-15-16", "2,040", "2,701", "982 seconds, up from 35 today"),
+    (quick_timing, "416", "654", "35 seconds, the same as today"),
+    (retimed, "27", "22", "36 seconds, up from 35 today"),
+    (jam_at_mill, "2,040", "2,701", "982 seconds, up from 35 today"),
   ] {
-    tab = open_tab("/?plan={plan}")
+    tab = open_tab(link_to(plan))
     expect tab.texts(css("#summary dd"))[2] == "22 → {both_ways} s"
     expect tab.texts(css("#summary dt"))[2].contains("rush hour")
     expect text_of(tab, "#cars .note").contains("for {eastbound} seconds, up from 14 today.")
@@ -122,14 +128,14 @@ test "the drivers' waits cover a rush hour" {
 }
 
 test "the cost to drivers covers a rush hour, while the nonstop cars cover six minutes" {
-  tab = open_tab("/?plan=25-80-15-0-19-8-17-39-15-48")
+  tab = open_tab(link_to(retimed))
   expect text_of(tab, "#summary h2").ends_with("The average drive is 5 seconds longer.")
   expect text_of(tab, "#cars .note").starts_with("Once past Mill Street, 49 of 72 cars")
   expect text_of(tab, "#model").contains("Average waits cover an hour of the period")
 }
 
 test "in the worst jam, each figure stays on one line and on the page" {
-  tab = open_tab("/?plan=25-120-120-0-120-0-120-0-120-0")
+  tab = open_tab(link_to(worst_jam))
   for direction in Direction.all { enter_count(tab, direction, "1000") }
   for width in [320, 390, 680, 1000, 1400] {
     tab.resize(width, 800)
@@ -151,7 +157,7 @@ test "the summary names the other periods in which the proposal jams" {
 }
 
 test "a Morning that gets her across doesn't hide a Midday that strands her" {
-  tab = open_tab(retimed)
+  tab = open_tab(link_to(retimed))
   choose(tab, :midday)
   tab.click(css(".presets button", text: "Today"))
   choose(tab, :morning)
@@ -163,7 +169,7 @@ test "a Morning that gets her across doesn't hide a Midday that strands her" {
 }
 
 test "the summary says where today's timing jams, on the counts shown" {
-  tab = open_tab(retimed)
+  tab = open_tab(link_to(retimed))
   enter_count(tab, :eastbound, "840")
   expect text_of(tab, ".warnings") == caught_after_morning
     and text_of(tab, ".advice").starts_with("Every signal")
@@ -175,7 +181,7 @@ test "the summary says where today's timing jams, on the counts shown" {
 }
 
 test "a full block jams a street whose greens are all long enough" {
-  tab = open_tab("/?plan=25-120-52-27-42-28-48-78-53-55")
+  tab = open_tab(link_to(full_block_at_quarry))
   expect text_of(tab, ".advice").starts_with("Every signal keeps up")
   enter_count(tab, :eastbound, "780")
   expect text_of(tab, "#cars .note").contains("stands still for 178 seconds")
@@ -186,12 +192,17 @@ test "a full block jams a street whose greens are all long enough" {
   }
 }
 
-const safe_timing = "80-7-0-7-8-7-39-7-48-16-27-22-14"
-const quick_timing = "60-15-0-19-24-17-52-15-16-6-13-10-5"
+// Every one of its walks is safe throughout, at 2.5 feet a second.
+fn safe_timing() -> Plan {
+  var plan = plan_of(80, walks: [17, 21, 19, 16], offsets: [0, 8, 39, 48])
+  for at, hand in [16, 27, 22, 14] { plan.set_hand(Signal.all[at], hand) }
+  plan
+}
 
-// Every one of the Morning's walks is safe throughout, at 2.5 feet a second.
-fn open_safe_morning(later_timing: Str) -> BrowserTab {
-  open_tab("/?plan=25_{safe_timing}-720-450_{later_timing}-400-400_{later_timing}-500-780_morning")
+fn open_safe_morning(later_timing: Plan) -> BrowserTab {
+  var day = Day(later_timing)
+  day.set_plan(:morning, safe_timing())
+  open_tab(link_to_day(day))
 }
 
 test "a safe Morning doesn't hide that she can be caught later in the day, on screen or on paper" {
@@ -212,7 +223,7 @@ test "a period that strands her isn't also named as catching her late in the wal
 }
 
 test "a day that's safe throughout names no other period, until she's a little slower" {
-  tab = open_safe_morning(safe_timing)
+  tab = open_safe_morning(safe_timing())
   expect text_of(tab, ".warnings") == ""
   tab.type("Slow walker’s speed", "24")
   expect text_of(tab, "#summary .caveat").ends_with("first 6 seconds of Orchard’s 7-second walk.")

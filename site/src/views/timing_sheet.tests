@@ -1,8 +1,8 @@
 import test_tabs { BrowserTab, css, open_tab }
-import ../link { Link }
 import ../model/day { Day, Period, Setup }
 import ../model/helpers as plans { varied_counts, varied_plan }
-import ./helpers { choose, hands, numbers_in, retimed, text_of }
+import ../model/known_plans { retimed, worst_day }
+import ./helpers { choose, hands, link_to, link_to_day, numbers_in, text_of }
 
 with test_tabs
 
@@ -36,7 +36,7 @@ test "whatever is done to the page, phases add up, no clearance shrinks, and tod
 }
 
 test "the screen has the sheet for the period shown, and paper has the table and all three" {
-  tab = open_tab(retimed)
+  tab = open_tab(link_to(retimed))
   choose(tab, :evening)
   tab.click("Full retiming")
   choose(tab, :midday)
@@ -50,8 +50,7 @@ test "the screen has the sheet for the period shown, and paper has the table and
 
 // That's the width of A4, inside a browser's usual margins.
 test "in the worst jam, no table is too wide for paper" {
-  jammed = "120-120-0-120-0-120-0-120-0-1000-1000"
-  tab = open_tab("/?plan=25_{jammed}_{jammed}_{jammed}_morning")
+  tab = open_tab(link_to_day(worst_day))
   tab.resize(717, 1000)
   tab.set_printing(true)
   tables = tab.bounding_boxes(css("table"))
@@ -69,7 +68,7 @@ test "the printed page has all that it takes to work out its figures again" {
     day.setups[Int(period)] = Setup { plan, counts }
   }
 
-  tab = open_tab("/?plan={link.write(Link { day, speed, period: :morning })}")
+  tab = open_tab(link_to_day(day, speed: speed))
   tab.set_printing(true)
   words = text_of(tab, "#summary").cut_text(" feet a second")
   expect words.1 is not none and words.0.ends_with(" {speed / 10}.{speed % 10}")

@@ -1,8 +1,9 @@
 import test_tabs { BrowserTab, css, open_tab }
+import ../model/known_plans { plan_of }
 import ../model/plan { today }
 import ../model/street { Signal }
 import ./helpers {
-  attribute_of, number_of, numbers_in, open_plan, open_today, sample_plans, second_at,
+  attribute_of, link_to, number_of, numbers_in, open_plan, open_today, sample_plans, second_at,
   seconds_under, seconds_when, text_of,
 }
 
@@ -61,7 +62,8 @@ test "the marked second says where the slow walker is" {
 }
 
 test "with no time to spare, the note has her at the curb as the walk signal comes on" {
-  tab = open_tab("/?plan=25-80-15-0-14-8-17-39-15-48")
+  plan = plan_of(80, walks: [15, 14, 17, 15], offsets: [0, 8, 39, 48])
+  tab = open_tab(link_to(plan))
   expect text_of(tab, "#walkers .note").ends_with(
     "To beat the traffic, she has to be at the curb as the walk signal comes on. If she misses "
       + "that, she can wait as long as 80 seconds."
@@ -69,7 +71,8 @@ test "with no time to spare, the note has her at the curb as the walk signal com
 }
 
 test "the readout counts down to a long walk signal, and sees her across before it ends" {
-  tab = open_tab("/?plan=25-80-15-0-40-8-17-39-15-48")
+  plan = plan_of(80, walks: [15, 40, 17, 15], offsets: [0, 8, 39, 48])
+  tab = open_tab(link_to(plan))
   for (second, words) in [
     (24, "Traffic is stopping, and the next walk signal is in 6 seconds"),
     (61, "The walk signal is on, and the slow walker has 2 feet to go"),
