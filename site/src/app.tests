@@ -1,6 +1,6 @@
 import test_tabs { BoundingBox, css, open_tab, wait }
 import ./model/street { Signal }
-import ./views/helpers { address_with, hand_at, text_of }
+import ./views/helpers { address_with, hand_at, marked_preset, text_of }
 
 with test_tabs
 
@@ -13,7 +13,7 @@ test "undo brings back the work that a preset replaced" {
   tab.click("Undo")
   expect tab.value("Cycle length") == "95"
   tab.press("ctrl+z")
-  expect text_of(tab, ".presets [aria-pressed=true]") == "Quick fix" and tab.is_disabled("Undo")
+  expect marked_preset(tab) == "Quick fix" and tab.is_disabled("Undo")
   tab.press("ctrl+shift+z")
   expect tab.value("Cycle length") == "95"
   tab.click("Quick fix")
@@ -77,7 +77,7 @@ test "at any pace of changes, the address is as fresh as browsers allow" {
 test "a broken link says so, and opens the quick fix" {
   tab = open_tab("/?plan=25-9000")
   expect text_of(tab, ".toast").contains("couldn’t be read")
-  expect text_of(tab, ".presets [aria-pressed=true]") == "Quick fix"
+  expect marked_preset(tab) == "Quick fix"
 }
 
 test "the page fits a phone, with the controls in reach, and leaves them off paper" {

@@ -3,7 +3,8 @@ import test_tabs { BrowserTab, css, open_tab, wait }
 import ./model/known_plans { all_squeezed, retimed }
 import ./model/street { Direction, Signal }
 import ./views/helpers {
-  attribute_of, choose, drivers_wait, hand_at, hands, link_to, period_shown, text_of,
+  attribute_of, choose, choose_preset, drivers_wait, hand_at, hands, link_to, marked_preset,
+  period_shown, sheet_row, text_of,
 }
 
 with test_tabs
@@ -14,10 +15,6 @@ const orchard_green = "Green share at Orchard Lane"
 // The green, the walk and the hand, as the signal's bar shows them.
 fn split(tab: BrowserTab, signal: Signal = :orchard) -> Text {
   text_of(tab, "#controls-{signal.name} :is(.phase-green, .phase-walk, .phase-flashing)")
-}
-
-fn sheet_row(tab: BrowserTab, number: Int) -> Text {
-  text_of(tab, "#sheet tbody tr:nth-child({number}) td")
 }
 
 fn open_with_longer_hand() -> BrowserTab {
@@ -57,8 +54,10 @@ test "a longer hand comes out of the walk, down to 7 seconds, and only walkers w
   expect text_of(tab, "#labels-proposal .callout") == "Slow: 5 s to spare | 73 s wait"
   expect text_of(tab, "#walkers .note").contains("The average wait is 33 seconds.")
   expect text_of(tab, "#day td:nth-child(7) .proposal") == "73 s | 61 s | 61 s"
-  expect sheet_row(tab, 3) == "Orchard, today | 29 | 6 | 7 | 13 | 5 | 60 | 24 | 53 | 17 ft short"
-  expect sheet_row(tab, 4) == "Orchard, proposal | 37 | 6 | 7 | 25 | 5 | 80 | 8 | 73 | 5 s to spare"
+  expect sheet_row(tab, :orchard, :today).join(" | ")
+    == "Orchard, today | 29 | 6 | 7 | 13 | 5 | 60 | 24 | 53 | 17 ft short"
+  expect sheet_row(tab, :orchard, :proposal).join(" | ")
+    == "Orchard, proposal | 37 | 6 | 7 | 25 | 5 | 80 | 8 | 73 | 5 s to spare"
 
   choose(tab, :midday)
   expect split(tab) == "37 | 19 | 13" and text_of(tab, "#controls-orchard .hand div") == "13 s"
@@ -98,12 +97,12 @@ test "a whole drag of a hand is one step, which unmarks just that period's prese
   tab.point_at(orchard_hand, 60.0, 9.0)
   tab.point_at(orchard_hand, 400.0, 9.0)
   tab.pointer_up()
-  expect split(tab) == "17 | 7 | 25" and text_of(tab, ".presets [aria-pressed=true]") == ""
+  expect split(tab) == "17 | 7 | 25" and marked_preset(tab) == ""
 
   choose(tab, :midday)
-  expect text_of(tab, ".presets [aria-pressed=true]") == "Quick fix"
+  expect marked_preset(tab) == "Quick fix"
   tab.click("Undo")
-  expect text_of(tab, ".presets [aria-pressed=true]") == "Quick fix" and tab.is_disabled("Undo")
+  expect marked_preset(tab) == "Quick fix" and tab.is_disabled("Undo")
 }
 
 test "the green trades with the walk alone, and a long enough hand makes the whole walk safe" {
@@ -158,7 +157,7 @@ test "a link and Line up the greens keep the hands, and a preset uses today's" {
   tab.click("Line up the greens")
   expect not tab.is_disabled("Undo") and hands(tab) == ["16", "27", "22", "14"]
   for preset in ["Quick fix", "Full retiming", "Today"] {
-    tab.click(css(".presets button", text: preset))
+    choose_preset(tab, preset)
     expect hands(tab) == ["6", "13", "10", "5"]
     tab.click("Undo")
     expect hands(tab) == ["16", "27", "22", "14"]

@@ -4,7 +4,9 @@ import ./model/counts { Counts, morning_counts }
 import ./model/day { Period }
 import ./model/known_plans { quick_timing, retimed }
 import ./model/retiming { full_retiming, line_up }
-import ./views/helpers { address_with, choose, drivers_wait, link_to, period_shown, text_of }
+import ./views/helpers {
+  address_with, choose, drivers_wait, link_to, marked_preset, period_shown, text_of,
+}
 
 with test_tabs
 
@@ -19,8 +21,7 @@ test "the page opens on Morning, with the quick fix in all three periods" {
   tab = open_tab("/")
   expect period_shown(tab) == "Morning"
   expect text_of(tab, "#summary dd") == "2 → 4 of 4 | 53 → 41 s | 22 → 416 s | 8 → 28 cars"
-  expect in_each_period(tab, () => text_of(tab, ".presets [aria-pressed=true]"))
-    == ["Quick fix", "Quick fix", "Quick fix"]
+  expect in_each_period(tab, () => marked_preset(tab)) == ["Quick fix", "Quick fix", "Quick fix"]
 }
 
 test "at Midday the quick fix keeps up, and nothing is called a rush" {

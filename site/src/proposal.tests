@@ -1,7 +1,9 @@
 // A gesture that comes to nothing loses nothing, whichever control it's made on.
 import test_tabs { BrowserTab, css, open_blank_tab, wait }
 import ./model/known_plans { all_squeezed }
-import ./views/helpers { address_with, link_to, open_on_phone, sliders, text_of, thumb_x }
+import ./views/helpers {
+  address_with, link_to, marked_preset, open_on_phone, sliders, text_of, thumb_x,
+}
 
 with test_tabs
 
@@ -131,7 +133,7 @@ test "a scroll that sets off from the walking speed at 45 degrees leaves it alon
   tab.finger_up()
   expect tab.bounding_box(speed_slider).y < box.y - 50.0
   expect text_of(tab, "#speed-value") == "2.5 ft/s" and tab.value(speed_slider) == "25"
-  expect text_of(tab, ".presets [aria-pressed=true]") == "Quick fix" and tab.is_disabled("Undo")
+  expect marked_preset(tab) == "Quick fix" and tab.is_disabled("Undo")
 }
 
 test "a finger that only moves sideways sets the walking speed" {

@@ -1,6 +1,8 @@
 import test_tabs { BrowserTab, css, open_tab }
 import ../model/known_plans { jam_at_orchard, plan_of }
-import ./helpers { choose, drivers_wait, link_to, open_today, text_of, thumb_x }
+import ./helpers {
+  choose, choose_preset, drivers_wait, link_to, marked_preset, open_today, text_of, thumb_x,
+}
 
 with test_tabs
 
@@ -36,7 +38,7 @@ test "the sliders follow the cycle, and lose nothing when it's dragged down and 
 
 test "the page opens on the quick fix, and presets fit the speed that's set" {
   tab = open_tab("/")
-  expect text_of(tab, ".presets [aria-pressed=true]") == "Quick fix"
+  expect marked_preset(tab) == "Quick fix"
   expect orchard_settings(tab) == ["Walk 7 → 19 s", "28%", "24 s"]
 
   // A new speed tests the plan, and doesn't change it.
@@ -106,7 +108,7 @@ test "the words under the walking speed say whose pace it is" {
 test "lining up today's greens for the Evening shortens its drive" {
   tab = open_tab("/")
   choose(tab, :evening)
-  tab.click(css(".presets button", text: "Today"))
+  choose_preset(tab, "Today")
   tab.click("Line up the greens")
   expect text_of(tab, ".offset") == "0 s | 35 s | 8 s | 41 s"
   expect text_of(tab, "#summary h2").ends_with("The average drive is 8 seconds shorter.")

@@ -2,8 +2,8 @@ import test_tabs { BrowserTab, css, open_tab, wait }
 import ../model/known_plans { retimed }
 import ../model/street { Signal }
 import ./helpers {
-  choose, drivers_wait, enter_count, link_to, open_on_phone, period_shown, sliders, text_of,
-  thumb_x,
+  choose, drivers_wait, enter_count, link_to, marked_preset, open_on_phone, period_shown, sliders,
+  text_of, thumb_x,
 }
 
 with test_tabs
@@ -74,7 +74,7 @@ test "the full retiming is no longer claimed for new counts, until it's chosen a
   tab = open_tab("/")
   tab.click("Full retiming")
   enter_count(tab, :westbound, "800")
-  expect tab.count(css(".presets [aria-pressed=true]")) == 0 and tab.value("Cycle length") == "80"
+  expect marked_preset(tab) == "" and tab.value("Cycle length") == "80"
   tab.click("Full retiming")
   expect tab.value("Cycle length") == "85"
 }

@@ -1,7 +1,8 @@
 import test_tabs { BrowserTab, css, open_tab }
 import ../model/known_plans { full_block_at_quarry, jam_at_mill, retimed, todays_timing, worst_day }
 import ./helpers {
-  choose, enter_count, hands, link_to, link_to_day, numbers_in, period_shown, text_of,
+  choose, choose_preset, enter_count, hands, link_to, link_to_day, numbers_in, period_shown,
+  text_of,
 }
 
 with test_tabs
@@ -51,7 +52,7 @@ test "the headline can say that the proposal costs the same, or less" {
 test "a period on today's timing has the same figures for both" {
   tab = open_tab(link_to(retimed))
   choose(tab, :midday)
-  tab.click(css(".presets button", text: "Today"))
+  choose_preset(tab, "Today")
   choose(tab, :morning)
   expect row(tab, :midday) == "Midday | 6 | 400 | 400 | 60 s | 2 → 2 of 4 | 53 → 53 s | 30.8 | 30.8"
 }

@@ -6,13 +6,14 @@ import ../model/helpers as plans { morning_east, varied_plan }
 import ../model/plan { Plan }
 import ../model/street { Direction, Signal }
 import ../model/walkers { SlowSpeed }
+import ../proposal { Side }
 
 // Opens the page with the proposal set to today's timing. In a window of this size, a chart draws
 // each second 2 pixels wide, starting from 64.
 pub fn open_today() -> BrowserTab {
   tab = open_tab("/")
   tab.resize(1180, 900)
-  tab.click(css(".presets button", text: "Today"))
+  choose_preset(tab, "Today")
   tab
 }
 
@@ -53,6 +54,11 @@ pub fn address_with(speed: Int, cycle: Int) -> Text {
 
 pub fn choose(tab: BrowserTab, period: Period) { tab.click(role(:tab, period.title)) }
 
+// "Today" is also the label of a checkbox, so this looks only among the presets.
+pub fn choose_preset(tab: BrowserTab, title: Str) { tab.click(css(".presets button", text: title)) }
+
+pub fn marked_preset(tab: BrowserTab) -> Text { text_of(tab, ".presets [aria-pressed=true]") }
+
 pub fn enter_count(tab: BrowserTab, direction: Direction, count: Str) {
   tab.type("{direction.title} count", count)
   tab.press("enter")
@@ -76,6 +82,13 @@ pub fn hands(tab: BrowserTab) -> List<Text> { Signal.all.map(signal => tab.value
 pub fn period_shown(tab: BrowserTab) -> Text { text_of(tab, ".periods [aria-selected=true]") }
 
 pub fn drivers_wait(tab: BrowserTab) -> Text { tab.texts(css("#summary dd"))[2] }
+
+// The ten cells of a row of the timing sheet. The screen has one `sheet`, and paper has three.
+pub fn sheet_row(tab: BrowserTab, signal: Signal, side: Side, sheet: Int = 0) -> List<Text> {
+  cells = tab.texts(css("#sheet tbody tr:nth-child({2 * Int(signal) + Int(side) + 1}) td"))
+  expect cells.size == 10 * tab.texts(css("#sheet h3")).size
+  cells[10 * sheet..10 * sheet + 10]
+}
 
 pub fn attribute_of(tab: BrowserTab, selector: Str, name: Str) -> Text {
   tab.attribute(css(selector), name) else panic("{selector} has no {name}")

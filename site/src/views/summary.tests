@@ -6,7 +6,8 @@ import ../model/known_plans {
 import ../model/plan { Plan }
 import ../model/street { Direction, Signal }
 import ./helpers {
-  choose, drivers_wait, enter_count, link_to, link_to_day, open_today, sliders, text_of,
+  choose, choose_preset, drivers_wait, enter_count, link_to, link_to_day, marked_preset, open_today,
+  sliders, text_of,
 }
 
 with test_tabs
@@ -159,7 +160,7 @@ test "the summary names the other periods in which the proposal jams" {
 test "a Morning that gets her across doesn't hide a Midday that strands her" {
   tab = open_tab(link_to(retimed))
   choose(tab, :midday)
-  tab.click(css(".presets button", text: "Today"))
+  choose_preset(tab, "Today")
   choose(tab, :morning)
   expect text_of(tab, "#summary h2").starts_with(
     "A slow walker gets across at all four signals. To beat the traffic, she has to be at the curb"
@@ -215,7 +216,7 @@ test "a safe Morning doesn't hide that she can be caught later in the day, on sc
 test "a period that strands her isn't also named as catching her late in the walk" {
   tab = open_safe_morning(quick_timing)
   choose(tab, :midday)
-  tab.click(css(".presets button", text: "Today"))
+  choose_preset(tab, "Today")
   choose(tab, :morning)
   expect text_of(tab, ".warnings")
     == "The proposal leaves a slow walker stranded at Midday. "
@@ -282,7 +283,7 @@ test "after a reload, Full retiming's timing is her own, and Quick fix isn't spo
   wait(1s)
   tab.reload()
   expect tab.value("Cycle length") == "70" and drivers_wait(tab) == "22 → 31 s"
-  expect text_of(tab, ".presets [aria-pressed=true]") == ""
+  expect marked_preset(tab) == ""
   expect text_of(tab, ".presets small") == "Your own timing"
   expect not text_of(tab, "#summary").contains("Quick fix")
 }
@@ -300,7 +301,7 @@ test "the footnote says how Full retiming chooses its cycle" {
 
 // The cycle that a preset gives the period shown, and whether it jams.
 fn try_preset(tab: BrowserTab, preset: Str) -> (Text, Bool) {
-  tab.click(css(".presets button", text: preset))
+  choose_preset(tab, preset)
   (tab.value("Cycle length"), text_of(tab, "#summary h2").contains("Traffic backs up"))
 }
 

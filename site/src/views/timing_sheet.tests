@@ -1,35 +1,31 @@
-import test_tabs { BrowserTab, css, open_tab }
+import test_tabs { css, open_tab }
 import ../model/day { Day, Period, Setup }
 import ../model/helpers as plans { varied_counts, varied_plan }
 import ../model/known_plans { retimed, worst_day }
-import ./helpers { choose, hands, link_to, link_to_day, numbers_in, text_of }
+import ./helpers { choose, hands, link_to, link_to_day, numbers_in, sheet_row, text_of }
 
 with test_tabs
-
-fn row(tab: BrowserTab, number: Int) -> List<Text> {
-  tab.texts(css("#sheet td span"))[10 * number..10 * number + 10]
-}
 
 test "the sheet gives each phase under both plans" {
   tab = open_tab("/")
   tab.type("Cycle length", "80")
-  expect row(tab, 2)
+  expect sheet_row(tab, :orchard, :today)
     == ["Orchard, today", "29", "6", "7", "13", "5", "60", "24", "53", "17 ft short"]
-  expect row(tab, 3)
+  expect sheet_row(tab, :orchard, :proposal)
     == ["Orchard, proposal", "37", "6", "19", "13", "5", "80", "24", "61", "5 s to spare"]
 }
 
 test "whatever is done to the page, phases add up, no clearance shrinks, and today stays put" {
   set_time_limit(120s)
   tab = open_tab("/")
-  at_first = List.filled_by(4, signal => row(tab, 2 * signal))
+  at_first = Signal.all.map(signal => sheet_row(tab, signal, :today))
   for _ in 0..6 {
     tab.run_random_steps(15)
-    for signal, before in at_first {
-      expect row(tab, 2 * signal)[..9] == before[..9]
-      after = row(tab, 2 * signal + 1)
+    for at, before in at_first {
+      expect sheet_row(tab, Signal.all[at], :today)[..9] == before[..9]
+      after = sheet_row(tab, Signal.all[at], :proposal)
       expect [2, 5].all(clearance => after[clearance] == before[clearance])
-      expect numbers_in(after[4])[0] >= numbers_in(before[4])[0] and after[4] == hands(tab)[signal]
+      expect numbers_in(after[4])[0] >= numbers_in(before[4])[0] and after[4] == hands(tab)[at]
       expect "{after[1..6].sum(cell => cell.to_int() else 0)}" == tab.value("Cycle length")
     }
   }
@@ -41,11 +37,12 @@ test "the screen has the sheet for the period shown, and paper has the table and
   tab.click("Full retiming")
   choose(tab, :midday)
   tab.click("Quick fix")
-  expect text_of(tab, "#sheet h3") == "Midday" and row(tab, 1)[6] == "60"
+  expect text_of(tab, "#sheet h3") == "Midday" and sheet_row(tab, :mill, :proposal)[6] == "60"
 
   tab.set_printing(true)
   expect text_of(tab, "#sheet h3") == "Morning | Midday | Evening" and tab.is_visible("Whole day")
-  expect [1, 9, 17].map(number => row(tab, number)[6]) == ["80", "60", "85"]
+  expect [0, 1, 2].map(sheet => sheet_row(tab, :mill, :proposal, sheet: sheet)[6])
+    == ["80", "60", "85"]
 }
 
 // That's the width of A4, inside a browser's usual margins.
@@ -79,7 +76,7 @@ test "the printed page has all that it takes to work out its figures again" {
     expect cells[2..4] == [counts.eastbound.with_commas(), counts.westbound.with_commas()]
     for signal in Signal.all {
       timing = plan.timing(signal)
-      printed = row(tab, 8 * Int(period) + 2 * Int(signal) + 1)
+      printed = sheet_row(tab, signal, :proposal, sheet: Int(period))
       expect [1, 3, 4, 6, 7].map(column => printed[column])
         == [timing.green, timing.walk, timing.hand, timing.cycle, timing.offset].map(it => "{it}")
     }
