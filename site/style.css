@@ -50,7 +50,7 @@
 
 /* What every chart draws. A finger can slide along the time axis, and still scroll the page. */
 .chart { display: block; width: 100%; overflow: visible; cursor: crosshair; touch-action: pan-y pinch-zoom; user-select: none }
-.chart :where(path, polyline) { fill: none }
+.chart :where(path) { fill: none }
 .chart :where(text) { fill: var(--today-text); font-size: 11.5px; pointer-events: none }
 .chart :is(.time, .middle) { text-anchor: middle }
 .chart .name { fill: var(--plan-text, var(--ink)); font-size: 12px; font-weight: 700 }

@@ -96,8 +96,8 @@ test "a tie goes to Orchard, and then to the westmost" {
   expect_time_to_be_at_curb(Plan { cycle: 60, settings }, 25)
 }
 
-// Only someone faster than the slider allows is safe to the end of a walk. At 5 feet a second she
-// can use all of Orchard's 7 seconds and Market's 8.
+// With today's hands, it takes a brisk walker to be safe to the end of a walk. At 5 feet a second
+// she can use all of Orchard's 7 seconds and Market's 8.
 test "a walk that's safe throughout is left out, however short it is" {
   var plan = Plan { ..today, cycle: 80 }
   for at, walk in [30, 7, 8, 31] { plan.settings[at].walk = walk }

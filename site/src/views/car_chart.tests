@@ -1,10 +1,10 @@
 import test_tabs { BrowserTab, css, open_tab }
 import ../model/counts { morning_counts }
-import ../model/known_plans { jam_at_mill }
+import ../model/known_plans { full_block_at_quarry, jam_at_mill, quick_timing, retimed }
 import ../model/traffic { Traffic }
 import ./helpers {
-  attribute_of, link_to, number_of, numbers_in, open_plan, open_today, sample_plans, second_at,
-  seconds_under, seconds_when, text_of,
+  attribute_of, enter_count, link_to, number_of, numbers_in, open_plan, open_today, sample_plans,
+  second_at, seconds_under, seconds_when, text_of,
 }
 
 with test_tabs
@@ -116,6 +116,30 @@ test "at any cycle, each plan's cars, red lights and bands are drawn where they 
         == seconds_when(it => not plan.timing(signal).is_green(it))
     }
   }
+}
+
+test "the note's wait covers a rush hour in the direction shown" {
+  for (plan, eastbound, westbound) in [
+    (quick_timing, "654", "35 seconds, the same as today"),
+    (retimed, "22", "36 seconds, up from 35 today"),
+    (jam_at_mill, "2,701", "982 seconds, up from 35 today"),
+  ] {
+    tab = open_tab(link_to(plan))
+    expect text_of(tab, "#cars .note").contains("for {eastbound} seconds, up from 14 today.")
+    tab.click(css("#cars button", text: "Westbound"))
+    expect text_of(tab, "#cars .note").contains("for {westbound}.")
+  }
+}
+
+test "the note's nonstop cars cover six minutes" {
+  tab = open_tab(link_to(retimed))
+  expect text_of(tab, "#cars .note").starts_with("Once past Mill Street, 49 of 72 cars")
+}
+
+test "the note's wait includes what a full block costs" {
+  tab = open_tab(link_to(full_block_at_quarry))
+  enter_count(tab, :eastbound, "780")
+  expect text_of(tab, "#cars .note").contains("stands still for 178 seconds")
 }
 
 test "the wave isn't said to hold while Mill Street is jammed" {

@@ -1,11 +1,11 @@
 import test_tabs { css, open_tab }
 import ../model/counts { morning_counts }
-import ../model/known_plans { jam_at_orchard, quick_timing }
+import ../model/known_plans { full_block_at_quarry, jam_at_orchard, quick_timing }
 import ../model/plan { today }
 import ../model/street { Direction }
 import ../model/traffic { Traffic }
 import ./helpers {
-  attribute_of, link_to, number_of, numbers_in, open_plan, open_today, pixels_per_car,
+  attribute_of, enter_count, link_to, number_of, numbers_in, open_plan, open_today, pixels_per_car,
   queue_heights, sample_plans, second_at, seconds_under, seconds_when, text_of,
 }
 
@@ -128,4 +128,13 @@ test "the note explains a full block, and doesn't blame the green behind it" {
     "Orchard Lane’s green passes 5 cars, so each lane falls behind by 300 cars an hour. The longest"
   )
   expect not text_of(tab, "#queues .note").contains("reached back")
+}
+
+test "where every green is long enough, the note blames only the full block" {
+  tab = open_tab(link_to(full_block_at_quarry))
+  enter_count(tab, :eastbound, "780")
+  expect text_of(tab, "#queues .note").contains("Quarry Road’s queue reaches back to Market Street")
+  for words in ["keeps up", "keeps growing", "too short"] {
+    expect not text_of(tab, "#queues").contains(words)
+  }
 }

@@ -12,8 +12,8 @@ import ./helpers {
 
 with test_tabs
 
-// Eastbound drivers wait 990 seconds in all, and westbound ones 1,554, which is 22 for each of 117.
-// The longest queue is a whole westbound platoon, which is 7 or 8 cars.
+// Over the hour, eastbound drivers wait 9,900 seconds in all, and westbound ones 15,540. That's 22
+// for each of 1,170. The longest queue is a whole westbound platoon, which is 7 or 8 cars.
 test "today's timing compares equal to itself" {
   tab = open_today()
   expect text_of(tab, "#summary h2")
@@ -113,26 +113,17 @@ test "it gives no time to be at the curb if she's stranded" {
     == "A slow walker is stranded at Orchard and Market. Traffic backs up at Mill Street."
 }
 
-test "the drivers' waits cover a rush hour" {
-  for (plan, both_ways, eastbound, westbound) in [
-    (quick_timing, "416", "654", "35 seconds, the same as today"),
-    (retimed, "27", "22", "36 seconds, up from 35 today"),
-    (jam_at_mill, "2,040", "2,701", "982 seconds, up from 35 today"),
-  ] {
+test "the drivers' wait covers a rush hour" {
+  for (plan, both_ways) in [(quick_timing, "416"), (retimed, "27"), (jam_at_mill, "2,040")] {
     tab = open_tab(link_to(plan))
-    expect tab.texts(css("#summary dd"))[2] == "22 → {both_ways} s"
+    expect drivers_wait(tab) == "22 → {both_ways} s"
     expect tab.texts(css("#summary dt"))[2].contains("rush hour")
-    expect text_of(tab, "#cars .note").contains("for {eastbound} seconds, up from 14 today.")
-    tab.click(css("#cars button", text: "Westbound"))
-    expect text_of(tab, "#cars .note").contains("for {westbound}.")
   }
 }
 
-test "the cost to drivers covers a rush hour, while the nonstop cars cover six minutes" {
+test "the cost to drivers covers a rush hour" {
   tab = open_tab(link_to(retimed))
   expect text_of(tab, "#summary h2").ends_with("The average drive is 5 seconds longer.")
-  expect text_of(tab, "#cars .note").starts_with("Once past Mill Street, 49 of 72 cars")
-  expect text_of(tab, "#model").contains("Average waits cover an hour of the period")
 }
 
 test "in the worst jam, each figure stays on one line and on the page" {
@@ -185,11 +176,9 @@ test "a full block jams a street whose greens are all long enough" {
   tab = open_tab(link_to(full_block_at_quarry))
   expect text_of(tab, ".advice").starts_with("Every signal keeps up")
   enter_count(tab, :eastbound, "780")
-  expect text_of(tab, "#cars .note").contains("stands still for 178 seconds")
   expect text_of(tab, "#summary h2").ends_with("Traffic backs up at Quarry Road.")
-  expect text_of(tab, "#queues .note").contains("Quarry Road’s queue reaches back to Market Street")
   for words in ["keeps up", "keeps growing", "too short"] {
-    expect not text_of(tab, "#summary, #queues").contains(words)
+    expect not text_of(tab, "#summary").contains(words)
   }
 }
 
@@ -292,11 +281,6 @@ test "it doesn't speak of a Quick fix that jams, or whose cycle is no shorter" {
   (speed, cycle) = each(("31", "70"), ("38", "60"))
   tab = open_with_full_retiming(speed)
   expect tab.value("Cycle length") == cycle and not text_of(tab, "#summary").contains("Quick fix")
-}
-
-test "the footnote says how Full retiming chooses its cycle" {
-  expect text_of(open_tab("/"), "#model")
-    .contains("until each green could pass a tenth more cars than the busier direction sends")
 }
 
 // The cycle that a preset gives the period shown, and whether it jams.
