@@ -1,6 +1,6 @@
-import ./model/counts { Counts, morning_counts }
+import ./model/counts { Counts }
 import ./model/helpers {
-  cars_stuck_an_hour, crowded_street, repeating_counts, varied_counts, varied_plan,
+  cars_stuck_an_hour, crowded_street, morning_counts, repeating_counts, varied_counts, varied_plan,
 }
 import ./model/known_plans { full_block_at_quarry, plan_of, quick_timing }
 import ./model/plan { Plan, today }

@@ -1,7 +1,8 @@
 // The page shows one period at a time, and each has its own timing.
 import test_tabs { BrowserTab, css, open_tab, wait }
-import ./model/counts { Counts, morning_counts }
+import ./model/counts { Counts }
 import ./model/day { Period }
+import ./model/helpers as plans { morning_counts }
 import ./model/known_plans { quick_timing, retimed }
 import ./model/retiming { full_retiming, line_up }
 import ./views/helpers {

@@ -1,8 +1,7 @@
-import ./model/counts { morning_counts }
 import ./model/day { Setup }
 import ./model/helpers {
-  cars_stuck_an_hour, crowded_street, morning_east, morning_west, repeating_counts, varied_counts,
-  varied_plan,
+  cars_stuck_an_hour, crowded_street, morning_counts, morning_east, morning_west, repeating_counts,
+  varied_counts, varied_plan,
 }
 import ./model/plan { Setting }
 import ./model/walkers { SlowSpeed }

@@ -1,10 +1,10 @@
 // What "keeps up" and "can't keep up" mean for the cars. The claims are about a lane with any
 // number of cars, so they hold however long the traffic lasts.
-import ./counts { Stream, cars_are_evenly_spaced, margin }
-import ./lane { Lane }
+import ./counts { Stream, cars_are_evenly_spaced, run_in_time }
+import ./lane { Lane, places_beyond }
 import ./stop_line { StopLine, cars_per_green }
 import ./street { drive_between }
-import ./timing { Cycle, Timing }
+import ./timing { Cycle, Timing, max_cycle }
 
 // How many more cars enter in a cycle than its green can pass, in 3,600ths of a car. A signal keeps
 // up unless that's more than 0.
@@ -98,7 +98,7 @@ pub proof fn without_an_overload_the_wait_has_a_limit(lane: Lane, car: Size) {
   no_car_misses_its_slot(lane, 3, car)
 
   // The first platoon takes under a cycle to gather, and waits under a cycle at each signal.
-  prove first_green(lane, 3) < 5 * cycle_of(lane) - margin + drive_to(lane, 3)
+  prove first_green(lane, 3) < 5 * cycle_of(lane) - run_in_time + drive_to(lane, 3)
   no_turn_is_later_than_its_car(cycle_of(lane), lane.stream, car)
 }
 
@@ -115,7 +115,7 @@ spec fn first_green(lane: Lane, stop: Int) -> Int {
   require 0 <= stop < 4
 
   ready = if stop == 0 {
-    cycle_of(lane) - margin
+    cycle_of(lane) - run_in_time
   } else {
     first_green(lane, stop - 1) + drive_to(lane, stop) - drive_to(lane, stop - 1)
   }
@@ -125,13 +125,14 @@ spec fn first_green(lane: Lane, stop: Int) -> Int {
 
 // When the cycle that a car comes in begins, counting from the start of the run-in.
 spec fn platoon_start(cycle: Cycle, stream: Stream, car: Int) -> Int {
-  comes = stream.due_time(car) + margin
+  comes = stream.due_time(car) + run_in_time
   comes - comes.floor_mod(cycle)
 }
 
 // The first car of this one's platoon.
 spec fn leader(cycle: Cycle, stream: Stream, car: Int) -> Int {
-  ((platoon_start(cycle, stream, car) - margin) * stream.count).ceil_div(3600) + stream.run_in()
+  ((platoon_start(cycle, stream, car) - run_in_time) * stream.count).ceil_div(3600)
+    + stream.run_in()
 }
 
 // How long after the first car this one crosses: a cycle for each platoon before its own, and two
@@ -153,7 +154,7 @@ proof fn no_car_misses_its_slot(lane: Lane, stop: Int, car: Int) {
     turns_are_a_headway_apart(cycle_of(lane), lane.stream, car)
   }
 
-  spec places = if stop == 1 { 56 } else { 48 }
+  spec places = places_beyond(stop)
   if lane.stream.count <= 720 and stop < 3 and car >= places {
     no_car_misses_its_slot(lane, stop + 1, car - places)
     a_block_outlasts_a_red(cycle_of(lane), lane.stream, car, places)
@@ -172,20 +173,20 @@ proof fn turns_are_a_headway_apart(cycle: Cycle, stream: Stream, car: Int) {
 }
 
 proof fn no_turn_is_later_than_its_car(cycle: Cycle, stream: Stream, car: Int) {
-  claim turn(cycle, stream, car) <= stream.due_time(car) + margin
+  claim turn(cycle, stream, car) <= stream.due_time(car) + run_in_time
 
   a_leader_comes_first(cycle, stream, car)
   cars_are_evenly_spaced(stream, leader(cycle, stream, car), car)
 }
 
 // Up to 720 cars an hour, a block holds two cycles' arrivals, so a platoon that waits a whole cycle
-// in it never fills it.
+// in it never fills it. No block is shorter than the first.
 proof fn a_block_outlasts_a_red(cycle: Cycle, stream: Stream, car: Int, places: Int) {
-  require stream.count <= 720 and 48 <= places <= car
+  require stream.count <= 720 and places_beyond(0) <= places <= car
   claim turn(cycle, stream, car) >= turn(cycle, stream, car - places) + 2 * places + cycle
 
   spec earlier = car - places
-  prove stream.due_time(car) - stream.due_time(earlier) >= 240
+  prove stream.due_time(car) - stream.due_time(earlier) >= 2 * max_cycle
   spec between = platoon_start(cycle, stream, car) - platoon_start(cycle, stream, earlier)
   prove between >= 2 * cycle
 
@@ -216,7 +217,7 @@ proof fn each_turn_is_green(timing: Timing, stream: Stream, start: Int, car: Int
 proof fn a_leader_comes_first(cycle: Cycle, stream: Stream, car: Int) {
   spec first = leader(cycle, stream, car)
   claim stream.due_time(first - 1)
-    < platoon_start(cycle, stream, car) - margin
+    < platoon_start(cycle, stream, car) - run_in_time
     <= stream.due_time(first)
   claim first <= car
 }

@@ -5,9 +5,8 @@ pub const min_count = 100
 pub const max_count = 1000
 pub const seconds_an_hour = 3600
 
-// Cars start this long before the charts do, so that the street isn't empty, and keep coming for
-// as long afterward, since the back of a long queue is made of cars that aren't due yet.
-pub const margin = 120
+// Cars start this many seconds before the charts do, so that the street isn't empty.
+pub const run_in_time = 120
 
 // Cars an hour, in one lane.
 pub type Count = Int where min_count <= it <= max_count
@@ -16,8 +15,6 @@ pub data Counts { eastbound: Count, westbound: Count }
 
 // The cars that enter one lane. They're numbered from the start of the run-in.
 pub data Stream { direction: Direction, count: Count }
-
-pub const morning_counts = Counts { eastbound: 720, westbound: 450 }
 
 // Reads a count as it's typed. The page writes the largest with a comma, so that's taken too.
 pub fn parse_count(typed: Str) -> Count? {
@@ -31,7 +28,7 @@ pub fn Counts.stream(self, direction: Direction) -> Stream {
 }
 
 // How many cars are due before 0:00.
-pub fn Stream.run_in(self) -> Int { margin * @count / seconds_an_hour }
+pub fn Stream.run_in(self) -> Int { run_in_time * @count / seconds_an_hour }
 
 // When a car is due at the first signal.
 pub fn Stream.due(self, car: Int) -> Int {
@@ -40,7 +37,8 @@ pub fn Stream.due(self, car: Int) -> Int {
   ((car - @run_in()) * seconds_an_hour).floor_div(@count)
 }
 
-// For claims about any car at all, where `due` could overflow.
+// For claims about any car at all, where `due` could overflow. The run-in's two minutes bring a
+// thirtieth of the hour's cars.
 pub spec fn Stream.due_time(self, car: Int) -> Int {
   opaque
 

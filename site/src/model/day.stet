@@ -1,5 +1,6 @@
 // The three periods of the day, each with its own counts and its own proposed timing.
-import ./counts { Count, Counts, morning_counts }
+import arrays
+import ./counts { Count, Counts }
 import ./plan { Plan }
 import ./street { Direction }
 import ./traffic { has_jam, jammed_at }
@@ -11,18 +12,19 @@ pub table Period | title: Str | hours: Int | is_rush: Bool {
   evening        | "Evening"  | 2          | true
 }
 
+pub table opening_counts(period: Period) -> Counts {
+  :morning => Counts { eastbound: 720, westbound: 450 }
+  :midday  => Counts { eastbound: 400, westbound: 400 }
+  :evening => Counts { eastbound: 500, westbound: 780 }
+}
+
 pub data Setup { plan: Plan, counts: Counts }
 
 pub data Day { setups: [Setup; 3] }
 
 // One timing all day, on the counts that the page opens with.
 pub fn Day.new(plan: Plan) -> Day {
-  setups = [
-    Setup { plan, counts: morning_counts },
-    Setup { plan, counts: Counts { eastbound: 400, westbound: 400 } },
-    Setup { plan, counts: Counts { eastbound: 500, westbound: 780 } },
-  ]
-  Day { setups }
+  Day { setups: arrays.map(Period.all, period => Setup { plan, counts: opening_counts(period) }) }
 }
 
 pub fn Day.setup(self, period: Period) -> read Setup { @setups[Int(period)] }

@@ -1,11 +1,13 @@
 // What the generated tests share.
 import random
-import ./counts { Counts, Stream, morning_counts }
+import ./counts { Counts, Stream }
+import ./day { opening_counts }
 import ./lane { Lane }
 import ./plan { Plan, today }
 import ./street { Direction, Signal, drive_between }
 import ./timing { max_cycle, min_cycle, min_green }
 
+pub const morning_counts = opening_counts(:morning)
 pub const morning_east = morning_counts.stream(:eastbound)
 pub const morning_west = morning_counts.stream(:westbound)
 

@@ -1,7 +1,7 @@
 // What a whole hour does to drivers. The search for offsets asks that thousands of times, which is
 // too often to build so long a Lane, so this only works out when the cars cross.
-import ./counts { Stream, margin, the_hour_has_its_count }
-import ./lane { Lane, block_before }
+import ./counts { Stream, run_in_time, the_hour_has_its_count }
+import ./lane { Lane, block_before, places_beyond }
 import ./plan { Plan }
 import ./stop_line { StopLine, headway }
 import ./street { drive_between }
@@ -17,13 +17,14 @@ spec fn due_at(plan: Plan, stream: Stream, stop: Int, car: Int) -> Int {
 }
 
 // When it crosses there, once the car ahead has gone, there's room beyond, and the light is green.
+// In a full block, the gap that a car leaves takes a second and a half to move back each place.
 spec fn crosses_at(plan: Plan, stream: Stream, stop: Int, car: Int) -> Int {
   require 0 <= stop < 4 and car >= 0
   decreases 8 * car + 2 * stop + 1
 
   due = due_at(plan, stream, stop, car)
   turn = if car == 0 { due } else { crosses_at(plan, stream, stop, car - 1) + 2 }
-  places = if stop == 1 { 56 } else { 48 }
+  places = places_beyond(stop)
   room_from = if stop == 3 or car < places {
     due
   } else {
@@ -49,7 +50,7 @@ pub proof fn a_lane_keeps_these_times(plan: Plan, lane: Lane, stop: Int, car: In
   claim lane.lines[stop].passages[car].leaves == crosses_at(plan, lane.stream, stop, car)
   decreases 4 * car + stop
 
-  spec places = if stop == 1 { 56 } else { 48 }
+  spec places = places_beyond(stop)
   if stop > 0 { a_lane_keeps_these_times(plan, lane, stop - 1, car) }
   if car > 0 { a_lane_keeps_these_times(plan, lane, stop, car - 1) }
   if stop < 3 and car >= places { a_lane_keeps_these_times(plan, lane, stop + 1, car - places) }
@@ -81,25 +82,25 @@ spec fn hours_wait(plan: Plan, stream: Stream, cars: Int) -> Int {
 
 // A stop line that keeps track of its current green, which saves a division for each car.
 // `free_from` is the first second at which the last car is out of the way.
-type Line { timing: Timing, green_end: Int, free_from: Int, crossings: List<Int> }
+type LeanStopLine { timing: Timing, green_end: Int, free_from: Int, crossings: List<Int> }
   claim (@green_end - @timing.green - @timing.offset).floor_mod(@timing.cycle) == 0
   claim @green_end - @timing.cycle <= @free_from
-  claim @free_from == if @crossings.last() is some(last) { last + headway } else { -margin }
-  claim @free_from >= -margin
+  claim @free_from == if @crossings.last() is some(last) { last + headway } else { -run_in_time }
+  claim @free_from >= -run_in_time
 
-spec fn Line.has_passed(self, plan: Plan, stream: Stream, stop: Int, cars: Int) -> Bool {
+spec fn LeanStopLine.has_passed(self, plan: Plan, stream: Stream, stop: Int, cars: Int) -> Bool {
   @timing == plan.timing(stream.direction.route()[stop])
     and @crossings.size == cars
     and every car in 0..cars { @crossings[car] == crosses_at(plan, stream, stop, car) }
 }
 
-fn Line.new(take timing: Timing) -> Line {
-  green_end = -margin - timing.elapsed(-margin) + timing.green
-  Line { timing, green_end, free_from: -margin, crossings: [] }
+fn LeanStopLine.new(take timing: Timing) -> LeanStopLine {
+  green_end = -run_in_time - timing.elapsed(-run_in_time) + timing.green
+  LeanStopLine { timing, green_end, free_from: -run_in_time, crossings: [] }
 }
 
 // Returns when the next car crosses, if it's `ready` to at this second.
-inline fn Line.admit(edit self, ready: Int) -> Int {
+inline fn LeanStopLine.admit(edit self, ready: Int) -> Int {
   claim result == green_from(@timing, max(ready, old @free_from))
   claim @timing == old @timing and @crossings == old @crossings + [result]
 
@@ -112,7 +113,7 @@ inline fn Line.admit(edit self, ready: Int) -> Int {
 }
 
 // Admits the next car once there's room for it, and returns when it's due at the line `beyond`.
-inline fn Line.send(edit self, due: Int, beyond: Line, drive: Int) -> Int {
+inline fn LeanStopLine.send(edit self, due: Int, beyond: LeanStopLine, drive: Int) -> Int {
   holds = drive * 2
   ahead = beyond.crossings.size - holds
   room_from = if ahead < 0 { due } else { beyond.crossings[ahead] + holds * headway - drive }
@@ -120,7 +121,7 @@ inline fn Line.send(edit self, due: Int, beyond: Line, drive: Int) -> Int {
 }
 
 // `lines` are in the order that a driver meets them.
-data Hour { lines: [Line; 4], total_wait: Int }
+data Hour { lines: [LeanStopLine; 4], total_wait: Int }
 
 spec fn Hour.has_run(self, plan: Plan, stream: Stream) -> Bool {
   every stop in 0..4 {
@@ -134,8 +135,8 @@ fn run_hour(plan: Plan, stream: Stream) -> Hour {
 
   direction = stream.direction
   [a, b, c, d] = direction.route()
-  var first = Line(plan.timing(a)), second = Line(plan.timing(b))
-  var third = Line(plan.timing(c)), last = Line(plan.timing(d))
+  var first = LeanStopLine(plan.timing(a)), second = LeanStopLine(plan.timing(b))
+  var third = LeanStopLine(plan.timing(c)), last = LeanStopLine(plan.timing(d))
   drives = [block_before(direction, 1), block_before(direction, 2), block_before(direction, 3)]
   whole_drive = drive_between(a, d)
 
@@ -194,7 +195,7 @@ pub proof fn cars_follow_only_the_greens(a: Plan, b: Plan, stream: Stream, stop:
   claim crosses_at(a, stream, stop, car) == crosses_at(b, stream, stop, car)
   decreases 4 * car + stop
 
-  spec places = if stop == 1 { 56 } else { 48 }
+  spec places = places_beyond(stop)
   if stop > 0 { cars_follow_only_the_greens(a, b, stream, stop - 1, car) }
   if car > 0 { cars_follow_only_the_greens(a, b, stream, stop, car - 1) }
   if stop < 3 and car >= places {

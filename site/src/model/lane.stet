@@ -1,11 +1,15 @@
 // Drives a steady stream of cars through the four signals, in one lane of one direction.
-import ./counts { Stream, margin }
+import ./counts { Stream }
 import ./plan { Plan }
 import ./stop_line { StopLine, headway }
 import ./street { Direction, Signal, drive_between }
 
 // The charts run from second 0 to this one.
 pub const horizon = 360
+
+// Cars keep coming for this many seconds more, since the back of a long queue is made of cars that
+// aren't due yet.
+const run_out_time = 120
 
 // `lines` are in the order that a driver meets them.
 pub type Lane {
@@ -32,20 +36,24 @@ pub type Lane {
   claim every stop in 0..3 {
     every car in 0..@cars {
       passage = @lines[stop].passages[car]
-      places = places_before(@stream.direction, stop + 1)
+      places = places_beyond(stop)
       passage.room_from
         == if car < places { passage.due } else { gap_arrives(@lines[stop + 1], car, places) }
     }
   }
   claim every passage in @lines[3].passages { passage.room_from == passage.due }
 
-// How many standing cars fit in the block that leads to a stop, at 22 feet each.
-spec fn places_before(direction: Direction, stop: Int) -> Int {
-  claim result == if stop == 2 { 56 } else { 48 }
-  require 1 <= stop < 4
+// How many standing cars fit in the block beyond a stop, at 22 feet each. Whichever way a car goes,
+// its second block is the 1,232 feet between Orchard and Market, and the other two are 1,056.
+pub spec fn places_beyond(stop: Int) -> Int {
+  claim if 0 <= stop < 3 {
+    every direction: Direction {
+      route = direction.route()
+      result == (route[stop + 1].feet() - route[stop].feet()).abs() / 22
+    }
+  }
 
-  route = direction.route()
-  (route[stop].feet() - route[stop - 1].feet()).abs() / 22
+  if stop == 1 { 56 } else { 48 }
 }
 
 // When the first car in a full block leaves, its gap takes a second and a half to move back each
@@ -77,7 +85,7 @@ pub fn Lane.new(plan: Plan, stream: Stream) -> Lane {
   ]
 
   var lane = Lane { stream, cars: 0, lines }
-  while lane.next_due() < horizon + margin { lane.add_car() }
+  while lane.next_due() < horizon + run_out_time { lane.add_car() }
   lane
 }
 
@@ -167,7 +175,7 @@ spec fn can_cross(lane: Lane, stop: Int, car: Int, second: Int) -> Bool {
   if not line.timing.shows_green(second) { return false }
   if car > 0 and second < line.passages[car - 1].leaves + 2 { return false }
   if stop == 3 { return true }
-  places = places_before(lane.stream.direction, stop + 1)
+  places = places_beyond(stop)
   car < places or second >= gap_arrives(lane.lines[stop + 1], car, places)
 }
 

@@ -1,5 +1,4 @@
-import ./counts { morning_counts }
-import ./helpers { morning_east }
+import ./helpers { morning_counts, morning_east }
 import ./plan { today }
 
 // Of the twelve cars in each minute, those due at 30 to 55 meet the red and leave at 60 to 70. They

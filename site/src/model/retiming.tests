@@ -1,5 +1,4 @@
-import ./counts { morning_counts }
-import ./helpers { morning_east, varied_counts, varied_plan }
+import ./helpers { morning_counts, morning_east, varied_counts, varied_plan }
 import ./traffic { overloads }
 
 test "the quick fix changes only the two walks that are too short, and overloads the avenue" {

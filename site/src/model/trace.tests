@@ -1,5 +1,5 @@
-import ./counts { Counts, morning_counts }
-import ./helpers { crowded_street, morning_east, varied_counts, varied_plan }
+import ./counts { Counts }
+import ./helpers { crowded_street, morning_counts, morning_east, varied_counts, varied_plan }
 import ./plan { Plan, today }
 import ./street { Signal }
 import ./traffic { Flow, Traffic, jams_along }

@@ -1,6 +1,6 @@
-import ./counts { morning_counts }
 import ./helpers {
-  cars_stuck_an_hour, morning_east, morning_west, repeating_counts, repeats_after, varied_plan,
+  cars_stuck_an_hour, morning_counts, morning_east, morning_west, repeating_counts, repeats_after,
+  varied_plan,
 }
 import ./plan { today }
 import ./stop_line { StopLine }

@@ -1,5 +1,5 @@
 import test_tabs { BrowserTab, css, open_tab }
-import ../model/counts { morning_counts }
+import ../model/helpers as plans { morning_counts }
 import ../model/known_plans { full_block_at_quarry, jam_at_mill, quick_timing, retimed }
 import ../model/traffic { Traffic }
 import ./helpers {

@@ -1,5 +1,5 @@
 import test_tabs { css, open_tab }
-import ../model/counts { morning_counts }
+import ../model/helpers as plans { morning_counts }
 import ../model/known_plans { full_block_at_quarry, jam_at_orchard, quick_timing }
 import ../model/plan { today }
 import ../model/street { Direction }
