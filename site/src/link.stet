@@ -6,7 +6,7 @@ import ./model/counts { Count, Counts }
 import ./model/day { Day, Period, Setup }
 import ./model/plan { ExtraHand, Offset, Plan, Setting, Walk }
 import ./model/street { Signal }
-import ./model/timing { Cycle }
+import ./model/timing { Cycle, max_cycle }
 import ./model/walkers { SlowSpeed }
 
 const todays_hands = Signal.all.map(signal => signal.todays_hand)
@@ -19,7 +19,7 @@ pub fn write(link: Link) -> Text {
 
 fn write_setup(setup: Setup) -> Text {
   Setup { plan, counts } = setup
-  settings = plan.settings.map(setting => "{setting.walk - setting.extra_hand}-{setting.offset}")
+  settings = plan.settings.map(setting => "{setting.walk}-{setting.offset}")
   hands = Signal.all.map(it => "{it.todays_hand + plan.settings[Int(it)].extra_hand}")
   "{plan.cycle}-{settings.join("-")}-{hands.join("-")}-{counts.eastbound}-{counts.westbound}"
 }
@@ -75,5 +75,6 @@ fn setting_for(signal: Signal, numbers: [Int], hands: [Int]) -> Setting? {
   walk = try Walk.of(numbers[2 * at + 1])
   offset = try Offset.of(numbers[2 * at + 2])
   extra_hand = try ExtraHand.of(try hands[at].checked_sub(signal.todays_hand))
-  Setting { walk: try Walk.of(walk + extra_hand), offset, extra_hand }
+  if walk + extra_hand > max_cycle { return none }
+  Setting { walk, offset, extra_hand }
 }

@@ -74,6 +74,11 @@ test "a link with no hands can have the longest walks and the largest counts" {
     == Link { day: worst_day, speed: 25, period: :morning }
 }
 
+test "a walk and what its hand has gained can add up to the longest cycle, and no more" {
+  expect parse(with_hands.replace("-12-8-", "-113-8-")) is not none
+  expect parse(with_hands.replace("-12-8-", "-114-8-")) is none
+}
+
 test "a link is refused whole if a hand is shorter than today's, unreadable or missing" {
   for bad in ["12", "0", "127", "9223372036854775807", "20.5", "long", ""] {
     expect parse(with_hands.replace("-20-", "-{bad}-")) is none

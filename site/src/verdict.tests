@@ -154,7 +154,7 @@ fn plan_short_by(seconds: Int, at: Signal, speed: Speed) -> Plan {
   for signal in Signal.all {
     hand = 3 + (signal.width * 10).ceil_div(speed) - 5 - (if signal == at { seconds } else { 0 })
     extra_hand = max(0, hand - signal.todays_hand)
-    plan.settings[Int(signal)] = Setting { walk: 7 + extra_hand, offset: 0, extra_hand }
+    plan.settings[Int(signal)] = Setting { walk: 7, offset: 0, extra_hand }
   }
 
   plan

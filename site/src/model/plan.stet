@@ -1,6 +1,6 @@
 // A plan times all four signals, on one shared cycle.
 import ./street { Signal }
-import ./timing { Cycle, Phase, Timing, clearance, max_cycle, min_green, min_walk }
+import ./timing { Cycle, Phase, Timing, max_cycle, min_green, min_walk }
 
 pub type Walk = Int where min_walk <= it <= max_cycle
 pub type ExtraHand = Int where 0 <= it <= max_cycle - min_walk
@@ -8,10 +8,12 @@ pub type Offset = Int where 0 <= it < max_cycle
 
 // What the engineer has asked of one signal. A short cycle may not have room for it, but the
 // request is kept, so that dragging the cycle down and back up again loses nothing.
-// `walk` is the walk signal with today's hand, and `extra_hand` is how much of that goes to the
-// hand instead. So the avenue's green never depends on the hand.
+// `walk` is the walk signal, and `extra_hand` is how much longer than today's the hand is.
 pub data Setting { walk: Walk, offset: Offset, extra_hand: ExtraHand = 0 }
-  where walk - extra_hand >= min_walk
+  where walk + extra_hand <= max_cycle
+
+// The seconds that the engineer divides between the walk and the hand.
+fn Setting.shared_time(self) -> Int { @walk + @extra_hand }
 
 pub data Plan { cycle: Cycle, settings: [Setting; 4] }
 
@@ -29,8 +31,9 @@ pub const today = Plan {
 pub fn Plan.timing(self, signal: Signal) -> Timing {
   claim result.cycle == @cycle and result.signal == signal
 
+  // The green is settled before the hand takes its share, so it never depends on the hand.
   setting = @settings[Int(signal)]
-  Timing(signal, @cycle, setting.walk, setting.offset)
+  Timing(signal, @cycle, setting.shared_time(), setting.offset)
     .with_hand(signal.todays_hand + setting.extra_hand)
 }
 
@@ -54,7 +57,7 @@ pub fn Plan.set_green(edit self, signal: Signal, green: Int) {
   timing = @timing(signal)
   granted = green.clamp(min_green, timing.max_green())
   @settings[Int(signal)] = Setting {
-    walk: @cycle - clearance(signal) - granted,
+    walk: timing.green + timing.walk - granted,
     offset: @settings[Int(signal)].offset,
     extra_hand: timing.hand - signal.todays_hand,
   }
@@ -82,8 +85,9 @@ pub fn Plan.set_hand(edit self, signal: Signal, hand: Int) {
     at == Int(signal) or @settings[at] == (old self).settings[at]
   }
 
-  granted = @timing(signal).with_hand(hand).hand
-  @settings[Int(signal)].extra_hand = granted - signal.todays_hand
+  extra_hand = @timing(signal).with_hand(hand).hand - signal.todays_hand
+  edit setting = @settings[Int(signal)]
+  setting = Setting { ..setting, walk: setting.shared_time() - extra_hand, extra_hand }
 }
 
 pub fn Plan.set_offset(edit self, signal: Signal, offset: Int) {

@@ -4,7 +4,7 @@ import ./hour { total_wait }
 import ./plan { Plan, today }
 import ./stop_line { cars_per_green }
 import ./street { Direction, Signal }
-import ./timing { clearance, max_cycle, min_green }
+import ./timing { todays_clearance, max_cycle, min_green }
 import ./walkers { SlowSpeed, outcome, walk_needed }
 
 spec fn gets_across_everywhere(plan: Plan, speed: SlowSpeed) -> Bool {
@@ -44,7 +44,7 @@ pub fn quick_fix(speed: SlowSpeed) -> Plan {
   for signal in Signal.all {
     walk = max(today.settings[Int(signal)].walk, walk_needed(signal, speed))
     plan.settings[Int(signal)].walk = walk
-    plan.cycle = max(plan.cycle, walk + clearance(signal) + min_green)
+    plan.cycle = max(plan.cycle, walk + todays_clearance(signal) + min_green)
   }
 
   plan

@@ -40,18 +40,21 @@ pub type Timing {
   claim @green >= min_green and @walk >= min_walk and @hand >= @signal.todays_hand
   claim 0 <= @offset < @cycle
 
-// The seconds of each cycle that go to emptying the junction, with today's hand.
-pub fn clearance(signal: Signal) -> Int { fixed_clearance + signal.todays_hand }
+// The seconds of each cycle that go to emptying the junction today. A longer hand adds to them.
+pub fn todays_clearance(signal: Signal) -> Int { fixed_clearance + signal.todays_hand }
 
-pub fn max_walk(signal: Signal, cycle: Cycle) -> Int { cycle - clearance(signal) - min_green }
+fn max_walk_with_todays_hand(signal: Signal, cycle: Cycle) -> Int {
+  cycle - todays_clearance(signal) - min_green
+}
 
-// Gives walkers as much of `walk` as the cycle has room for, and the avenue the rest.
+// With today's hand, gives walkers as much of `walk` as the cycle has room for, and the avenue the
+// rest.
 pub fn Timing.new(signal: Signal, cycle: Cycle, walk: Int, offset: Int) -> Timing {
   claim result.signal == signal and result.cycle == cycle and result.hand == signal.todays_hand
-  claim if min_walk <= walk <= max_walk(signal, cycle) { result.walk == walk }
+  claim if min_walk <= walk <= max_walk_with_todays_hand(signal, cycle) { result.walk == walk }
 
-  granted = walk.clamp(min_walk, max_walk(signal, cycle))
-  green = cycle - clearance(signal) - granted
+  granted = walk.clamp(min_walk, max_walk_with_todays_hand(signal, cycle))
+  green = cycle - todays_clearance(signal) - granted
   hand = signal.todays_hand
   Timing { signal, cycle, green, walk: granted, hand, offset: offset.floor_mod(cycle) }
 }
