@@ -89,3 +89,8 @@ test "a link is refused whole if a hand is shorter than today's, unreadable or m
   expect parse(with_hands.replace("-16-27-22-14-", "-")) is none
   for size in 0..with_hands.size { expect parse(with_hands[..size]) is none }
 }
+
+test "a link of any kind is refused if it has a number too many" {
+  expect parse("25-60-15-0-19-24-17-52-15-16-720") is none
+  for text in [whole_day, with_hands] { expect parse(text.replace("-400_", "-400-400_")) is none }
+}
