@@ -2,12 +2,12 @@
 import ./model/counts { Stream, seconds_an_hour }
 import ./model/day { Period }
 import ./model/driver_hours { Cost, total }
-import ./model/hour { blocked_stops }
+import ./model/plan { Plan }
 import ./model/stop_line { cars_per_green }
 import ./model/street { Direction, Signal }
 import ./model/timing { Timing }
 import ./model/traffic {
-  Flow, Overload, Traffic, green_band, jams_along, next_to_back_up, overloads,
+  Flow, Overload, Traffic, find_jam, green_band, jams_along, next_to_back_up,
 }
 import ./model/walkers { Speed, brisk_speed, outcome, seconds_needed }
 import ./wording { cars, decimal, during, feet, ratio, seconds, versus, versus_seconds }
@@ -90,26 +90,38 @@ fn wave_headline(direction: Direction, before: Int, after: Int, first_jam: Signa
 }
 
 pub fn on_queues(before: Traffic, after: Traffic, direction: Direction) -> Note {
-  stream = after.counts.stream(direction)
-  jams = overloads(after.plan, stream)
-  jammed_stops = if jams.is_empty() { blocked_stops(after.plan, stream) } else { [] }
-  headline = if jams.max_by(jam => jam.extra_cars_an_hour) is some(worst) {
-    "{worst.signal.title} can’t keep up, and its queue keeps growing"
-  } else if jammed_stops.first() is some(stop) {
-    "{direction.route()[stop + 1].title}’s queue fills its block, and jams {direction.name} traffic"
-  } else {
-    "Every signal keeps up with {direction.name} traffic"
+  flow = after.flow(direction)
+  var note = match find_jam(after.plan, flow.lane.stream) {
+    none => Note {
+      headline: "Every signal keeps up with {direction.name} traffic",
+      sentences: describe_full_blocks(flow, []),
+    }
+    some(:short_greens(overloaded)) => on_short_greens(overloaded, after.plan, flow)
+    some(:full_blocks(signals)) => on_full_blocks(signals, flow)
   }
 
-  var sentences = jams.map(jam => describe_overload(jam, after.flow(direction)))
-  for signal in next_to_back_up(after.plan, stream) {
-    sentences.push(describe_short_green(after.plan.timing(signal), stream))
-  }
+  note.sentences.push(describe_longest(before.flow(direction), flow))
+  note
+}
 
-  if not jammed_stops.is_empty() { sentences.push("Every green is long enough.") }
-  sentences.append(describe_full_blocks(after.flow(direction), jammed_stops))
-  sentences.push(describe_longest(before.flow(direction), after.flow(direction)))
-  Note { headline, sentences }
+fn on_short_greens(overloaded: [Overload], plan: Plan, flow: Flow) -> Note {
+  stream = flow.lane.stream
+  worst = overloaded.max_by(it => it.extra_cars_an_hour) else panic("a jam has a signal")
+  Note {
+    headline: "{worst.signal.title} can’t keep up, and its queue keeps growing",
+    sentences: overloaded.map(overload => describe_overload(overload, flow))
+      + next_to_back_up(plan, stream)
+        .map(signal => describe_short_green(plan.timing(signal), stream))
+      + describe_full_blocks(flow, []),
+  }
+}
+
+fn on_full_blocks(jammed: [Signal], flow: Flow) -> Note {
+  direction = flow.lane.stream.direction
+  Note {
+    headline: "{jammed[0].title}’s queue fills its block, and jams {direction.name} traffic",
+    sentences: ["Every green is long enough."] + describe_full_blocks(flow, jammed),
+  }
 }
 
 fn describe_longest(before: Flow, after: Flow) -> Text {
@@ -119,24 +131,24 @@ fn describe_longest(before: Flow, after: Flow) -> Text {
     + "{versus(before.peak().cars, peak.cars)}{place}."
 }
 
-fn describe_overload(jam: Overload, flow: Flow) -> Text {
+fn describe_overload(overload: Overload, flow: Flow) -> Text {
   // At a long cycle, the first full platoon can take most of the chart to reach a far signal.
-  pace = if jam.extra_cars_an_hour < 20 {
+  pace = if overload.extra_cars_an_hour < 20 {
     ", too slowly to show much here"
-  } else if not flow.visibly_worsens(jam.signal) {
+  } else if not flow.visibly_worsens(overload.signal) {
     ", though it doesn’t show here yet"
   } else {
     ""
   }
 
-  behind = if jam.extra_cars_an_hour == 0 {
+  behind = if overload.extra_cars_an_hour == 0 {
     "less than 1 car"
   } else {
-    cars(jam.extra_cars_an_hour)
+    cars(overload.extra_cars_an_hour)
   }
 
-  "{jam.signal.title}’s green passes {cars(jam.cars_per_green)}, so each lane falls behind by "
-    + "{behind} an hour{pace}."
+  "{overload.signal.title}’s green passes {cars(overload.cars_per_green)}, so each lane falls "
+    + "behind by {behind} an hour{pace}."
 }
 
 fn describe_short_green(timing: Timing, stream: Stream) -> Text {
@@ -148,7 +160,7 @@ fn describe_short_green(timing: Timing, stream: Stream) -> Text {
 }
 
 // Those that show in the charts, and those that make a jam at any time in the hour.
-fn describe_full_blocks(flow: Flow, jammed_stops: [Int]) -> List<Text> {
+fn describe_full_blocks(flow: Flow, jammed: [Signal]) -> List<Text> {
   route = flow.lane.stream.direction.route()
   var sentences = List<Text>()
   for stop in 0..3 {
@@ -156,7 +168,7 @@ fn describe_full_blocks(flow: Flow, jammed_stops: [Int]) -> List<Text> {
     reach = "back to {route[stop].title}, and holds cars there on a green"
     if flow.lane.is_blocked_at(stop) {
       sentences.push("{queue} has reached {reach}.")
-    } else if jammed_stops.has(stop) {
+    } else if jammed.has(route[stop + 1]) {
       sentences.push("After these six minutes, {queue} reaches {reach}.")
     }
   }

@@ -2,8 +2,10 @@ import ./model/counts { Counts }
 import ./model/helpers {
   cars_stuck_an_hour, crowded_street, morning_counts, repeating_counts, varied_counts, varied_plan,
 }
+import ./model/hour { blocked_stops }
 import ./model/known_plans { full_block_at_quarry, plan_of, quick_timing }
-import ./model/plan { Plan, today }
+import ./model/plan { today }
+import ./model/traffic { overloads }
 
 test "the queues' headline says “keeps up” just when the cars do" (
   seed: u32,
@@ -16,8 +18,9 @@ test "the queues' headline says “keeps up” just when the cars do" (
   if cars_stuck_an_hour(plan, stream) == 0.0 {
     expect headline == "Every signal keeps up with {direction.name} traffic"
   } else {
-    expect overloads(plan, stream)
-      .any(jam => headline == "{jam.signal.title} can’t keep up, and its queue keeps growing")
+    expect overloads(plan, stream).any(
+      overload => headline == "{overload.signal.title} can’t keep up, and its queue keeps growing"
+    )
   }
 }
 
@@ -65,10 +68,10 @@ test "a note says so if its overload doesn't show in the chart yet" {
 fn expect_overloads_to_show_or_say_so(plan: Plan, counts: Counts, direction: Direction) {
   traffic = Traffic(plan, counts)
   note = on_queues(Traffic(today, counts), traffic, direction)
-  for number, jam in overloads(plan, counts.stream(direction)) {
-    line = traffic.flow(direction).lane.line_at(jam.signal)
+  for number, overload in overloads(plan, counts.stream(direction)) {
+    line = traffic.flow(direction).lane.line_at(overload.signal)
     carried = line.timing.starts_between(:yellow, 1, 360).map(end => line.left_behind(end))
-    (sentence, is_slow) = (note.sentences[number], jam.extra_cars_an_hour < 20)
+    (sentence, is_slow) = (note.sentences[number], overload.extra_cars_an_hour < 20)
     expect sentence.ends_with("too slowly to show much here.") == is_slow
     expect sentence.ends_with("an hour.")
       == (not is_slow and carried[carried.size - 1] > carried[0])
@@ -130,7 +133,7 @@ fn expect_short_greens_to_be_named(plan: Plan, counts: Counts, direction: Direct
     named = sentences.filter(sentence => sentence.starts_with("{signal.title}’s green"))
     expect named.size == Int(is_too_short(plan, signal, counts.stream(direction)))
 
-    falls_behind = overloads(plan, counts.stream(direction)).any(jam => jam.signal == signal)
+    falls_behind = overloads(plan, counts.stream(direction)).any(it => it.signal == signal)
     for sentence in named {
       expect sentence.contains("passes {(plan.timing(signal).green + 1) / 2} cars")
       expect sentence.ends_with("would back up next.") == not falls_behind

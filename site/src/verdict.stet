@@ -3,9 +3,9 @@ import ./model/counts { Counts }
 import ./model/day { Day, Period }
 import ./model/plan { Plan, today }
 import ./model/retiming { quick_fix }
-import ./model/street { Direction, Signal }
+import ./model/street { Signal }
 import ./model/timing { max_cycle }
-import ./model/traffic { Traffic, has_jam, jammed_at, overloads }
+import ./model/traffic { Jams, Traffic, has_jam, jammed_at }
 import ./model/walkers { SlowSpeed, Speed, outcome, stranded_at, tightest_window }
 import ./wording
 
@@ -15,7 +15,7 @@ pub data Verdict { walkers: Text, caveat: Text?, drivers: Text, advice: Text }
 pub fn Verdict.new(before: Traffic, after: Traffic, speed: Speed) -> Verdict {
   stranded = stranded_at(after.plan, speed)
   late = Signal.all.filter(signal => outcome(after.plan.timing(signal), speed) is :late(_))
-  jammed = jammed_at(after.plan, after.counts)
+  jams = Jams(after.plan, after.counts)
 
   walkers = if not stranded.is_empty() {
     "A slow walker is stranded at {names(stranded)}."
@@ -25,17 +25,17 @@ pub fn Verdict.new(before: Traffic, after: Traffic, speed: Speed) -> Verdict {
     "A slow walker gets across at all four signals."
   }
 
-  drivers = if jammed.is_empty() {
+  drivers = if jams.signals.is_empty() {
     cost(after.average_delay() - before.average_delay())
   } else {
-    "Traffic backs up at {names(jammed)}."
+    "Traffic backs up at {names(jams.signals)}."
   }
 
   Verdict {
     walkers,
     caveat: if stranded.is_empty() { when_to_arrive(after.plan, speed) } else { none },
     drivers,
-    advice: advice(after, stranded.is_empty() and late.is_empty(), jammed),
+    advice: advice(after, stranded.is_empty() and late.is_empty(), jams),
   }
 }
 
@@ -99,19 +99,19 @@ fn cost(extra_delay: Int) -> Text {
   "The average drive is {wording.seconds(extra_delay.abs())} {change}."
 }
 
-fn advice(traffic: Traffic, gets_across: Bool, jammed: [Signal]) -> Text {
+fn advice(traffic: Traffic, gets_across: Bool, jams: Jams) -> Text {
   if not gets_across {
     "To lengthen a walk signal, drag its green to the left. A longer cycle makes more room."
-  } else if jammed.is_empty() {
+  } else if jams.signals.is_empty() {
     "Every signal keeps up. The longer the cycle, the more cars fit, and the longer walkers wait."
-  } else if Direction.all.all(it => overloads(traffic.plan, traffic.counts.stream(it)).is_empty()) {
+  } else if not jams.has_short_green {
     "The greens are long enough, but a block fills up. Try lining them up, or a shorter cycle."
   } else if fits_a_longer_cycle(traffic.plan, traffic.counts) {
     "A longer cycle would win back green for the avenue, but walkers would wait longer."
   } else if traffic.plan.cycle < max_cycle {
-    "Lengthening the cycle won’t clear it, so {how_to_free_green(traffic.plan, jammed)}."
+    "Lengthening the cycle won’t clear it, so {how_to_free_green(traffic.plan, jams.signals)}."
   } else {
-    "The cycle is as long as it can be, so {how_to_free_green(traffic.plan, jammed)}."
+    "The cycle is as long as it can be, so {how_to_free_green(traffic.plan, jams.signals)}."
   }
 }
 

@@ -4,6 +4,8 @@ import ./model/helpers {
   varied_counts, varied_plan,
 }
 import ./model/plan { Setting }
+import ./model/street { Direction }
+import ./model/traffic { overloads }
 import ./model/walkers { SlowSpeed }
 
 fn verdict_on(plan: Plan, speed: Speed, counts: Counts = morning_counts) -> Verdict {

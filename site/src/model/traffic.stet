@@ -19,6 +19,13 @@ pub data Peak { signal: Signal, cars: Int }
 // A signal that is sent more cars than its green can pass.
 pub data Overload { signal: Signal, cars_per_green: Int, extra_cars_an_hour: Int }
 
+// Why one direction's traffic backs up: the signals that are overloaded, or else those whose queues
+// fill the blocks before them. Both are in the order that a driver gets there.
+pub type Jam = short_greens(List<Overload>) | full_blocks(List<Signal>)
+
+// The jams of both directions together. `signals` are where traffic backs up, from west to east.
+pub data Jams { signals: List<Signal>, has_short_green: Bool }
+
 // A car that leaves the first signal in the `seconds` from `start` meets only greens.
 pub data Band { start: Int, seconds: Int }
 
@@ -92,7 +99,7 @@ pub fn rounded(total: Int, count: Int) -> Int { (2 * total + count).floor_div(2 
 // times the cycle, which is always a whole number.
 pub fn overloads(plan: Plan, stream: Stream) -> List<Overload> {
   claim result.is_empty() == Signal.all.all(signal => shortfall(plan.timing(signal), stream) <= 0)
-  claim every jam in result { shortfall(plan.timing(jam.signal), stream) > 0 }
+  claim every overload in result { shortfall(plan.timing(overload.signal), stream) > 0 }
 
   var found = List<Overload>()
   var sent: Int = stream.count * plan.cycle
@@ -112,21 +119,24 @@ pub fn overloads(plan: Plan, stream: Stream) -> List<Overload> {
 // one before them doesn't.
 pub fn next_to_back_up(plan: Plan, stream: Stream) -> List<Signal> {
   claim every signal: Signal {
-    is_overloaded = overloads(plan, stream).any(jam => jam.signal == signal)
+    is_overloaded = overloads(plan, stream).any(overload => overload.signal == signal)
     result.has(signal) == (shortfall(plan.timing(signal), stream) > 0 and not is_overloaded)
   }
 
-  jams = overloads(plan, stream)
+  overloaded = overloads(plan, stream)
   stream.direction.route().filter(signal => {
     is_short = cars_per_green(plan.timing(signal)) * seconds_an_hour < stream.count * plan.cycle
-    is_short and not jams.any(jam => jam.signal == signal)
+    is_short and not overloaded.any(overload => overload.signal == signal)
   })
+}
+
+spec fn has_a_shortfall(plan: Plan, stream: Stream) -> Bool {
+  Signal.all.any(signal => shortfall(plan.timing(signal), stream) > 0)
 }
 
 // Whether a green is too short, or a full block holds one of the hour's cars on a green.
 spec fn backs_up(plan: Plan, stream: Stream) -> Bool {
-  Signal.all.any(signal => shortfall(plan.timing(signal), stream) > 0)
-    or any stop in 0..3 { holds_a_car(plan, stream, stop) }
+  has_a_shortfall(plan, stream) or any stop in 0..3 { holds_a_car(plan, stream, stop) }
 }
 
 pub spec fn has_jam(plan: Plan, counts: Counts) -> Bool {
@@ -142,23 +152,53 @@ pub proof fn jams_follow_only_the_greens(a: Plan, b: Plan, counts: Counts) {
   the_hour_follows_only_the_greens(a, b, counts.stream(:westbound))
 }
 
-// Where one direction's traffic backs up, in the order that a driver gets there. If no green is too
-// short, that's at each signal whose queue fills the block before it.
+// A full block is only looked for if no green is too short.
+pub fn find_jam(plan: Plan, stream: Stream) -> Jam? {
+  claim (result is none) == not backs_up(plan, stream)
+  claim (result is some(:short_greens(_))) == has_a_shortfall(plan, stream)
+  claim signals_in(result).is_empty() == (result is none)
+
+  overloaded = overloads(plan, stream)
+  if not overloaded.is_empty() { return Jam.short_greens(overloaded) }
+  filling = blocked_stops(plan, stream).map(stop => stream.direction.route()[stop + 1])
+  if filling.is_empty() { none } else { Jam.full_blocks(filling) }
+}
+
+fn signals_in(jam: Jam?) -> List<Signal> {
+  match jam {
+    none => []
+    some(:short_greens(overloaded)) => overloaded.map(overload => overload.signal)
+    some(:full_blocks(signals)) => signals
+  }
+}
+
+// Where one direction's traffic backs up, in the order that a driver gets there.
 pub fn jams_along(plan: Plan, stream: Stream) -> List<Signal> {
   claim result.is_empty() == not backs_up(plan, stream)
 
-  overloaded = overloads(plan, stream)
-  if not overloaded.is_empty() { return overloaded.map(jam => jam.signal) }
-  blocked_stops(plan, stream).map(stop => stream.direction.route()[stop + 1])
+  signals_in(find_jam(plan, stream))
 }
 
-// Where traffic backs up either way, from west to east.
+pub fn Jams.new(plan: Plan, counts: Counts) -> Jams {
+  claim result.signals.is_empty() == not has_jam(plan, counts)
+  claim result.has_short_green == any way: Direction { has_a_shortfall(plan, counts.stream(way)) }
+
+  east = find_jam(plan, counts.stream(:eastbound))
+  west = find_jam(plan, counts.stream(:westbound))
+  (eastbound, westbound) = (signals_in(east), signals_in(west))
+  signals = Signal.all.filter(signal => eastbound.has(signal) or westbound.has(signal))
+  prove eastbound.is_empty() or signals.has(eastbound[0])
+  prove westbound.is_empty() or signals.has(westbound[0])
+  Jams {
+    signals,
+    has_short_green: east is some(:short_greens(_)) or west is some(:short_greens(_)),
+  }
+}
+
 pub fn jammed_at(plan: Plan, counts: Counts) -> List<Signal> {
   claim result.is_empty() == not has_jam(plan, counts)
 
-  eastbound = jams_along(plan, counts.stream(:eastbound))
-  westbound = jams_along(plan, counts.stream(:westbound))
-  Signal.all.filter(signal => eastbound.has(signal) or westbound.has(signal))
+  Jams(plan, counts).signals
 }
 
 // The widest green band, on an empty street.

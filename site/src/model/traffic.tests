@@ -90,12 +90,13 @@ fn counted_overloads(plan: Plan, stream: Stream) -> List<Overload> {
 }
 
 fn expect_cars_to_bear_out_overloads(plan: Plan, stream: Stream) {
-  jams = overloads(plan, stream)
-  expect jams == counted_overloads(plan, stream)
+  overloaded = overloads(plan, stream)
+  expect overloaded == counted_overloads(plan, stream)
 
   // Full blocks move a queue back along the street, but don't add to it. Each rate is rounded.
   stuck = cars_stuck_an_hour(plan, stream)
-  expect (stuck - F64(jams.sum(jam => jam.extra_cars_an_hour))).abs() <= 0.5 * F64(jams.size)
+  expect (stuck - F64(overloaded.sum(it => it.extra_cars_an_hour))).abs()
+    <= 0.5 * F64(overloaded.size)
 }
 
 test "overloads are where the cars fall behind, and by as much" (seed: u32, direction: Direction) {
