@@ -6,17 +6,11 @@ import ./link { Link }
 import ./model/counts { Count }
 import ./model/day { Day, Period }
 import ./model/plan { Plan, today }
-import ./model/retiming
+import ./model/retiming { Preset }
 import ./model/street { Direction, Signal }
 import ./model/timing { Cycle, Timing }
 import ./model/traffic { Traffic }
 import ./model/walkers { SlowSpeed, resident_speed }
-
-pub table Preset | title: Str      | summary: Str {
-  today          | "Today"         | "The signals as they run now"
-  quick_fix      | "Quick fix"     | "Longer walks, taken out of the green"
-  full_retiming  | "Full retiming" | "Longer walks, with a cycle and offsets to suit"
-}
 
 // `presets` has the one that was last chosen for each period, until anything else about that period
 // is changed, including the walking speed.

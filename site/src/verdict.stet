@@ -2,17 +2,32 @@
 import ./model/counts { Counts }
 import ./model/day { Day, Period }
 import ./model/plan { Plan, today }
-import ./model/retiming { quick_fix }
+import ./model/retiming { Preset, quick_fix }
 import ./model/street { Signal }
 import ./model/timing { max_cycle }
 import ./model/traffic { Jams, Traffic, has_jam, jammed_at }
 import ./model/walkers { SlowSpeed, Speed, outcome, stranded_at, tightest_window }
 import ./wording
 
-// `caveat` says when a slow walker has to be at the curb, for `walkers` to be true.
-pub data Verdict { walkers: Text, caveat: Text?, drivers: Text, advice: Text }
+// Every sentence of the summary, in the order that it's shown.
+pub data Verdict {
+  walkers: Text,
+  caveat: Text?,  // When a slow walker has to be at the curb, for `walkers` to be true.
+  drivers: Text,
+  advice: Text,
+  why_longer: Text?,
+  warnings: List<Text>,
+}
 
-pub fn Verdict.new(before: Traffic, after: Traffic, speed: Speed) -> Verdict {
+// `before` and `after` are the traffic in the period `shown`, and `preset` is the one marked there.
+pub fn Verdict.new(
+  before: Traffic,
+  after: Traffic,
+  day: Day,
+  shown: Period,
+  speed: SlowSpeed,
+  preset: Preset?,
+) -> Verdict {
   stranded = stranded_at(after.plan, speed)
   late = Signal.all.filter(signal => outcome(after.plan.timing(signal), speed) is :late(_))
   jams = Jams(after.plan, after.counts)
@@ -36,12 +51,14 @@ pub fn Verdict.new(before: Traffic, after: Traffic, speed: Speed) -> Verdict {
     caveat: if stranded.is_empty() { when_to_arrive(after.plan, speed) } else { none },
     drivers,
     advice: advice(after, stranded.is_empty() and late.is_empty(), jams),
+    why_longer: why_longer(preset, after.plan, speed, after.counts),
+    warnings: warnings(day, shown, speed),
   }
 }
 
 // What the verdict on one period would hide: a jam in what it's compared with, and the proposal's
 // faults in the other periods.
-pub fn warnings(day: Day, shown: Period, speed: Speed) -> List<Text> {
+fn warnings(day: Day, shown: Period, speed: Speed) -> List<Text> {
   var sentences = List<Text>()
   jammed_today = jammed_at(today, day.setup(shown).counts)
   if not jammed_today.is_empty() {
@@ -68,11 +85,13 @@ pub fn warnings(day: Day, shown: Period, speed: Speed) -> List<Text> {
 }
 
 // What Full retiming's cycle buys, where Quick fix's shorter one would do.
-pub fn why_longer(retimed: Plan, speed: SlowSpeed, counts: Counts) -> Text? {
+fn why_longer(preset: Preset?, retimed: Plan, speed: SlowSpeed, counts: Counts) -> Text? {
   spec shorter = quick_fix(speed)
   spec either_jams = has_jam(shorter, counts) or has_jam(retimed, counts)
-  claim (result is not none) == (shorter.cycle < retimed.cycle and not either_jams)
+  claim (result is not none)
+    == (preset == :full_retiming and shorter.cycle < retimed.cycle and not either_jams)
 
+  if preset != :full_retiming { return none }
   quick = quick_fix(speed)
   if retimed.cycle <= quick.cycle { return none }
   if not jammed_at(quick, counts).is_empty() { return none }

@@ -6,10 +6,10 @@ import ./model/helpers {
 import ./model/plan { Setting }
 import ./model/street { Direction }
 import ./model/traffic { overloads }
-import ./model/walkers { SlowSpeed }
 
-fn verdict_on(plan: Plan, speed: Speed, counts: Counts = morning_counts) -> Verdict {
-  Verdict(Traffic(today, counts), Traffic(plan, counts), speed)
+fn verdict_on(plan: Plan, speed: SlowSpeed, counts: Counts = morning_counts) -> Verdict {
+  day = Day { setups: [Setup { plan, counts }; 3] }
+  Verdict(Traffic(today, counts), Traffic(plan, counts), day, :morning, speed, none)
 }
 
 test "the verdict reports a jam just when cars get stuck, either way" (
@@ -71,7 +71,7 @@ fn last_safe_arrival(plan: Plan, speed: Speed) -> Text? {
   none
 }
 
-fn expect_time_to_be_at_curb(plan: Plan, speed: Speed) {
+fn expect_time_to_be_at_curb(plan: Plan, speed: SlowSpeed) {
   caveat = verdict_on(plan, speed).caveat
   expect caveat == last_safe_arrival(plan, speed)
     .map(time => "To beat the traffic, she has to be at the curb {time}.")
@@ -102,8 +102,14 @@ test "a tie goes to Orchard, and then to the westmost" {
 test "a walk that's safe throughout is left out, however short it is" {
   var plan = Plan { ..today, cycle: 80 }
   for at, walk in [30, 7, 8, 31] { plan.settings[at].walk = walk }
-  expect verdict_on(plan, 50).caveat
+  expect when_to_arrive(plan, 50)
     == "To beat the traffic, she has to be at the curb in the first 29 seconds of Mill’s "
+      + "30-second walk."
+
+  // At 4 feet a second, 3 more seconds of hand do the same for both.
+  for at in [1, 2] { plan.settings[at].extra_hand = 3 }
+  expect verdict_on(plan, 40).caveat
+    == "To beat the traffic, she has to be at the curb in the first 27 seconds of Mill’s "
       + "30-second walk."
 }
 

@@ -7,6 +7,12 @@ import ./street { Direction, Signal }
 import ./timing { todays_clearance, max_cycle, min_green }
 import ./walkers { SlowSpeed, outcome, walk_needed }
 
+pub table Preset | title: Str      | summary: Str {
+  today          | "Today"         | "The signals as they run now"
+  quick_fix      | "Quick fix"     | "Longer walks, taken out of the green"
+  full_retiming  | "Full retiming" | "Longer walks, with a cycle and offsets to suit"
+}
+
 spec fn gets_across_everywhere(plan: Plan, speed: SlowSpeed) -> Bool {
   every signal: Signal { outcome(plan.timing(signal), speed) is :across(_) }
 }

@@ -5,10 +5,11 @@ import widgets/tabs
 import widgets/toasts
 import ../model/day { Period }
 import ../model/plan { today }
+import ../model/retiming { Preset }
 import ../model/street { Signal }
 import ../model/timing { Phase, Timing, max_cycle, min_cycle, min_green }
 import ../model/walkers { max_slow_speed, min_speed }
-import ../proposal { Preset }
+import ../proposal
 import ../wording
 import ./count_fields { CountFields }
 

@@ -3,12 +3,14 @@ import ../model/plan { today }
 import ../model/street { home_signal }
 import ../model/walkers { longest_wait, stranded_at }
 import ../proposal
-import ../verdict { Verdict, warnings, why_longer }
+import ../verdict { Verdict }
 import ../wording
 
 pub view Summary() {
-  live verdict = Verdict(proposal.traffic_today, proposal.traffic, proposal.speed)
-  live warning = warnings(proposal.day, proposal.period, proposal.speed).join(" ")
+  live verdict = Verdict(
+    proposal.traffic_today, proposal.traffic, proposal.day, proposal.period, proposal.speed,
+    proposal.preset,
+  )
   time: Str = if proposal.period.is_rush { "rush hour" } else { proposal.period.name }
 
   <section id="summary" aria-label="Summary">
@@ -24,11 +26,8 @@ pub view Summary() {
       <span>{@verdict.drivers}</span>
     </h2>
     <p class="advice">{@verdict.advice}</p>
-    if proposal.preset == :full_retiming
-        and why_longer(proposal.plan, proposal.speed, proposal.counts) is some(reason) {
-      <p class="spare">{reason}</p>
-    }
-    <p class="warnings" aria-live="polite">{@warning}</p>
+    if @verdict.why_longer is some(reason) { <p class="spare">{reason}</p> }
+    <p class="warnings" aria-live="polite">{@verdict.warnings.join(" ")}</p>
     <p class="speed">
       "The slow walker’s speed is {wording.decimal(proposal.speed)} feet a second."
     </p>
