@@ -10,7 +10,7 @@ import ./model/traffic {
   Flow, Overload, Traffic, find_jam, green_band, jams_along, next_to_back_up,
 }
 import ./model/walkers { Speed, brisk_speed, outcome, seconds_needed }
-import ./wording { cars, decimal, during, feet, ratio, seconds, versus, versus_seconds }
+import ./wording { cars, decimal, during, feet, hour_in, ratio, seconds, versus, versus_seconds }
 
 pub data Note { headline: Text, sentences: List<Text> }
 
@@ -59,11 +59,10 @@ pub fn on_wave(before: Traffic, after: Traffic, direction: Direction, period: Pe
   (old_riders, riders) = (old_flow.lane.wave_riders(), flow.lane.wave_riders())
   (old_band, band) = (green_band(before.plan, direction), green_band(after.plan, direction))
   (old_delay, delay) = (old_flow.average_delay(), flow.average_delay())
-  hour = if period.is_rush { "the rush hour" } else { "a {period.name} hour" }
   sentences: List<Text> = [
     "Once past {direction.route()[0].title}, {riders} of {flow.lane.counted_cars().size} cars go "
       + "the rest of the way nonstop, {versus(old_riders, riders)}.",
-    "Over {hour}, the average driver stands still for {seconds(delay)}, "
+    "Over {hour_in(period)}, the average driver stands still for {seconds(delay)}, "
       + "{versus(old_delay, delay)}.",
     "The four greens line up for {seconds(band.seconds)} a cycle, "
       + "{versus(old_band.seconds, band.seconds)}.",

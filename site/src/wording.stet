@@ -1,4 +1,4 @@
-// How the page writes its numbers.
+// How the page writes its numbers, and what it calls the periods.
 import ./model/day { Period }
 import ./model/driver_hours { DriverHours }
 import ./model/walkers { Outcome }
@@ -21,11 +21,6 @@ pub fn cars(count: Int) -> Text { count.with_noun("car", "cars") }
 
 pub fn feet(count: Int) -> Text { count.with_noun("foot", "feet") }
 
-pub fn during(periods: [Period]) -> Text {
-  times = periods.map(it => if it == :midday { "at {it.title}" } else { "in the {it.title}" })
-  if times is [a, b, c] { "{a}, {b} and {c}" } else { times.join(" and ") }
-}
-
 pub fn driver_hours(hours: DriverHours) -> Text {
   "{if hours.is_jammed { "at least " } else { "" }}{decimal(hours.tenths)}"
 }
@@ -44,6 +39,28 @@ pub fn versus_seconds(before: Int, after: Int) -> Text { compare(before, after, 
 fn compare(before: Int, after: Int, todays_figure: Str) -> Text {
   if after == before { return "the same as today" }
   "{if after > before { "up" } else { "down" }} from {todays_figure} today"
+}
+
+pub fn during(periods: [Period]) -> Text {
+  times = periods.map(it => if it == :midday { "at {it.title}" } else { "in the {it.title}" })
+  if times is [a, b, c] { "{a}, {b} and {c}" } else { times.join(" and ") }
+}
+
+// Nothing calls Midday a rush.
+pub table hour_in(period: Period) -> Str {
+  :morning or :evening => "the rush hour"
+  :midday              => "a midday hour"
+}
+
+pub table wait_in(period: Period) -> Str {
+  :morning or :evening => "rush hour wait"
+  :midday              => "midday wait"
+}
+
+pub table traffic_in(period: Period) -> Str {
+  :morning => "the morning rush"
+  :midday  => "midday traffic"
+  :evening => "the evening rush"
 }
 
 expect decimal(25) == "2.5" and decimal(12340) == "1,234.0"

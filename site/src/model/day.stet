@@ -6,10 +6,10 @@ import ./street { Direction }
 import ./traffic { has_jam, jammed_at }
 import ./walkers { Speed, can_catch, catches_only_latecomers, stranded_at, strands }
 
-pub table Period | title: Str | hours: Int | is_rush: Bool {
-  morning        | "Morning"  | 2          | true
-  midday         | "Midday"   | 6          | false
-  evening        | "Evening"  | 2          | true
+pub table Period | title: Str | hours: Int {
+  morning        | "Morning"  | 2
+  midday         | "Midday"   | 6
+  evening        | "Evening"  | 2
 }
 
 pub table opening_counts(period: Period) -> Counts {

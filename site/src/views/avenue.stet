@@ -38,9 +38,6 @@ pub view Avenue() {
 }
 
 view Player() {
-  period = proposal.period
-  traffic = if period.is_rush { "the {period.name} rush" } else { "{period.name} traffic" }
-
   <div class="player">
     <button class="small" on.click={viewing.play_or_pause()}>
       if viewing.is_playing {
@@ -60,7 +57,7 @@ view Player() {
     />
     <p>
       <b>{wording.clock(viewing.second)}</b>
-      " into six minutes of {traffic}. Rings are slow walkers."
+      " into six minutes of {wording.traffic_in(proposal.period)}. Rings are slow walkers."
     </p>
   </div>
 }

@@ -11,7 +11,6 @@ pub view Summary() {
     proposal.traffic_today, proposal.traffic, proposal.day, proposal.period, proposal.speed,
     proposal.preset,
   )
-  time: Str = if proposal.period.is_rush { "rush hour" } else { proposal.period.name }
 
   <section id="summary" aria-label="Summary">
     <p class="kicker">
@@ -45,7 +44,7 @@ pub view Summary() {
         unit="s"
       />
       <Comparison
-        label="Average driver’s {time} wait, both ways"
+        label="Average driver’s {wording.wait_in(proposal.period)}, both ways"
         before={proposal.traffic_today.average_delay()}
         after={proposal.traffic.average_delay()}
         unit="s"
