@@ -68,6 +68,11 @@ pub fn stranded_at(plan: Plan, speed: Speed) -> List<Signal> {
   Signal.all.filter(signal => outcome(plan.timing(signal), speed) is :stranded(_))
 }
 
+// At how many of the four crossings she beats the traffic.
+pub fn crossings_made(plan: Plan, speed: Speed) -> Int {
+  Signal.all.size - stranded_at(plan, speed).size
+}
+
 // The shortest walk signal that gets someone across before the light changes, with today's hand. It
 // doesn't count on the yellow or the all-red, which stay as a margin.
 pub fn walk_needed(signal: Signal, speed: Speed) -> Int {
@@ -87,6 +92,8 @@ pub fn since_walk_began(timing: Timing, second: Int) -> Int {
 
 // The wait of someone who has just missed the walk signal.
 pub fn longest_wait(timing: Timing) -> Int { timing.cycle - timing.walk }
+
+pub fn longest_wait_at_home(plan: Plan) -> Int { longest_wait(plan.timing(home_signal)) }
 
 // The mean wait of people who reach the curb at random, to the nearest second.
 pub fn average_wait(timing: Timing) -> Int {

@@ -5,25 +5,28 @@ import ../model/day { Period, Setup }
 import ../model/driver_hours { Cost, total }
 import ../model/plan { today }
 import ../model/street { home_signal }
-import ../model/walkers { longest_wait, stranded_at }
+import ../model/walkers { crossings_made, longest_wait_at_home }
 import ../notes
 import ../proposal
 import ../viewing
 import ../wording
 import ./chart { Figure }
-import ./timing_sheet { number_column }
+import ./columns { number_column, text_column }
 
 // In pixels, with the figures of the worst jam.
 const widest_table = 710.0
 
-// `crossings` and `wait` are the proposal's. The line of totals leaves out what doesn't add up.
+// A field that ends in `_today` is today's half of the one after it.
+// The line of totals leaves out what doesn't add up.
 pub data Line {
   period: Text,
   hours: Int,
   eastbound: Text = "",
   westbound: Text = "",
   cycle: Text = "",
+  crossings_today: Text = "",
   crossings: Text = "",
+  wait_today: Text = "",
   wait: Text = "",
   cost_today: Text,
   cost: Text,
@@ -38,8 +41,10 @@ fn line_for(period: Period, setup: Setup, cost: Cost) -> Line {
     eastbound: setup.counts.eastbound.with_commas(),
     westbound: setup.counts.westbound.with_commas(),
     cycle: "{setup.plan.cycle} s",
-    crossings: "{4 - stranded_at(setup.plan, proposal.speed).size} of 4",
-    wait: "{longest_wait(setup.plan.timing(home_signal))} s",
+    crossings_today: "{crossings_made(today, proposal.speed)}",
+    crossings: "{crossings_made(setup.plan, proposal.speed)} of 4",
+    wait_today: "{longest_wait_at_home(today)}",
+    wait: "{longest_wait_at_home(setup.plan)} s",
     cost_today: wording.driver_hours(cost.today),
     cost: wording.driver_hours(cost.proposal),
   }
@@ -56,7 +61,7 @@ fn line_of_totals(cost: Cost) -> Line {
 
 // The driver-hours come last, unless that could put them off the side of the screen.
 fn columns_for(is_cramped: Bool) -> List<Column> {
-  period = data_table.column("period", "Period", sortable: false)
+  period = text_column("period", "Period")
   details: List<Column> = [
     number_column("hours", "Hours"),
     number_column("eastbound", "Eastbound cars an hour"),
@@ -89,22 +94,20 @@ pub view DayTable() {
     >
       view cell(line, field) {
         text = @rows.cell_text(line, field)
-        if not text.is_empty() { <Cell field={field} text={text}/> }
+        if text.is_empty() { return }
+        match field {
+          "crossings" => <Change before={line.crossings_today} after={text}/>
+          "wait" => <Change before={line.wait_today} after={text}/>
+          "cost_today" => <span class="today">{text}</span>
+          "cycle" | "cost" => <span class="proposal">{text}</span>
+          else => <span>{text}</span>
+        }
       }
     </data_table.Table>
   </Figure>
 }
 
-view Cell(field: Str, text: Str) {
-  if field == "crossings" {
-    <span class="today">"{4 - stranded_at(today, proposal.speed).size} → "</span>
-  } else if field == "wait" {
-    <span class="today">"{longest_wait(today.timing(home_signal))} → "</span>
-  }
-  <span
-    class.today={field == "cost_today"}
-    class.proposal={field is "cycle" | "crossings" | "wait" | "cost"}
-  >
-    {text}
-  </span>
+view Change(before: Str, after: Str) {
+  <span class="today">"{before} → "</span>
+  <span class="proposal">{after}</span>
 }

@@ -1,7 +1,7 @@
 // The verdict at the top of the page, and the four figures behind it.
 import ../model/plan { today }
 import ../model/street { home_signal }
-import ../model/walkers { longest_wait, stranded_at }
+import ../model/walkers { crossings_made, longest_wait_at_home }
 import ../proposal
 import ../verdict { Verdict }
 import ../wording
@@ -33,14 +33,14 @@ pub view Summary() {
     <dl>
       <Comparison
         label="Crossings where she beats traffic"
-        before={4 - stranded_at(today, proposal.speed).size}
-        after={4 - stranded_at(proposal.plan, proposal.speed).size}
+        before={crossings_made(today, proposal.speed)}
+        after={crossings_made(proposal.plan, proposal.speed)}
         unit="of 4"
       />
       <Comparison
         label="Longest wait to walk at {home_signal.short}"
-        before={longest_wait(today.timing(home_signal))}
-        after={longest_wait(proposal.plan.timing(home_signal))}
+        before={longest_wait_at_home(today)}
+        after={longest_wait_at_home(proposal.plan)}
         unit="s"
       />
       <Comparison

@@ -1,6 +1,6 @@
 // Every phase of both plans, for the council's papers.
 import fields
-import extra/data_table { Column }
+import extra/data_table
 import ../model/day { Period }
 import ../model/plan { Plan, today }
 import ../model/street { Signal }
@@ -9,6 +9,7 @@ import ../notes { Note }
 import ../proposal { Side }
 import ../wording
 import ./chart { Figure }
+import ./columns { number_column, text_column }
 
 pub data Line {
   signal: Text,
@@ -52,10 +53,6 @@ fn line_for(signal: Signal, side: Side, proposed: Plan) -> Line {
   }
 }
 
-pub fn number_column(field: Str, label: Str) -> Column {
-  data_table.column(field, label, sortable: false, numeric: true)
-}
-
 // The screen has the sheet for the period shown, and paper has all three.
 pub view TimingSheet() {
   <Figure id="sheet" label="The timing sheet" note={note}>
@@ -70,7 +67,7 @@ pub view TimingSheet() {
 
 view Timings(period: Period, proposed: Plan) {
   live columns = [
-    data_table.column("signal", "Signal", sortable: false),
+    text_column("signal", "Signal"),
     number_column("green", "Green"),
     number_column("clearing", "Yellow, red*"),
     number_column("walk", "Walk"),
@@ -79,7 +76,7 @@ view Timings(period: Period, proposed: Plan) {
     number_column("cycle", "Cycle"),
     number_column("offset", "Offset"),
     number_column("wait", "Wait to walk"),
-    data_table.column("margin", "Slow walker", sortable: false),
+    text_column("margin", "Slow walker"),
   ]
   live lines = Signal.all.flat_map(signal => Side.all.map(side => line_for(signal, side, proposed)))
   live sheet = data_table.table(@lines, line => "{line.signal}-{line.side.name}", @columns)
