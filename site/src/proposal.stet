@@ -177,9 +177,13 @@ pub table Side | title: Str {
   proposal     | "Proposal"
 }
 
+pub fn Side.pick<T>(self, todays: T, proposed: T) -> read T {
+  if self == :today { todays } else { proposed }
+}
+
 pub live traffic_today = Traffic(today, @counts)
 pub live traffic = Traffic(@plan, @counts)
 
 pub fn timing_of(side: Side, signal: Signal) -> Timing {
-  if side == :today { today.timing(signal) } else { @plan.timing(signal) }
+  side.pick(today, @plan).timing(signal)
 }

@@ -5,7 +5,7 @@ import ../model/street { Direction, Signal, drive_between }
 import ../model/trace { Trace }
 import ../model/traffic { Flow, green_band }
 import ../notes
-import ../proposal { Side, timing_of }
+import ../proposal { Side }
 import ../scale { left }
 import ../viewing
 import ../wording
@@ -24,7 +24,7 @@ fn signal_y(signal: Signal) -> F64 { y_of(F64(signal.feet())) }
 
 // The red lights lie just past the stop line, so that they don't hide the cars that wait at it.
 fn bar_y(side: Side, signal: Signal) -> F64 {
-  beyond = if side == :today { 9.5 } else { 4.0 }
+  beyond = side.pick(9.5, 4.0)
   signal_y(signal) + (if viewing.direction == :eastbound { -beyond } else { beyond })
 }
 
@@ -75,7 +75,7 @@ pub view CarChart() {
     </TimeChart>
     <Readout>
       view describe(side) {
-        {describe_trip(if side == :today { viewing.flow_today } else { viewing.flow })}
+        {describe_trip(side.pick(viewing.flow_today, viewing.flow))}
       }
     </Readout>
   </Figure>

@@ -71,9 +71,7 @@ pub view QueueChart() {
       }
     </TimeChart>
     <Readout>
-      view describe(side) {
-        {list_queues(if side == :today { viewing.flow_today } else { viewing.flow })}
-      }
+      view describe(side) { {list_queues(side.pick(viewing.flow_today, viewing.flow))} }
     </Readout>
   </Figure>
 }

@@ -37,7 +37,7 @@ const note = Note {
 }
 
 fn line_for(signal: Signal, side: Side, proposed: Plan) -> Line {
-  timing = if side == :today { today.timing(signal) } else { proposed.timing(signal) }
+  timing = side.pick(today, proposed).timing(signal)
   Line {
     signal: signal.short,
     side,
