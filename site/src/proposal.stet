@@ -184,6 +184,4 @@ pub fn Side.pick<T>(self, todays: T, proposed: T) -> read T {
 pub live traffic_today = Traffic(today, @counts)
 pub live traffic = Traffic(@plan, @counts)
 
-pub fn timing_of(side: Side, signal: Signal) -> Timing {
-  side.pick(today, @plan).timing(signal)
-}
+pub fn timing_of(side: Side, signal: Signal) -> Timing { side.pick(today, @plan).timing(signal) }

@@ -1,5 +1,6 @@
 // Linden Avenue from above at the marked second, once for each plan.
 import icons { Icon }
+import ../gestures
 import ../model/lane { horizon }
 import ../model/street { Direction, Signal, home_signal }
 import ../model/timing { Timing }
@@ -53,6 +54,7 @@ view Player() {
       min="0"
       max={horizon}
       value={viewing.second}
+      on.pointerdown={gestures.grab()}
       on.input={viewing.mark(value)}
     />
     <p>

@@ -1,4 +1,5 @@
 // The parts that the three charts have in common.
+import ../gestures
 import ../model/lane { horizon }
 import ../model/timing { Phase, Timing }
 import ../notes { Note }
@@ -30,7 +31,10 @@ pub view TimeChart(name: Literal, description: Str, height: F64, plot: view(), l
     viewBox="0 0 {viewing.axis.width} {height + axis_height}"
     role="img"
     aria-label={description}
-    on.pointerdown={point(event)}
+    on.pointerdown={
+      gestures.grab()
+      point(event)
+    }
     on.pointermove={point(event)}
   >
     <clipPath id="{name}-clip">

@@ -3,6 +3,7 @@ import browser
 import icons { Icon }
 import widgets/tabs
 import widgets/toasts
+import ../gestures
 import ../model/day { Period }
 import ../model/plan { today }
 import ../model/retiming { Preset }
@@ -20,44 +21,11 @@ table describe_speed(tenths: Int) -> Str {
   else    => "The pace that signals are often timed for"
 }
 
-// From when the browser takes over a touch, to scroll or zoom, until the last finger lifts.
-var is_scrolling = false
-
-// Whether that scroll is still moving the panel, as it does for a while after a flick.
-var is_coasting = false
-
-fn follow_scrolls() {
-  document.on_pointercancel(event => @is_scrolling = event.pointer_type != "mouse")
-  document.on_touchend(event => if event.touches.is_empty() { @is_scrolling = false })
-  document.on_touchcancel(event => if event.touches.is_empty() { @is_scrolling = false })
-
-  // A finger that lands to stop the panel is part of its scroll. Any other press starts afresh,
-  // since a finger isn't heard to lift if what it landed on has gone, as a notice does.
-  document.on_pointerdown(event => {
-    if not event.is_primary { return }
-    @is_scrolling = @is_coasting and event.pointer_type != "mouse"
-    @is_coasting = false
-  })
-}
-
-// It only listens during a scroll, since a listener for scrolls sends any page test to Chromium.
-task follow_coasting {
-  run while @is_scrolling or @is_coasting
-
-  panel = document.query_selector("aside") else panic("the page always has its controls")
-  panel.on_scroll(_ => @is_coasting = true)
-  panel.on_scrollend(_ => @is_coasting = false)
-  await until not (@is_scrolling or @is_coasting)
-}
-
-// A slider jumps to a finger as it lands, before the browser knows whether it's there to scroll.
-// It can also go on following that finger, or another, once the scroll has begun.
 pub view Controls() {
   <aside
     aria-label="Your proposal"
-    on.mount={follow_scrolls()}
-    on.pointercancel={proposal.abandon()}
-    on.input={if @is_scrolling { proposal.abandon() }}
+    on.mount={gestures.follow_fingers(element)}
+    on.pointercancel={gestures.interrupt()}
   >
     <Speed/>
     <tabs.Tabs
@@ -148,15 +116,13 @@ view Speed() {
   <div class="setting">
     <label for="speed">"Slow walker’s speed"</label>
     <span id="speed-value">{@shown}</span>
-    <input
+    <Slider
       id="speed"
-      type="range"
       min={min_speed}
       max={max_slow_speed}
       aria-valuetext={@shown}
-      value={proposal.speed}
-      on.input={proposal.set_speed(value)}
-      on.change={proposal.settle()}
+      at={proposal.speed}
+      on.slide={proposal.set_speed(value)}
     />
     <small>{describe_speed(proposal.speed)}</small>
   </div>
@@ -166,14 +132,12 @@ view CycleLength() {
   <div class="setting">
     <label for="cycle">"Cycle length"</label>
     <span id="cycle-value"><Change before={today.cycle} after={proposal.plan.cycle}/></span>
-    <input
+    <Slider
       id="cycle"
-      type="range"
       min={min_cycle}
       max={max_cycle}
-      value={proposal.plan.cycle}
-      on.input={proposal.set_cycle(value)}
-      on.change={proposal.settle()}
+      at={proposal.plan.cycle}
+      on.slide={proposal.set_cycle(value)}
     />
   </div>
 }
@@ -192,28 +156,24 @@ view SignalControls(timing: Timing) {
     </div>
     <div class="line hand">
       <span>"Hand"</span>
-      <input
-        type="range"
+      <Slider
         aria-label="Flashing hand at {signal.title}"
         aria-valuetext="{timing.hand} seconds of flashing hand, {timing.walk} of walk"
         min={before.hand}
         max={timing.max_hand()}
-        value={timing.hand}
-        on.input={proposal.set_hand(signal, value)}
-        on.change={proposal.settle()}
+        at={timing.hand}
+        on.slide={proposal.set_hand(signal, value)}
       />
       <div><Change before={before.hand} after={timing.hand}/></div>
     </div>
     <div class="line">
       <span>"Offset"</span>
-      <input
-        type="range"
+      <Slider
         aria-label="Offset at {signal.title}"
         min="0"
         max={timing.cycle - 1}
-        value={timing.offset}
-        on.input={proposal.set_offset(signal, value)}
-        on.change={proposal.settle()}
+        at={timing.offset}
+        on.slide={proposal.set_offset(signal, value)}
       />
       <b class="offset">"{timing.offset} s"</b>
     </div>
@@ -235,18 +195,30 @@ view GreenShare(timing: Timing) {
       style.left="{share_of(timing, min_green)}%"
       style.width="{share_of(timing, longest - min_green)}%"
     >
-      <input
-        type="range"
+      <Slider
         aria-label="Green share at {timing.signal.title}"
         aria-valuetext="{timing.green} seconds of green, {timing.walk} of walk"
         min={min_green}
         max={longest}
-        value={timing.green}
-        on.input={proposal.set_green(timing.signal, value)}
-        on.change={proposal.settle()}
+        at={timing.green}
+        on.slide={proposal.set_green(timing.signal, value)}
       />
     </div>
   </div>
+}
+
+view Slider(at: Int, on.slide: Int, ...input) {
+  <input
+    type="range"
+    ...
+    value={at}
+    on.pointerdown={gestures.grab()}
+    on.input={
+      on.slide(value)
+      gestures.slide()
+    }
+    on.change={gestures.let_go()}
+  />
 }
 
 fn share_of(timing: Timing, seconds: Int) -> F64 { F64(100 * seconds) / F64(timing.cycle) }

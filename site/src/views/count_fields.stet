@@ -1,7 +1,7 @@
 // Where the engineer types the counts for the period shown.
-import browser
 import widgets/shortcuts
 import widgets/toasts
+import ../gestures
 import ../model/counts { max_count, min_count, parse_count }
 import ../model/street { Direction }
 import ../proposal
@@ -50,22 +50,11 @@ view CountField(direction: Direction) {
       aria-label="{direction.title} count"
       aria-describedby="count-hint"
       value={@typed else "{proposal.counts.stream(direction).count}"}
-      on.mount={leave_for_drags(element)}
+      on.focus={gestures.focus_count()}
       on.input={@typed = value}
       on.change={enter(value)}
       on.blur={@typed = none}
       on.keydown={press(event)}
     />
   </label>
-}
-
-// A mouse takes the focus to whatever it presses, which enters the count. A finger does that only
-// by a tap, and never on a slider. This listens ahead of the control, so that the count is a step
-// of its own before a drag begins, and isn't taken back with one that turns into a scroll.
-fn leave_for_drags(field: HTMLElement) {
-  document.on_pointerdown(event => if is_draggable(event.target) { field.blur() }, capture: true)
-}
-
-fn is_draggable(target: EventTarget?) -> Bool {
-  target?.as<Element>()?.closest("[type=range], .chart") is not none
 }

@@ -1,4 +1,5 @@
 // An invisible handle over a signal's red lights, which slides them along the time axis.
+import ../gestures
 import ../model/lane { horizon }
 import ../model/street { Signal }
 import ../proposal
@@ -15,6 +16,7 @@ pub view OffsetHandle(signal: Signal, y: F64) {
 
     // Otherwise the chart would capture the pointer, and this would never hear it let go.
     pointer.stop_propagation()
+    gestures.grab()
     viewing.mark((F64(horizon) * pointer.x / pointer.width).round().to_int_clamped(0, horizon))
     @grip = Grip { x: pointer.client_x, offset: proposal.plan.timing(signal).offset }
   }
@@ -39,11 +41,11 @@ pub view OffsetHandle(signal: Signal, y: F64) {
     on.pointermove={slide(event)}
     on.pointerup={
       @grip = none
-      proposal.settle()
+      gestures.let_go()
     }
     on.pointercancel={
       @grip = none
-      proposal.abandon()
+      gestures.interrupt()
     }
   />
 }

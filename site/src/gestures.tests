@@ -1,6 +1,7 @@
 // A gesture that comes to nothing loses nothing, whichever control it's made on.
 import test_tabs { BrowserTab, css, open_blank_tab, wait }
 import ./model/known_plans { all_squeezed }
+import ./model/street { Signal }
 import ./views/helpers {
   address_with, link_to, marked_preset, open_on_phone, sliders, text_of, thumb_x,
 }
