@@ -1,8 +1,38 @@
 import test_tabs { BoundingBox, css, open_tab, wait }
 import ./model/street { Signal }
-import ./views/helpers { address_with, hand_at, marked_preset, text_of }
+import ./views/helpers { address_with, choose, drivers_wait, hand_at, marked_preset, text_of }
 
 with test_tabs
+
+test "the README's example runs as it's written" {
+  tab = open_tab("/")
+  expect text_of(tab, "#summary dd").starts_with("2 → 4 of 4") and drivers_wait(tab) == "22 → 416 s"
+  expect text_of(tab, "#summary h2").ends_with("Traffic backs up at Orchard Lane.")
+
+  tab.click("Full retiming")
+  expect text_of(tab, "#cycle-value") == "60 → 80 s"
+  expect tab.texts(css("#summary dd"))[1..3] == ["53 → 61 s", "22 → 27 s"]
+  expect text_of(tab, ".warnings").ends_with("The proposal jams in the Evening.")
+
+  choose(tab, :evening)
+  tab.click("Full retiming")
+  expect text_of(tab, "#cycle-value") == "60 → 85 s" and drivers_wait(tab) == "31 → 27 s"
+
+  choose(tab, :midday)
+  expect text_of(tab, ".advice").starts_with("Every signal keeps up")
+  expect drivers_wait(tab) == "23 → 28 s"
+  tab.click("Line up the greens")
+  expect drivers_wait(tab) == "23 → 21 s"
+
+  expect text_of(tab, "#day tbody tr:last-child span") == "Whole day | 10 | 66.6 | 64.1"
+  expect text_of(tab, "#day h2")
+    == "Over the whole day, the proposal costs 2.5 fewer driver-hours than today"
+  expect text_of(tab, ".caveat").ends_with("in the first 5 seconds of Orchard’s 19-second walk.")
+
+  tab.click("Copy link")
+  wait(1s)
+  expect tab.copied() is some(copied) and copied.ends_with(tab.address())
+}
 
 test "undo brings back the work that a preset replaced" {
   tab = open_tab("/")
