@@ -1,5 +1,4 @@
 // The three periods of the day, each with its own counts and its own proposed timing.
-import arrays
 import ./counts { Count, Counts }
 import ./plan { Plan }
 import ./street { Direction }
@@ -24,7 +23,12 @@ pub data Day { setups: [Setup; 3] }
 
 // One timing all day, on the counts that the page opens with.
 pub fn Day.new(plan: Plan) -> Day {
-  Day { setups: arrays.map(Period.all, period => Setup { plan, counts: opening_counts(period) }) }
+  setups = [
+    Setup { plan, counts: opening_counts(:morning) },
+    Setup { plan, counts: opening_counts(:midday) },
+    Setup { plan, counts: opening_counts(:evening) },
+  ]
+  Day { setups }
 }
 
 pub fn Day.setup(self, period: Period) -> read Setup { @setups[Int(period)] }

@@ -1,6 +1,5 @@
 // The plans that several tests start from. Their numbers are written out, so that they don't follow
 // a slip in today's timing or in a preset.
-import arrays
 import ./counts { Counts }
 import ./day { Day, Setup }
 import ./plan { Offset, Plan, Setting, Walk }
@@ -8,7 +7,8 @@ import ./timing { Cycle }
 
 // The walks and offsets go from west to east, and the hands are today's.
 pub fn plan_of(cycle: Cycle, walks: [Walk; 4], offsets: [Offset; 4] = [0; 4]) -> Plan {
-  settings = arrays.map([0, 1, 2, 3], at => Setting { walk: walks[at], offset: offsets[at] })
+  var settings = [Setting { walk: 7, offset: 0 }; 4]
+  for at in 0..4 { settings[at] = Setting { walk: walks[at], offset: offsets[at] } }
   Plan { cycle, settings }
 }
 
