@@ -8,7 +8,10 @@ import ./timing { Cycle }
 // The walks and offsets go from west to east, and the hands are today's.
 pub fn plan_of(cycle: Cycle, walks: [Walk; 4], offsets: [Offset; 4] = [0; 4]) -> Plan {
   var settings = [Setting { walk: 7, offset: 0 }; 4]
-  for at in 0..4 { settings[at] = Setting { walk: walks[at], offset: offsets[at] } }
+  for at in 0..4 {
+    settings[at] = Setting { walk: walks[at], offset: offsets[at] }
+  }
+
   Plan { cycle, settings }
 }
 
